@@ -1,0 +1,37 @@
+# Notes
+
+## Open questions
+The brief leaves these open. Each says what the app does today.
+
+- **Does the host take a turn too?** No, and each friend has one turn. Anyone who went twice would
+  already know an earlier arrangement.
+- **May a writer reread their own version before the end?** Yes, and nobody else's.
+- **May the shuffle happen to be an earlier arrangement?** No. Three bones would fall into the
+  host's order one time in six, so such a shuffle is thrown again. The price is that a writer can
+  rule out the order that they were handed.
+- **Who is "everyone" who can read the versions?** The people in that tale, and nobody else.
+- **What is a sentence?** One line of up to 200 characters. The app doesn't judge its grammar, so
+  someone can put two short ones on a bone.
+
+## Rules that always hold
+Who may see and do what:
+- Anyone may make an account and host a tale. Nobody is in charge of the whole site.
+- Whoever has a tale's invitation link sees its title and its host's name, and may join it until it
+  ends. Without the link, a stranger can't tell that the tale exists.
+- Everyone in a tale sees who is in it, the order of play, and whose turn it is.
+- Only the host sets the order of play, starts the relay, removes someone, ends it early or deletes
+  it. A friend can only join the end of the line, go to the end of it, or leave it.
+- Nobody sees another person's email address.
+
+The relay:
+- A tale opens with three sentences, written by its host.
+- Only the friend whose turn it is gets the bones, and only they can hand in a version.
+- Nobody has two turns.
+- Each version uses every earlier sentence exactly once, and adds exactly one new one.
+- No writer sees an earlier arrangement until the relay ends. The bones don't say who wrote them or
+  when, and never lie in the order of an earlier version.
+- A version that has been handed in is never changed. The opening can be until the relay starts.
+- The relay ends after the last turn, and then everyone in the tale can read every version.
+- A relay that has ended never starts again.
+- A joint's strength is the number of versions in which its first sentence comes directly before
+  its second. The opening counts as a version.
