@@ -2,3 +2,9 @@
 
 pub type Title = Text
   where not it.is_blank() and it.char_count() <= 80, "Give it a title of up to 80 characters."
+
+pub const max_sentence_length = 200
+
+pub type Sentence = Text
+  where not it.is_blank() and it.char_count() <= max_sentence_length,
+    "Write a sentence of up to 200 characters."

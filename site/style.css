@@ -18,6 +18,10 @@ h3 { font-size: 1.25rem }
 .brand { font-family: var(--font-story); font-size: 1.15rem }
 .me { --gap: 0.5rem; color: inherit; text-decoration: none }
 .reading-width { max-width: 44rem }
+.with-icon { display: flex; gap: 0.4rem; align-items: center; font-size: 0.9rem }
+.with-icon svg { flex: none }
+.story { font: 1.2rem / 1.6 var(--font-story); overflow-wrap: anywhere }
+.sentence-field { min-height: 0; font: 1.15rem / 1.5 var(--font-story); resize: none }
 
 .sign-in { width: 100%; max-width: 24rem; margin-inline: auto }
 .signed-out { visibility: hidden }

@@ -1,10 +1,33 @@
 // Who may see and do what. Queries and mutations get their rows from these functions, and don't
 // test the user themselves.
+import calls
 import server/backend { User }
-import ./state { State }
+import server/private_rows
+import ./state { State, Version }
 import ./tale { Tale }
 
 // The tales that the user is in, with their ids, newest first.
 pub fn my_tales(db: State, user: User) -> List<(Text, Tale)> {
   db.tales.all_with_key(it => it.person, user.id).reversed().to_list()
+}
+
+// A stranger gets the same answer whether or not the tale exists.
+pub fn tale(db: State, user: User, id: Str) -> Tale {
+  if db.tales.get(id) is some(found) and found.people().has(user.id) { return found }
+  fail calls.not_found("This tale has been deleted, or you aren't in it.")
+}
+
+pub fn is_host(user: User, saved: Tale) -> Bool { saved.host_id == user.id }
+
+pub fn hosted_tale(db: State, user: User, id: Str) -> Tale {
+  found = tale(db, user, id)
+  if not is_host(user, found) { fail calls.forbidden("Only the host can do that.") }
+  found
+}
+
+pub fn own_version(db: State, user: User, id: Str) -> Version? {
+  claim if result is not none { db.versions.row((id, user.id))?.owner == user.id }
+
+  stored = try db.versions.get((id, user.id))
+  stored.read(private_rows.read_as(user.id))
 }

@@ -1,12 +1,18 @@
 // What the server saves. Rows are held in memory, and each change is synced to a log on disk before
 // the reply is sent.
 import server/members
+import server/private_rows { Private }
 import server/saved_state
 import server/store
+import ../share/writing { Sentence }
+import ./bones
 import ./tale { Tale }
 
 pub type UserName = Text
   where not it.is_blank() and it.char_count() <= 40, "Enter a name of up to 40 characters."
+
+// One writer's arrangement of a tale.
+pub data Version { sentences: List<Sentence> } where bones.are_distinct(sentences)
 
 pub data TaleIndexes { person: store.Index<Text> }
 
@@ -20,6 +26,9 @@ pub type State {
   // By user id. People are shown these, and never each other's email addresses.
   pub names: store.Table<Text, UserName> = store.Table(),
   pub tales: store.Table<Text, Tale, store.InMemory, TaleIndexes> = store.Table(),  // by id
+
+  // By tale and writer, who is the row's owner.
+  pub versions: store.Table<(Text, Text), Private<Version>> = store.Table(),
 }
 
 pub State is store.Tables
@@ -37,12 +46,18 @@ pub State is saved_state.Stored {
 
   // This runs after every change, whatever made it. If a rule is broken, nothing is saved.
   fn rules(before: State, after: State, edit tx: saved_state.Tx) {
-    State { names, tales } = after
+    State { names, tales, versions } = after
 
     only_own_name = names.all_changes(before.names, (id, _, _) => id == tx.user_id)
     tx.guard_rule("nobody sets someone else's name", only_own_name)
 
     is_host = tales.all_new_values(before.tales, tale => tale.host_id, id => id == tx.user_id)
     tx.guard_rule("nobody hosts a tale in someone else's name", is_host)
+
+    is_signed = versions.all_changes(before.versions, ((_, writer_id), _, version) => {
+      version is none or (writer_id == tx.user_id and version?.owner == writer_id)
+    })
+
+    tx.guard_rule("nobody writes in someone else's name", is_signed)
   }
 }

@@ -21,3 +21,10 @@ test "nobody hosts a tale in someone else's name" {
   expect broken_rule(State {}, "bo", db => db.tales.put("well", tale))
     == "nobody hosts a tale in someone else's name"
 }
+
+test "nobody writes in someone else's name" {
+  version = Private("ann", Version { sentences: ["Owl.", "Bell.", "Key."] })
+  expect broken_rule(State {}, "ann", db => db.versions.put(("well", "ann"), version)) == ""
+  expect broken_rule(State {}, "bo", db => db.versions.put(("well", each("ann", "bo")), version))
+    == "nobody writes in someone else's name"
+}

@@ -1,12 +1,18 @@
-// Beginning a tale, and finding the ones that you're in.
-import server/backend { Tx, User }
-import ../share/writing { Title }
+// What someone is shown of the tales that they're in.
+import server/backend { User }
 import ./access
 import ./account
 import ./state { State }
-import ./tale { Tale }
 
 pub data ListedTale { key id: Text, title: Text, host: Text }
+
+pub data ShownTale {
+  id: Text,
+  title: Text,
+  host: Text,
+  is_host: Bool,
+  my_version: List<Text>,  // This is empty until they've written one.
+}
 
 export query mine(user: User, db: State) -> List<ListedTale> {
   access.my_tales(db, user).map(((id, tale)) => ListedTale {
@@ -16,8 +22,13 @@ export query mine(user: User, db: State) -> List<ListedTale> {
   })
 }
 
-export mutation create(edit db: State, edit tx: Tx, title: Title) -> Text {
-  id = tx.new_id()
-  db.tales.insert(id, Tale { title, host_id: tx.user_id })
-  id
+export query one(user: User, db: State, id: Text) -> ShownTale {
+  tale = access.tale(db, user, id)
+  ShownTale {
+    id,
+    title: tale.title,
+    host: account.name_of(db, tale.host_id),
+    is_host: access.is_host(user, tale),
+    my_version: access.own_version(db, user, id)?.sentences else [],
+  }
 }

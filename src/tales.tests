@@ -1,20 +1,19 @@
-import test_tabs { css, open_tab }
+import test_tabs { css }
 import server/scenarios
-import ./account { join_by_form, joined }
+import ./account { joined }
+import ./helpers { begin, opening }
 import ./main { play }
+import ./openings { Opening }
 
 test "a host's tales are listed for them, newest first" with scenarios, test_tabs {
   play(() => {
-    _ = joined("bo").send(Server.tales.create("Someone else's"))
-    tab = open_tab("/")
-    join_by_form(tab, "ann")
+    _ = begin(joined("bo"))
+    ann = joined("ann")
+    tab = ann.open_tab("/")
     expect tab.is_visible("No bones yet")
-    for title in ["The Well", "The Ferry"] {
-      tab.click("Begin a tale")
-      tab.type("Title", title)
-      tab.click("Bury the opening")
-    }
-
+    _ = begin(ann)
+    _ = ann.send(Server.openings.create(Opening { ..opening, title: "The Ferry" }))
+    tab.reload()
     expect tab.texts(css(".tale-card h3")) == ["The Ferry", "The Well"]
   })
 }

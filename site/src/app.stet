@@ -4,9 +4,10 @@ import site
 import ./account_screen
 import ./home_screen
 import ./layout { Doorway }
-import ./new_tale_screen
+import ./opening_screens
 import ./reset_screens
 import ./sign_in { SignInForm }
+import ./tale_screen
 
 const config = site.Config {}
 

@@ -24,7 +24,7 @@ view Home() at "/" in Shell {
 
 view TaleCard(tale: ListedTale) {
   <li class="card tale-card">
-    <h3>{tale.title}</h3>
+    <h3><a href="/tales/{tale.id}">{tale.title}</a></h3>
     <p class="muted">"Hosted by {tale.host}"</p>
   </li>
 }

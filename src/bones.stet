@@ -1,0 +1,35 @@
+// The sentences of a tale. No two are alike, so a sentence needs no id. That matters, since an id
+// could give away who wrote it, or when.
+import calls
+import unicode
+import ../share/writing { Sentence }
+
+pub fn are_distinct<T: Equal>(items: [T]) -> Bool {
+  items.all(item => items.count(other => other == item) == 1)
+}
+
+// Makes what was typed in `field` into a sentence that isn't among `others`.
+pub fn new_sentence(typed: Str, others: [Sentence], field: Str) -> Sentence {
+  sentence = Sentence.of(tidied(typed))
+    else fail calls.invalid("Write a sentence of up to 200 characters.", field: field)
+  if sentence.chars.all(c => c == ' ' or unicode.is_default_ignorable(c)) {
+    fail calls.invalid("Write something that can be seen.", field: field)
+  }
+
+  if others.has(sentence) {
+    fail calls.invalid("The tale already has that sentence. Write another.", field: field)
+  }
+
+  sentence
+}
+
+// Puts the text on one line with single spaces, as a page would show it. Otherwise two sentences
+// could look the same and count as different.
+fn tidied(typed: Str) -> Text {
+  var line = ""
+  for c in unicode.nfc(typed).chars {
+    line.push_char(if c < ' ' or unicode.trim("{c}").is_empty() { ' ' } else { c })
+  }
+
+  line.words().list().join(" ")
+}

@@ -1,0 +1,42 @@
+// The three sentences that a host begins a tale with.
+import calls { Edit }
+import server/backend { Tx, User }
+import server/private_rows { Private }
+import ../share/writing { Sentence, Title }
+import ./access
+import ./bones
+import ./state { State, Version }
+import ./tale { Tale }
+
+pub data Opening { title: Title, first: Sentence, second: Sentence, third: Sentence }
+
+// Returns the new tale's id.
+export mutation create(user: User, edit db: State, edit tx: Tx, opening: Opening) -> Text {
+  id = tx.new_id()
+  db.tales.insert(id, Tale { title: opening.title, host_id: tx.user_id })
+  db.versions.insert((id, tx.user_id), Private(tx.user_id, as_version(opening)))
+  id
+}
+
+export query mine(user: User, db: State, id: Text) -> Opening { saved_opening(db, user, id) }
+
+export mutation rewrite(user: User, edit db: State, id: Text, change: Edit<Opening>) -> Opening {
+  opening = change.over(saved_opening(db, user, id))
+  db.tales.put(id, Tale { ..access.hosted_tale(db, user, id), title: opening.title })
+  db.versions.put((id, user.id), Private(user.id, as_version(opening)))
+  saved_opening(db, user, id)
+}
+
+fn saved_opening(db: State, user: User, id: Str) -> Opening {
+  tale = access.hosted_tale(db, user, id)
+  version = access.own_version(db, user, id) else panic("a tale is saved with its opening")
+  [first, second, third] = version.sentences else panic("an opening has three sentences")
+  Opening { title: tale.title, first, second, third }
+}
+
+fn as_version(opening: Opening) -> Version {
+  first = bones.new_sentence(opening.first, [], "first")
+  second = bones.new_sentence(opening.second, [first], "second")
+  third = bones.new_sentence(opening.third, [first, second], "third")
+  Version { sentences: [first, second, third] }
+}

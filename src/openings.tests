@@ -1,0 +1,43 @@
+import test_tabs { BrowserTab, css }
+import server/scenarios
+import ./account { joined }
+import ./helpers { begin, opening }
+import ./main { play }
+import ./tales
+
+fn type_opening(tab: BrowserTab, third: Str) {
+  tab.type("Title", "The Well")
+  tab.type("First sentence", "Owl.")
+  tab.type("Second sentence", " Bell.")
+  tab.type("Third sentence", third)
+}
+
+test "a host writes three different sentences, and can rewrite them" with scenarios, test_tabs {
+  play(() => {
+    tab = joined("ann").open_tab("/")
+    tab.click("Begin a tale")
+    type_opening(tab, "Bell. ")
+    tab.click("Begin the tale")
+    expect tab.is_visible("The tale already has that sentence. Write another.")
+    tab.type("Third sentence", "Key.")
+    tab.click("Begin the tale")
+    expect tab.texts(css(".own-version")) == ["Owl. Bell. Key."]
+
+    tab.click("Edit")
+    tab.type("Title", "The Ferry")
+    tab.type("First sentence", "Crow.")
+    tab.click("Save")
+    expect tab.texts(css("h1")) == ["The Ferry"]
+    expect tab.texts(css(".own-version")) == ["Crow. Bell. Key."]
+  })
+}
+
+test "a stranger can't tell that a tale exists, or rewrite it" with scenarios {
+  play(() => {
+    (id, eve) = (begin(joined("ann")), joined("eve"))
+    change = Edit.of(opening, Opening { ..opening, first: "Crow." })
+    expect eve.send(Server.tales.one(id)) fails e and e.kind is :not_found
+    expect eve.send(Server.openings.mine(id)) fails e and e.kind is :not_found
+    expect eve.send(Server.openings.rewrite(id, change)) fails e and e.kind is :not_found
+  })
+}
