@@ -8,3 +8,6 @@ pub const max_sentence_length = 200
 pub type Sentence = Text
   where not it.is_blank() and it.char_count() <= max_sentence_length,
     "Write a sentence of up to 200 characters."
+
+// With more, the last writer's heap would be too big to enjoy.
+pub const max_friends = 20

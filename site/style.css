@@ -18,6 +18,20 @@ h3 { font-size: 1.25rem }
 .brand { font-family: var(--font-story); font-size: 1.15rem }
 .me { --gap: 0.5rem; color: inherit; text-decoration: none }
 .reading-width { max-width: 44rem }
+.with-sidebar { display: grid; gap: 1.25rem; align-items: start; grid-template-columns: minmax(0, 1fr) }
+
+@media (width >= 56rem) {
+  .with-sidebar { grid-template-columns: minmax(0, 1fr) 23rem }
+}
+
+.eyebrow {
+  color: var(--muted-foreground);
+  font-size: 0.8rem;
+  font-weight: 600;
+  letter-spacing: 0.08em;
+  text-transform: uppercase;
+}
+
 .with-icon { display: flex; gap: 0.4rem; align-items: center; font-size: 0.9rem }
 .with-icon svg { flex: none }
 .story { font: 1.2rem / 1.6 var(--font-story); overflow-wrap: anywhere }

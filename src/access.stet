@@ -13,16 +13,27 @@ pub fn my_tales(db: State, user: User) -> List<(Text, Tale)> {
 
 // A stranger gets the same answer whether or not the tale exists.
 pub fn tale(db: State, user: User, id: Str) -> Tale {
-  if db.tales.get(id) is some(found) and found.people().has(user.id) { return found }
+  if db.tales.get(id) is some(found) and is_in(user, found) { return found }
   fail calls.not_found("This tale has been deleted, or you aren't in it.")
 }
 
+pub fn is_in(user: User, saved: Tale) -> Bool { saved.people().has(user.id) }
 pub fn is_host(user: User, saved: Tale) -> Bool { saved.host_id == user.id }
 
 pub fn hosted_tale(db: State, user: User, id: Str) -> Tale {
   found = tale(db, user, id)
   if not is_host(user, found) { fail calls.forbidden("Only the host can do that.") }
   found
+}
+
+// The tale that an invitation is to, with its id.
+pub fn invited_tale(db: State, code: Str) -> (Text, Tale) {
+  db.tales.find(it => it.code, code)
+    else fail calls.not_found("This invitation no longer works. Ask the host for a new link.")
+}
+
+pub fn invitation_code(user: User, saved: Tale) -> Text? {
+  if is_host(user, saved) { saved.code } else { none }
 }
 
 pub fn own_version(db: State, user: User, id: Str) -> Version? {

@@ -1,6 +1,8 @@
 import server/access_test { Customer }
 import server/scenarios
 import ./account { joined }
+import ./helpers { begin, code_of }
+import ./invitations
 import ./main { play }
 
 // This fails if a user can see or change what's another's. It finds each export by itself.
@@ -9,6 +11,7 @@ test "each route keeps users apart" with scenarios {
   access_test.run(play, set_up_users, [
     :shared("/_calls/account/join"),
     :shared("/_calls/reset/*"),
+    :shared_input("/_calls/invitations/*", "code"),  // A link works for whoever has it.
   ])
 }
 
@@ -16,5 +19,9 @@ test "each route keeps users apart" with scenarios {
 fn set_up_users(name: Str) -> Customer {
   (user, signed_out) = (joined(name), joined("old-{name}"))
   expect signed_out.post("/_calls/sign_out", "").status() == 204
-  Customer { people: [user], refused: [(signed_out, "/_calls/account/my_name")] }
+  (friend, id) = (joined("friend-{name}"), begin(user))
+  code = code_of(user, id)
+  _ = friend.send(Server.invitations.look(code))
+  _ = friend.send(Server.invitations.accept(code))
+  Customer { people: [user, friend], refused: [(signed_out, "/_calls/account/my_name")] }
 }

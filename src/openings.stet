@@ -12,9 +12,9 @@ pub data Opening { title: Title, first: Sentence, second: Sentence, third: Sente
 
 // Returns the new tale's id.
 export mutation create(user: User, edit db: State, edit tx: Tx, opening: Opening) -> Text {
-  id = tx.new_id()
-  db.tales.insert(id, Tale { title: opening.title, host_id: tx.user_id })
-  db.versions.insert((id, tx.user_id), Private(tx.user_id, as_version(opening)))
+  (id, code) = (tx.new_id(), tx.new_id())
+  db.tales.insert(id, Tale { title: opening.title, host_id: user.id, code })
+  db.versions.insert((id, user.id), Private(user.id, as_version(opening)))
   id
 }
 

@@ -14,10 +14,11 @@ pub type UserName = Text
 // One writer's arrangement of a tale.
 pub data Version { sentences: List<Sentence> } where bones.are_distinct(sentences)
 
-pub data TaleIndexes { person: store.Index<Text> }
+pub data TaleIndexes { person: store.Index<Text>, code: store.Index<Text> }
 
 pub TaleIndexes is store.Indexes<Text, Tale> {
   fn add_keys(edit self, _id: Text, tale: Tale) {
+    @code.add_unique(tale.code)
     for person in tale.people() { @person.add(person) }
   }
 }

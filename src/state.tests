@@ -16,7 +16,7 @@ test "nobody sets someone else's name" {
 }
 
 test "nobody hosts a tale in someone else's name" {
-  tale = Tale { title: "The Well", host_id: "ann" }
+  tale = Tale { title: "The Well", host_id: "ann", code: "abc" }
   expect broken_rule(State {}, "ann", db => db.tales.put("well", tale)) == ""
   expect broken_rule(State {}, "bo", db => db.tales.put("well", tale))
     == "nobody hosts a tale in someone else's name"

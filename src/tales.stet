@@ -6,11 +6,14 @@ import ./state { State }
 
 pub data ListedTale { key id: Text, title: Text, host: Text }
 
+pub data Player { key id: Text, name: Text, is_me: Bool }
+
 pub data ShownTale {
   id: Text,
   title: Text,
-  host: Text,
-  is_host: Bool,
+  host: Player,
+  waiting: List<Player>,
+  code: Text?,             // Only the host gets this.
   my_version: List<Text>,  // This is empty until they've written one.
 }
 
@@ -27,8 +30,13 @@ export query one(user: User, db: State, id: Text) -> ShownTale {
   ShownTale {
     id,
     title: tale.title,
-    host: account.name_of(db, tale.host_id),
-    is_host: access.is_host(user, tale),
+    host: player(db, user, tale.host_id),
+    waiting: tale.waiting.map(it => player(db, user, it)),
+    code: access.invitation_code(user, tale),
     my_version: access.own_version(db, user, id)?.sentences else [],
   }
+}
+
+fn player(db: State, user: User, id: Str) -> Player {
+  Player { id, name: account.name_of(db, id), is_me: id == user.id }
 }

@@ -3,6 +3,7 @@ import calls { CallError }
 import site
 import ./account_screen
 import ./home_screen
+import ./invitation
 import ./layout { Doorway }
 import ./opening_screens
 import ./reset_screens

@@ -1,7 +1,9 @@
 // A tale's own screen.
 import icons { Icon }
 import ../../src/tales { ShownTale }
+import ./invitation { InvitationLink }
 import ./layout { Shell }
+import ./order_of_play { OrderOfPlay }
 
 view TaleScreen(id: Text) at "/tales/{id}" in Shell {
   live tale = await Server.tales.one(id)
@@ -9,9 +11,15 @@ view TaleScreen(id: Text) at "/tales/{id}" in Shell {
   <title>{@tale.title}</title>
   <hgroup>
     <h1>{@tale.title}</h1>
-    <p>"Hosted by {@tale.host}"</p>
+    <p>"Hosted by {@tale.host.name}"</p>
   </hgroup>
-  if not @tale.my_version.is_empty() { <OwnVersion tale={@tale}/> }
+  <div class="with-sidebar">
+    <div class="stack">
+      if @tale.code is some(code) { <InvitationLink tale_id={id} code={code}/> }
+      if not @tale.my_version.is_empty() { <OwnVersion tale={@tale}/> }
+    </div>
+    <OrderOfPlay tale={@tale}/>
+  </div>
 }
 
 view OwnVersion(tale: ShownTale) {

@@ -1,0 +1,5 @@
+.players { display: grid; gap: 0.75rem; margin: 0; padding: 0; list-style: none }
+.player { display: flex; flex: 1; gap: 0.75rem; align-items: center; min-width: 0 }
+.player > div { flex: 1; min-width: 0; overflow-wrap: anywhere }
+.player-name { font-weight: 600 }
+.player-note { display: block; color: var(--muted-foreground) }
