@@ -3,7 +3,9 @@ import server/scenarios
 import ./account { joined }
 import ./helpers { begin, code_of }
 import ./invitations
+import ./line
 import ./main { play }
+import ./tales
 
 // This fails if a user can see or change what's another's. It finds each export by itself.
 test "each route keeps users apart" with scenarios {
@@ -17,11 +19,15 @@ test "each route keeps users apart" with scenarios {
 
 // This is called for each of two users, on one server.
 fn set_up_users(name: Str) -> Customer {
-  (user, signed_out) = (joined(name), joined("old-{name}"))
+  (host, signed_out) = (joined(name), joined("old-{name}"))
   expect signed_out.post("/_calls/sign_out", "").status() == 204
-  (friend, id) = (joined("friend-{name}"), begin(user))
-  code = code_of(user, id)
-  _ = friend.send(Server.invitations.look(code))
-  _ = friend.send(Server.invitations.accept(code))
-  Customer { people: [user, friend], refused: [(signed_out, "/_calls/account/my_name")] }
+  friends = ["first", "second", "third"].map(place => joined("{place}-{name}"))
+  id = begin(host)
+  code = code_of(host, id)
+  _ = friends[0].send(Server.invitations.look(code))
+  for friend in friends { _ = friend.send(Server.invitations.accept(code)) }
+
+  ids = host.send(Server.tales.one(id)).waiting.map(player => player.id)
+  host.send(Server.line.move(id, ids[0], ids[1]))
+  Customer { people: [host] + friends, refused: [(signed_out, "/_calls/account/my_name")] }
 }

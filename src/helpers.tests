@@ -1,5 +1,7 @@
 // What the scenes share: one tale, whose sentences are short enough to follow by eye.
 import server/scenarios { TestClient }
+import ./account { joined }
+import ./invitations
 import ./openings { Opening }
 import ./tales
 
@@ -15,4 +17,25 @@ pub fn code_of(host: TestClient, id: Text) -> Text {
 // The names of those who are still to write, in order.
 pub fn line_of(member: TestClient, id: Text) -> List<Text> {
   member.send(Server.tales.one(id)).waiting.map(player => player.name)
+}
+
+// Ann's tale, with her three friends in line.
+pub data Party { id: Text, ann: TestClient, bo: TestClient, cy: TestClient, di: TestClient }
+
+pub fn Party.address(self) -> Text { "/tales/{@id}" }
+
+pub fn gathered() -> Party {
+  (ann, bo, cy, di) = (joined("ann"), joined("bo"), joined("cy"), joined("di"))
+  id = begin(ann)
+  for friend in [copy bo, copy cy, copy di] {
+    _ = friend.send(Server.invitations.accept(code_of(ann, id)))
+  }
+
+  Party { id, ann, bo, cy, di }
+}
+
+// The account id of a friend who is still to write.
+pub fn id_of(party: Party, name: Str) -> Text {
+  waiting = party.ann.send(Server.tales.one(party.id)).waiting
+  waiting.first_where(player => player.name == name)?.id else panic("they aren't in line")
 }

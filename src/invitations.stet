@@ -20,7 +20,7 @@ export query look(user: User?, db: State, code: Text) -> Invitation by anyone {
 
 fn welcome(user: User, id: Str, tale: Tale) -> Welcome {
   if access.is_in(user, tale) { return :already_in(id) }
-  if tale.join_refusal() is some(reason) { :refused(reason) } else { :may_join }
+  if tale.join_refusal(user.id) is some(reason) { :refused(reason) } else { :may_join }
 }
 
 // Returns the tale's id.
@@ -30,7 +30,7 @@ export mutation accept(user: User, edit db: State, code: Text) -> Text {
   id
 }
 
-// For a link that has reached the wrong people.
+// For a link that has reached the wrong people, or to let someone who was removed come back.
 export mutation replace_link(user: User, edit db: State, edit tx: Tx, id: Text) {
-  db.tales.put(id, Tale { ..access.hosted_tale(db, user, id), code: tx.new_id() })
+  db.tales.put(id, Tale { ..access.hosted_tale(db, user, id), code: tx.new_id(), barred: [] })
 }

@@ -4,6 +4,7 @@ import server/http
 import ./account
 import ./account_mail
 import ./invitations
+import ./line
 import ./openings
 import ./reset
 import ./state { database }
@@ -20,6 +21,7 @@ pub fn config() -> http.Config {
 pub fn add(edit router: backend.Router) {
   account.add_routes(edit router)
   invitations.add_routes(edit router)
+  line.add_routes(edit router)
   openings.add_routes(edit router)
   reset.add_routes(edit router)
   tales.add_routes(edit router)

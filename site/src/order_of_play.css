@@ -3,3 +3,4 @@
 .player > div { flex: 1; min-width: 0; overflow-wrap: anywhere }
 .player-name { font-weight: 600 }
 .player-note { display: block; color: var(--muted-foreground) }
+.hint { font-size: 0.9rem }

@@ -1,17 +1,66 @@
-// Who has written, and who is still to.
+// Who has written, and who is still to. The host drags the line into order here.
 import avatar { Avatar }
+import icons { Icon }
+import router
+import extra/sortable { Sortable }
+import widgets/dialog
+import ../../src/line
 import ../../src/tales { Player, ShownTale }
+import ./words
 
 pub view OrderOfPlay(tale: ShownTale) {
   <section class="card stack">
     <h2>"Order of play"</h2>
     <ul class="players">
       <li><PlayerRow player={tale.host} note="Wrote the opening"/></li>
-      for player in tale.waiting {
-        <li><PlayerRow player={player} note="Waiting"/></li>
-      }
     </ul>
+    if tale.waiting.is_empty() {
+      <p class="muted">"Friends will line up here as they join."</p>
+    } else if tale.host.is_me {
+      <MovableLine tale={tale}/>
+    } else {
+      <ul class="players">
+        for at, player in tale.waiting {
+          <li><PlayerRow player={player} note={place_in_line(at)}/></li>
+        }
+      </ul>
+    }
+    if tale.waiting.any(player => player.is_me) { <LeaveButton tale={tale}/> }
   </section>
+}
+
+fn place_in_line(at: Int) -> Text { "{words.ordinal(at + 1)} in line" }
+
+view MovableLine(tale: ShownTale) {
+  live friends = with_unsaved_moves(tale.waiting, Server.line.move.pending.map(call => {
+    (copy call.args.friend_id, copy call.args.before)
+  }))
+
+  <Sortable
+    class="movable-line"
+    items={@friends}
+    id={player => player.id}
+    name={player => player.name}
+    label="The line"
+    on.move={Server.line.move(tale.id, value.id, value.before)}
+  >
+    view row(player) {
+      <PlayerRow player={player} note={place_in_line(@friends.find(player) else 0)}/>
+      <RemoveButton tale={tale} player={player}/>
+    }
+  </Sortable>
+  if @friends.size > 1 { <p class="muted hint">"Drag your friends into order."</p> }
+}
+
+// Without this, a dropped row would jump back until the server had answered.
+fn with_unsaved_moves(saved: [Player], moves: [(Text, Text?)]) -> List<Player> {
+  var players = saved.list()
+  for (id, before) in moves {
+    moved = players.remove(players.find_where(player => player.id == id) else continue)
+    players.insert(players.find_where(player => player.id == before) else players.size, moved)
+  }
+
+  players
 }
 
 view PlayerRow(player: Player, note: Str) {
@@ -22,5 +71,39 @@ view PlayerRow(player: Player, note: Str) {
       if player.is_me { <span class="muted">" (you)"</span> }
       <small class="player-note">{note}</small>
     </div>
+  </div>
+}
+
+view RemoveButton(tale: ShownTale, player: Player) {
+  <button
+    class="ghost icon"
+    aria-label="Remove {player.name}"
+    on.click={
+      detail = "They'll lose their turn, and will need a new link to come back."
+      question = "Remove {player.name}?"
+      if await dialog.confirm(question, detail: detail, accept: "Remove", is_destructive: true) {
+        await Server.line.remove(tale.id, player.id)
+      }
+    }
+  >
+    <Icon name={icons.x}/>
+  </button>
+}
+
+view LeaveButton(tale: ShownTale) {
+  <div>
+    <button
+      class="ghost small"
+      on.click={
+        detail = "You'll give up your turn, and won't see how it comes out."
+        question = "Leave {tale.title}?"
+        if await dialog.confirm(question, detail: detail, accept: "Leave", is_destructive: true) {
+          await Server.line.leave(tale.id)
+          router.replace("/")
+        }
+      }
+    >
+      "Leave this tale"
+    </button>
   </div>
 }

@@ -1,0 +1,73 @@
+import test_tabs { css, wait }
+import server/scenarios { becomes_true }
+import ./helpers { code_of, gathered, id_of, line_of }
+import ./invitations
+import ./main { play }
+import ./tales
+
+test "the host puts the line in order, and the friends see it" with scenarios, test_tabs {
+  play(() => {
+    party = gathered()
+    (host, friend) = (party.ann.open_tab(party.address()), party.bo.open_tab(party.address()))
+    host.press_in("Move di", "enter")
+    for key in ["arrowup", "arrowup", "enter"] { host.press(key) }
+    expect host.texts(css(".player-name")) == ["ann", "di", "bo", "cy"]
+    expect becomes_true(2s, () => friend.texts(css(".player-name")) == ["ann", "di", "bo", "cy"])
+    expect friend.texts(css(".player-note"))
+      == ["Wrote the opening", "1st in line", "2nd in line", "3rd in line"]
+    expect not friend.is_visible("Move di") and not friend.is_visible("Remove di")
+  })
+}
+
+test "a friend can't move or remove anyone" with scenarios {
+  play(() => {
+    party = gathered()
+    (bo_id, cy_id) = (id_of(party, "bo"), id_of(party, "cy"))
+    expect party.cy.send(Server.line.move(party.id, cy_id, bo_id)) fails e and e.kind is :forbidden
+    expect party.cy.send(Server.line.remove(party.id, bo_id)) fails e and e.kind is :forbidden
+    expect line_of(party.ann, party.id) == ["bo", "cy", "di"]
+  })
+}
+
+test "a move is refused if either friend has left meanwhile" with scenarios {
+  play(() => {
+    party = gathered()
+    (bo_id, cy_id) = (id_of(party, "bo"), id_of(party, "cy"))
+    party.bo.send(Server.line.leave(party.id))
+    for (friend_id, before) in [(copy bo_id, copy cy_id), (cy_id, bo_id)] {
+      expect party.ann.send(Server.line.move(party.id, friend_id, before)) fails e
+        and e.message == "The line has changed. Have another look at it."
+    }
+
+    expect line_of(party.ann, party.id) == ["cy", "di"]
+  })
+}
+
+test "someone who is removed needs a new link to come back" with scenarios, test_tabs {
+  play(() => {
+    party = gathered()
+    (host, code) = (party.ann.open_tab(party.address()), code_of(party.ann, party.id))
+    host.click("Remove cy")
+    host.click("Remove")
+    expect host.texts(css(".player-name")) == ["ann", "bo", "di"]
+    expect party.cy.send(Server.tales.one(party.id)) fails e and e.kind is :not_found
+    expect party.cy.send(Server.invitations.accept(code)) fails e
+      and e.message == "The host has taken you out of this tale."
+
+    party.ann.send(Server.invitations.replace_link(party.id))
+    _ = party.cy.send(Server.invitations.accept(code_of(party.ann, party.id)))
+    expect line_of(party.ann, party.id) == ["bo", "di", "cy"]
+  })
+}
+
+test "a friend can leave, but the host can't" with scenarios, test_tabs {
+  play(() => {
+    party = gathered()
+    tab = party.bo.open_tab(party.address())
+    tab.click("Leave this tale")
+    tab.click("Leave")
+    expect tab.address() == "/" and tab.is_visible("No bones yet")
+    expect party.ann.send(Server.line.leave(party.id)) fails e and e.kind is :invalid
+    expect line_of(party.ann, party.id) == ["cy", "di"]
+  })
+}
