@@ -9,10 +9,14 @@
   --radius: 0.75rem;
   --background: light-dark(#faf6ee, #17131d);
   --card: light-dark(#fffdf8, #211b2a);
+  --night: #251a36;
+  --ivory: #f4ead3;
+  --gold: #f0bf5a;
 }
 
 main { width: 100%; max-width: 68rem; margin-inline: auto }
 h1 { font-size: clamp(1.9rem, 5vw, 2.6rem); overflow-wrap: anywhere }
+h2, h3 { font-family: var(--font-story); letter-spacing: 0 }
 h2 { font-size: 1.45rem }
 h3 { font-size: 1.25rem }
 .brand { font-family: var(--font-story); font-size: 1.15rem }
@@ -22,6 +26,14 @@ h3 { font-size: 1.25rem }
 
 @media (width >= 56rem) {
   .with-sidebar { grid-template-columns: minmax(0, 1fr) 23rem }
+}
+
+/* Bones are drawn on this. It goes with the look's class `dark`. */
+.plate {
+  padding: clamp(1rem, 3vw, 2rem);
+  border-radius: calc(var(--radius) * 1.6);
+  background: radial-gradient(120% 90% at 20% 0, #382653, var(--night));
+  color: var(--ivory);
 }
 
 .eyebrow {

@@ -3,7 +3,7 @@
 import calls
 import server/backend { User }
 import server/private_rows
-import ./state { State, Version }
+import ./state { Heap, State, Version }
 import ./tale { Tale }
 
 // The tales that the user is in, with their ids, newest first.
@@ -41,4 +41,22 @@ pub fn own_version(db: State, user: User, id: Str) -> Version? {
 
   stored = try db.versions.get((id, user.id))
   stored.read(private_rows.read_as(user.id))
+}
+
+pub fn has_turn(user: User, saved: Tale) -> Bool { saved.holder() == user.id }
+
+pub fn tale_on_turn(db: State, user: User, id: Str) -> Tale {
+  found = tale(db, user, id)
+  if not has_turn(user, found) { fail calls.forbidden("It isn't your turn.") }
+  found
+}
+
+pub fn heap(db: State, user: User, id: Str) -> Heap {
+  claim if succeeds {
+    db.tales.row(id) is some(saved) and saved.holder() == user.id
+  }
+
+  _ = tale_on_turn(db, user, id)
+  stored = db.heaps.get(id) else panic("starting a relay scatters its bones")
+  stored.read(private_rows.read_as(id)) else panic("a heap belongs to its tale")
 }

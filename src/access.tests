@@ -6,6 +6,7 @@ import ./invitations
 import ./line
 import ./main { play }
 import ./tales
+import ./turns
 
 // This fails if a user can see or change what's another's. It finds each export by itself.
 test "each route keeps users apart" with scenarios {
@@ -29,5 +30,13 @@ fn set_up_users(name: Str) -> Customer {
 
   ids = host.send(Server.tales.one(id)).waiting.map(player => player.id)
   host.send(Server.line.move(id, ids[0], ids[1]))
+
+  running = begin(host)
+  for friend in friends {
+    _ = friend.send(Server.invitations.accept(code_of(host, running)))
+  }
+
+  host.send(Server.turns.start(running))
+  _ = friends[0].send(Server.turns.loose_bones(running))
   Customer { people: [host] + friends, refused: [(signed_out, "/_calls/account/my_name")] }
 }

@@ -1,6 +1,7 @@
 // The sentences of a tale. No two are alike, so a sentence needs no id. That matters, since an id
 // could give away who wrote it, or when.
 import calls
+import random
 import unicode
 import ../share/writing { Sentence }
 
@@ -32,4 +33,24 @@ fn tidied(typed: Str) -> Text {
   }
 
   line.words().list().join(" ")
+}
+
+// Whether `version` can be read straight off the heap, from start to finish.
+pub fn spells_out(heap: [Sentence], version: [Sentence]) -> Bool {
+  for at in 0..=heap.size {
+    if heap[at..].starts_with(version) { return true }
+  }
+
+  false
+}
+
+// Shuffles the sentences, and again for as long as they spell out one of the `earlier` versions.
+// At most one order in six does, so it seldom takes long.
+pub fn scattered(sentences: [Sentence], earlier: [List<Sentence>], seed: u64) -> List<Sentence> {
+  // Sorting forgets their order, so even someone who knew the seed couldn't undo the shuffle.
+  var heap = sentences.sorted(), rng = random.new(seed)
+  loop {
+    rng.shuffle(edit heap)
+    if not earlier.any(version => spells_out(heap, version)) { return heap }
+  }
 }

@@ -17,3 +17,24 @@ test "a sentence may have 200 characters, and no more" {
   expect new_sentence("é".repeat(200), [], "sentence").char_count() == 200
   expect new_sentence("é".repeat(201), [], "sentence") fails e and e.kind is :invalid
 }
+
+test "a heap spells out a version that runs unbroken anywhere in it" {
+  version: List<Sentence> = ["a", "b", "c"]
+  expect spells_out(["a", "b", "c", "d"], version) and spells_out(["d", "a", "b", "c"], version)
+  expect not spells_out(["a", "b", "d", "c"], version) and not spells_out(["c", "b", "a"], version)
+}
+
+test "three bones fall about as often in each order but the host's" {
+  opening: List<Sentence> = ["b", "c", "a"]
+  var tally = Map<Text, Int>()
+  for seed in 0..1000 {
+    tally.get_or_insert(scattered(opening, [opening], u64(seed)).join(""), 0) += 1
+  }
+
+  expect tally.keys().sorted() == ["abc", "acb", "bac", "cab", "cba"]
+  expect tally.all((_, count) => 160 <= count <= 240)
+}
+
+test "a shuffle doesn't depend on the order that the sentences came in" (seed: u64) {
+  expect scattered(["a", "b", "c", "d"], [], seed) == scattered(["c", "a", "d", "b"], [], seed)
+}

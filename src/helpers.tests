@@ -4,6 +4,7 @@ import ./account { joined }
 import ./invitations
 import ./openings { Opening }
 import ./tales
+import ./turns
 
 pub const opening = Opening { title: "The Well", first: "Owl.", second: "Bell.", third: "Key." }
 
@@ -14,9 +15,11 @@ pub fn code_of(host: TestClient, id: Text) -> Text {
   host.send(Server.tales.one(id)).code else panic("the host is shown the code")
 }
 
-// The names of those who are still to write, in order.
+// The names of those who are still to write, in order, with a star by the one whose turn it is.
 pub fn line_of(member: TestClient, id: Text) -> List<Text> {
-  member.send(Server.tales.one(id)).waiting.map(player => player.name)
+  tale = member.send(Server.tales.one(id))
+  rest = tale.waiting.map(player => player.name)
+  if tale.holder is some(holder) { ["{holder.name}*"] + rest } else { rest }
 }
 
 // Ann's tale, with her three friends in line.
@@ -34,8 +37,16 @@ pub fn gathered() -> Party {
   Party { id, ann, bo, cy, di }
 }
 
+// The same, once it's Bo's turn.
+pub fn started() -> Party {
+  party = gathered()
+  party.ann.send(Server.turns.start(party.id))
+  party
+}
+
 // The account id of a friend who is still to write.
 pub fn id_of(party: Party, name: Str) -> Text {
-  waiting = party.ann.send(Server.tales.one(party.id)).waiting
-  waiting.first_where(player => player.name == name)?.id else panic("they aren't in line")
+  tale = party.ann.send(Server.tales.one(party.id))
+  if tale.holder is some(holder) and holder.name == name { return holder.id }
+  tale.waiting.first_where(player => player.name == name)?.id else panic("they aren't in line")
 }

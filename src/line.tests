@@ -1,6 +1,6 @@
 import test_tabs { css, wait }
 import server/scenarios { becomes_true }
-import ./helpers { code_of, gathered, id_of, line_of }
+import ./helpers { code_of, gathered, id_of, line_of, started }
 import ./invitations
 import ./main { play }
 import ./tales
@@ -69,5 +69,26 @@ test "a friend can leave, but the host can't" with scenarios, test_tabs {
     expect tab.address() == "/" and tab.is_visible("No bones yet")
     expect party.ann.send(Server.line.leave(party.id)) fails e and e.kind is :invalid
     expect line_of(party.ann, party.id) == ["cy", "di"]
+  })
+}
+
+test "once it's running, the host can reorder all but the one who is writing" with scenarios {
+  play(() => {
+    party = started()
+    (bo_id, cy_id, di_id) = (id_of(party, "bo"), id_of(party, "cy"), id_of(party, "di"))
+    expect party.ann.send(Server.line.move(party.id, di_id, bo_id)) fails e and e.kind is :invalid
+    expect party.ann.send(Server.line.move(party.id, bo_id, none)) fails e and e.kind is :invalid
+    party.ann.send(Server.line.move(party.id, cy_id, none))
+    expect line_of(party.ann, party.id) == ["bo*", "di", "cy"]
+  })
+}
+
+test "if everyone leaves before anyone has written, the host gathers again" with scenarios {
+  play(() => {
+    party = started()
+    party.bo.send(Server.line.leave(party.id))
+    expect line_of(party.ann, party.id) == ["cy*", "di"]
+    for friend in [copy party.di, copy party.cy] { friend.send(Server.line.leave(party.id)) }
+    expect party.ann.send(Server.tales.one(party.id)).stage is :gathering
   })
 }

@@ -15,9 +15,10 @@ import server/saved_state
 import ./access
 import ./routes
 import ./state { database }
+import ./turns
 
-// Only these functions can look inside a saved version.
-claim never uses private_rows.read_as except [access.own_version]
+// Only these functions can look inside a saved version or heap. `scatter` returns nothing.
+claim never uses private_rows.read_as except [access.own_version, access.heap, turns.scatter]
 
 fn main() {
   system.private_file_modes()  // so that this machine's other users can't read what it saves

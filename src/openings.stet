@@ -13,7 +13,7 @@ pub data Opening { title: Title, first: Sentence, second: Sentence, third: Sente
 // Returns the new tale's id.
 export mutation create(user: User, edit db: State, edit tx: Tx, opening: Opening) -> Text {
   (id, code) = (tx.new_id(), tx.new_id())
-  db.tales.insert(id, Tale { title: opening.title, host_id: user.id, code })
+  db.tales.insert(id, Tale { title: opening.title, host_id: user.id, code, since: tx.now })
   db.versions.insert((id, user.id), Private(user.id, as_version(opening)))
   id
 }
@@ -29,6 +29,7 @@ export mutation rewrite(user: User, edit db: State, id: Text, change: Edit<Openi
 
 fn saved_opening(db: State, user: User, id: Str) -> Opening {
   tale = access.hosted_tale(db, user, id)
+  tale.check_is_gathering()
   version = access.own_version(db, user, id) else panic("a tale is saved with its opening")
   [first, second, third] = version.sentences else panic("an opening has three sentences")
   Opening { title: tale.title, first, second, third }

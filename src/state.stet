@@ -14,6 +14,9 @@ pub type UserName = Text
 // One writer's arrangement of a tale.
 pub data Version { sentences: List<Sentence> } where bones.are_distinct(sentences)
 
+// The sentences of a tale's latest version, in the order that they fell.
+pub data Heap { bones: List<Sentence> }
+
 pub data TaleIndexes { person: store.Index<Text>, code: store.Index<Text> }
 
 pub TaleIndexes is store.Indexes<Text, Tale> {
@@ -30,6 +33,9 @@ pub type State {
 
   // By tale and writer, who is the row's owner.
   pub versions: store.Table<(Text, Text), Private<Version>> = store.Table(),
+
+  // By tale, which is the row's owner. It's kept so that a reload doesn't shuffle the bones again.
+  pub heaps: store.Table<Text, Private<Heap>> = store.Table(),
 }
 
 pub State is store.Tables
@@ -47,7 +53,7 @@ pub State is saved_state.Stored {
 
   // This runs after every change, whatever made it. If a rule is broken, nothing is saved.
   fn rules(before: State, after: State, edit tx: saved_state.Tx) {
-    State { names, tales, versions } = after
+    State { names, tales, versions, heaps: _ } = after
 
     only_own_name = names.all_changes(before.names, (id, _, _) => id == tx.user_id)
     tx.guard_rule("nobody sets someone else's name", only_own_name)

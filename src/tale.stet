@@ -4,12 +4,19 @@ import calls
 import ../share/writing { Title, max_friends }
 import ./bones
 
+pub type Stage = gathering | running | ended
+
 pub data Tale {
   title: Title,
   host_id: Text,
 
   // This is in the invitation link, and only the host is shown it.
   code: Text,
+
+  stage: Stage = :gathering,
+
+  // When the stage began, or while it's running, when the bones last changed hands.
+  since: Moment = Moment.epoch(),
 
   // The friends who haven't written, in the order of play.
   waiting: List<Text> = [],
@@ -19,8 +26,18 @@ pub data Tale {
 }
   // Nobody is in it twice, so nobody can have two turns.
   where bones.are_distinct([host_id] + waiting)
+    // The relay is never stuck with nobody to write.
+    and (stage is not :running or not waiting.is_empty())
 
 pub fn Tale.people(self) -> List<Text> { [@host_id] + @waiting }
+
+// Those who have written a version, in the order that they did.
+pub fn Tale.writers(self) -> List<Text> { [@host_id] }
+
+// Whose turn it is.
+pub fn Tale.holder(self) -> Text? {
+  if @stage is :running { @waiting.first() } else { none }
+}
 
 // ## Joining and leaving
 
@@ -43,7 +60,8 @@ pub fn Tale.left_by(self, friend_id: Str) -> Tale {
     fail calls.invalid("Only someone who is in line can leave it.")
   }
 
-  Tale { ..self, waiting: without(@waiting, friend_id) }
+  waiting = without(@waiting, friend_id)
+  Tale { ..self, waiting, stage: if waiting.is_empty() { :gathering } else { @stage } }
 }
 
 pub fn Tale.with_removed(self, friend_id: Str) -> Tale {
@@ -54,11 +72,25 @@ pub fn Tale.with_removed(self, friend_id: Str) -> Tale {
 // ## The order of play
 
 pub fn Tale.with_moved(self, friend_id: Str, before: Text?) -> Tale {
-  if not @waiting.has(friend_id) { fail line_has_changed() }
+  // A slip of the host's hand mustn't take the bones from someone who is writing.
+  is_in_the_way = @holder() is some(holder) and (holder == friend_id or holder == before)
+  if is_in_the_way or not @waiting.has(friend_id) { fail line_has_changed() }
   var waiting = without(@waiting, friend_id)
   at = if before is some(id) { waiting.find(id) else fail line_has_changed() } else { waiting.size }
   waiting.insert(at, friend_id)
   Tale { ..self, waiting }
+}
+
+// ## The relay
+
+pub fn Tale.check_is_gathering(self) {
+  if @stage is not :gathering { fail calls.invalid("The relay has already started.") }
+}
+
+pub fn Tale.started(self) -> Tale {
+  @check_is_gathering()
+  if @waiting.is_empty() { fail calls.invalid("At least one friend has to join first.") }
+  Tale { ..self, stage: :running }
 }
 
 pub fn without(ids: [Text], unwanted: Str) -> List<Text> { ids.filter(id => id != unwanted) }

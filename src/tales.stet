@@ -3,6 +3,7 @@ import server/backend { User }
 import ./access
 import ./account
 import ./state { State }
+import ./tale { Stage }
 
 pub data ListedTale { key id: Text, title: Text, host: Text }
 
@@ -11,8 +12,12 @@ pub data Player { key id: Text, name: Text, is_me: Bool }
 pub data ShownTale {
   id: Text,
   title: Text,
+  stage: Stage,
+  since: Moment,
   host: Player,
-  waiting: List<Player>,
+  holder: Player?,        // whose turn it is
+  waiting: List<Player>,  // the rest of those who haven't written
+  bone_count: Int,
   code: Text?,             // Only the host gets this.
   my_version: List<Text>,  // This is empty until they've written one.
 }
@@ -30,8 +35,12 @@ export query one(user: User, db: State, id: Text) -> ShownTale {
   ShownTale {
     id,
     title: tale.title,
+    stage: tale.stage,
+    since: tale.since,
     host: player(db, user, tale.host_id),
-    waiting: tale.waiting.map(it => player(db, user, it)),
+    holder: tale.holder().map(it => player(db, user, it)),
+    waiting: tale.waiting.filter(it => it != tale.holder()).map(it => player(db, user, it)),
+    bone_count: tale.writers().size + 2,
     code: access.invitation_code(user, tale),
     my_version: access.own_version(db, user, id)?.sentences else [],
   }

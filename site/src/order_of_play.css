@@ -4,3 +4,12 @@
 .player-name { font-weight: 600 }
 .player-note { display: block; color: var(--muted-foreground) }
 .hint { font-size: 0.9rem }
+
+.holder {
+  display: flex;
+  align-items: center;
+  margin-inline: -0.5rem;
+  padding: 0.5rem;
+  border-radius: var(--radius);
+  background: color-mix(in oklab, var(--primary) 14%, transparent);
+}

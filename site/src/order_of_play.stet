@@ -13,9 +13,17 @@ pub view OrderOfPlay(tale: ShownTale) {
     <h2>"Order of play"</h2>
     <ul class="players">
       <li><PlayerRow player={tale.host} note="Wrote the opening"/></li>
+      if tale.holder is some(holder) {
+        <li class="holder">
+          <PlayerRow player={holder} note="Has the bones"/>
+          if tale.host.is_me { <RemoveButton tale={tale} player={holder}/> }
+        </li>
+      }
     </ul>
     if tale.waiting.is_empty() {
-      <p class="muted">"Friends will line up here as they join."</p>
+      if tale.stage is :gathering {
+        <p class="muted">"Friends will line up here as they join."</p>
+      }
     } else if tale.host.is_me {
       <MovableLine tale={tale}/>
     } else {
@@ -25,7 +33,9 @@ pub view OrderOfPlay(tale: ShownTale) {
         }
       </ul>
     }
-    if tale.waiting.any(player => player.is_me) { <LeaveButton tale={tale}/> }
+    if tale.holder?.is_me == true or tale.waiting.any(player => player.is_me) {
+      <LeaveButton tale={tale}/>
+    }
   </section>
 }
 

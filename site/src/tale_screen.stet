@@ -4,6 +4,7 @@ import ../../src/tales { ShownTale }
 import ./invitation { InvitationLink }
 import ./layout { Shell }
 import ./order_of_play { OrderOfPlay }
+import ./progress { Progress }
 
 view TaleScreen(id: Text) at "/tales/{id}" in Shell {
   live tale = await Server.tales.one(id)
@@ -15,6 +16,7 @@ view TaleScreen(id: Text) at "/tales/{id}" in Shell {
   </hgroup>
   <div class="with-sidebar">
     <div class="stack">
+      <Progress tale={@tale}/>
       if @tale.code is some(code) { <InvitationLink tale_id={id} code={code}/> }
       if not @tale.my_version.is_empty() { <OwnVersion tale={@tale}/> }
     </div>
@@ -26,9 +28,11 @@ view OwnVersion(tale: ShownTale) {
   <section class="card stack">
     <div class="row">
       <h2>"Your opening"</h2>
-      <a class="button ghost small end" href="/tales/{tale.id}/opening">
-        <Icon name={icons.pencil}/>"Edit"
-      </a>
+      if tale.stage is :gathering {
+        <a class="button ghost small end" href="/tales/{tale.id}/opening">
+          <Icon name={icons.pencil}/>"Edit"
+        </a>
+      }
     </div>
     <p class="story own-version">{tale.my_version.join(" ")}</p>
     <p class="muted with-icon">
