@@ -47,6 +47,8 @@ pub fn has_turn(user: User, saved: Tale) -> Bool { saved.holder() == user.id }
 
 pub fn tale_on_turn(db: State, user: User, id: Str) -> Tale {
   found = tale(db, user, id)
+  if found.retellers.has(user.id) { fail calls.forbidden("You've already had your turn.") }
+  if found.stage is :ended { fail calls.forbidden("This relay has ended.") }
   if not has_turn(user, found) { fail calls.forbidden("It isn't your turn.") }
   found
 }

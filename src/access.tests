@@ -1,7 +1,7 @@
 import server/access_test { Customer }
 import server/scenarios
 import ./account { joined }
-import ./helpers { begin, code_of }
+import ./helpers { begin, code_of, retell }
 import ./invitations
 import ./line
 import ./main { play }
@@ -37,6 +37,7 @@ fn set_up_users(name: Str) -> Customer {
   }
 
   host.send(Server.turns.start(running))
-  _ = friends[0].send(Server.turns.loose_bones(running))
+  retell(friends[0], running, "Key. *By-{name}. Owl. Bell.")
+  _ = friends[1].send(Server.turns.loose_bones(running))
   Customer { people: [host] + friends, refused: [(signed_out, "/_calls/account/my_name")] }
 }

@@ -35,6 +35,26 @@ fn tidied(typed: Str) -> Text {
   line.words().list().join(" ")
 }
 
+// Whether `version` uses every sentence of `earlier` exactly once, and has one more.
+pub fn is_retelling(version: [Sentence], earlier: [Sentence]) -> Bool {
+  version.size == earlier.size + 1
+    and earlier.all(sentence => version.count(other => other == sentence) == 1)
+}
+
+// The version that a writer has made, by putting the `earlier` sentences in `order`, and their own
+// at `place`.
+pub fn retold(earlier: [Sentence], order: [Sentence], place: Int, typed: Str) -> List<Sentence> {
+  sentence = new_sentence(typed, earlier, "sentence")
+  if not (0 <= place <= order.size) { fail calls.invalid("Your sentence has to go in the tale.") }
+  var version = order.list()
+  version.insert(place, sentence)
+  if not is_retelling(version, earlier) {
+    fail calls.invalid("Use every bone exactly once. If you have, reload to see the latest heap.")
+  }
+
+  version
+}
+
 // Whether `version` can be read straight off the heap, from start to finish.
 pub fn spells_out(heap: [Sentence], version: [Sentence]) -> Bool {
   for at in 0..=heap.size {

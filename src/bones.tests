@@ -38,3 +38,16 @@ test "three bones fall about as often in each order but the host's" {
 test "a shuffle doesn't depend on the order that the sentences came in" (seed: u64) {
   expect scattered(["a", "b", "c", "d"], [], seed) == scattered(["c", "a", "d", "b"], [], seed)
 }
+
+test "the new sentence can go first, last or between any two" {
+  retellings = [0, 1, 2, 3].map(place => retold(["a", "b", "c"], ["c", "a", "b"], place, "x"))
+  expect retellings.map(version => version.join("")) == ["xcab", "cxab", "caxb", "cabx"]
+  expect retold(["a", "b", "c"], ["c", "a", "b"], each(-1, 4), "x") fails e and e.kind is :invalid
+}
+
+test "a retelling is accepted just when its order has each bone once" (picks: List<u8>) {
+  pool: List<Sentence> = ["a", "b", "c", "x", "z"]
+  order = picks.first_items(each(2, 3, 4)).map(pick => copy pool[pick % 5])
+  is_accepted = not (retold(["a", "b", "c"], order, 0, "x") fails _)
+  expect is_accepted == (order.sorted() == ["a", "b", "c"])
+}

@@ -1,5 +1,7 @@
 // What the scenes share: one tale, whose sentences are short enough to follow by eye.
+import calls
 import server/scenarios { TestClient }
+import ../share/writing { Sentence }
 import ./account { joined }
 import ./invitations
 import ./openings { Opening }
@@ -42,6 +44,16 @@ pub fn started() -> Party {
   party = gathered()
   party.ann.send(Server.turns.start(party.id))
   party
+}
+
+// Hands in a version that's written as "Bell. *Crow. Owl. Key.", with a star on the new sentence.
+pub fn retell(writer: TestClient, id: Text, version: Str) { writer.send(retelling(id, version)) }
+
+pub fn retelling(id: Text, version: Str) -> calls.ExportCall<()> {
+  var order = version.words().list().map(word => Sentence.of(word) else panic("it's short"))
+  place = order.find_where(word => word.starts_with("*")) else panic("one has a star")
+  sentence = Sentence.of(order.remove(place)[1..]) else panic("it's short")
+  Server.turns.retell(id, order, place, sentence)
 }
 
 // The account id of a friend who is still to write.

@@ -17,8 +17,14 @@ import ./routes
 import ./state { database }
 import ./turns
 
-// Only these functions can look inside a saved version or heap. `scatter` returns nothing.
-claim never uses private_rows.read_as except [access.own_version, access.heap, turns.scatter]
+// Only these functions can look inside a saved version or heap. The two in turns.stet return
+// nothing.
+claim never uses private_rows.read_as except [
+  access.own_version,
+  access.heap,
+  turns.start,
+  turns.retell,
+]
 
 fn main() {
   system.private_file_modes()  // so that this machine's other users can't read what it saves

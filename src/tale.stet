@@ -18,6 +18,9 @@ pub data Tale {
   // When the stage began, or while it's running, when the bones last changed hands.
   since: Moment = Moment.epoch(),
 
+  // The friends who have written, in the order that they did.
+  retellers: List<Text> = [],
+
   // The friends who haven't written, in the order of play.
   waiting: List<Text> = [],
 
@@ -25,14 +28,16 @@ pub data Tale {
   barred: List<Text> = [],
 }
   // Nobody is in it twice, so nobody can have two turns.
-  where bones.are_distinct([host_id] + waiting)
+  where bones.are_distinct([host_id] + retellers + waiting)
     // The relay is never stuck with nobody to write.
     and (stage is not :running or not waiting.is_empty())
 
-pub fn Tale.people(self) -> List<Text> { [@host_id] + @waiting }
+pub fn Tale.people(self) -> List<Text> { [@host_id] + @retellers + @waiting }
 
 // Those who have written a version, in the order that they did.
-pub fn Tale.writers(self) -> List<Text> { [@host_id] }
+pub fn Tale.writers(self) -> List<Text> { [@host_id] + @retellers }
+
+pub fn Tale.latest_writer(self) -> Text { @retellers.last() else @host_id }
 
 // Whose turn it is.
 pub fn Tale.holder(self) -> Text? {
@@ -43,8 +48,9 @@ pub fn Tale.holder(self) -> Text? {
 
 // Returns why someone who has the link can't join, or none if they can.
 pub fn Tale.join_refusal(self, person_id: Str) -> Str? {
+  if @stage is :ended { return "This relay has already ended." }
   if @barred.has(person_id) { return "The host has taken you out of this tale." }
-  if @waiting.size >= max_friends { return "This tale is full." }
+  if @retellers.size + @waiting.size >= max_friends { return "This tale is full." }
   none
 }
 
@@ -61,7 +67,10 @@ pub fn Tale.left_by(self, friend_id: Str) -> Tale {
   }
 
   waiting = without(@waiting, friend_id)
-  Tale { ..self, waiting, stage: if waiting.is_empty() { :gathering } else { @stage } }
+  if not waiting.is_empty() { return Tale { ..self, waiting } }
+
+  // There's no turn left to wait for.
+  Tale { ..self, waiting, stage: if @retellers.is_empty() { :gathering } else { :ended } }
 }
 
 pub fn Tale.with_removed(self, friend_id: Str) -> Tale {
@@ -91,6 +100,15 @@ pub fn Tale.started(self) -> Tale {
   @check_is_gathering()
   if @waiting.is_empty() { fail calls.invalid("At least one friend has to join first.") }
   Tale { ..self, stage: :running }
+}
+
+// The tale once the friend who has the bones has handed in their version.
+pub fn Tale.after_turn(self) -> Tale {
+  require @stage is :running
+
+  waiting = @waiting[1..].list()
+  stage: Stage = if waiting.is_empty() { :ended } else { :running }
+  Tale { ..self, stage, retellers: @retellers + [@waiting[0]], waiting }
 }
 
 pub fn without(ids: [Text], unwanted: Str) -> List<Text> { ids.filter(id => id != unwanted) }

@@ -15,6 +15,7 @@ pub data ShownTale {
   stage: Stage,
   since: Moment,
   host: Player,
+  retellers: List<Player>,
   holder: Player?,        // whose turn it is
   waiting: List<Player>,  // the rest of those who haven't written
   bone_count: Int,
@@ -38,6 +39,7 @@ export query one(user: User, db: State, id: Text) -> ShownTale {
     stage: tale.stage,
     since: tale.since,
     host: player(db, user, tale.host_id),
+    retellers: tale.retellers.map(it => player(db, user, it)),
     holder: tale.holder().map(it => player(db, user, it)),
     waiting: tale.waiting.filter(it => it != tale.holder()).map(it => player(db, user, it)),
     bone_count: tale.writers().size + 2,

@@ -2,9 +2,10 @@
 import codec
 import server/backend { Tx, User }
 import server/private_rows { Private }
+import ../share/writing { Sentence }
 import ./access
 import ./bones
-import ./state { Heap, State }
+import ./state { Heap, State, Version }
 import ./tale { Tale }
 
 export mutation start(user: User, edit db: State, edit tx: Tx, id: Text) {
@@ -18,6 +19,26 @@ export query loose_bones(user: User, db: State, id: Text) -> List<Text> {
   access.heap(db, user, id).bones
 }
 
+// Hands in a version. `order` has the bones as the writer has arranged them, and `place` is how
+// many of them come before the new sentence.
+export mutation retell(
+  user: User,
+  edit db: State,
+  edit tx: Tx,
+  id: Text,
+  order: List<Sentence>,
+  place: Int,
+  sentence: Sentence,
+) {
+  tale = access.tale_on_turn(db, user, id)
+  earlier = sentences_by(db, id, tale.latest_writer())
+  version = Version { sentences: bones.retold(earlier, order, place, sentence) }
+  db.versions.insert((id, user.id), Private(user.id, version))
+  next = tale.after_turn()
+  scatter(edit db, edit tx, id, next)
+  hand_on(edit db, edit tx, id, next)
+}
+
 // Saves a change to a tale that may have given someone else the turn, or changed the stage.
 pub fn hand_on(edit db: State, edit tx: Tx, id: Str, tale: Tale) {
   is_same_turn = db.tales.get(id) is some(earlier)
@@ -27,16 +48,17 @@ pub fn hand_on(edit db: State, edit tx: Tx, id: Str, tale: Tale) {
 }
 
 // Throws the latest version's sentences into a new heap.
-pub fn scatter(edit db: State, edit tx: Tx, id: Str, tale: Tale) {
-  versions = tale.writers().map(writer_id => {
-    stored = db.versions.get((id, writer_id)) else panic("each writer has a version")
-    stored.read(private_rows.read_as(writer_id))?.sentences else panic("it's theirs")
-  })
+fn scatter(edit db: State, edit tx: Tx, id: Str, tale: Tale) {
+  earlier = tale.writers().map(writer_id => sentences_by(db, id, writer_id))
+  latest = sentences_by(db, id, tale.latest_writer())
+  heap = Heap { bones: bones.scattered(latest, earlier, new_seed(edit tx)) }
+  db.heaps.put(id, Private(id, heap))
+}
 
-  latest = versions.last() else panic("the host has written one")
-  db.heaps.put(id, Private(id, Heap {
-    bones: bones.scattered(latest, versions, new_seed(edit tx)),
-  }))
+// This tests nobody's right to read, so main.stet only lets `start` and `retell` reach it.
+fn sentences_by(db: State, id: Str, writer_id: Str) -> List<Sentence> {
+  stored = db.versions.get((id, writer_id)) else panic("each writer has a version")
+  stored.read(private_rows.read_as(writer_id))?.sentences else panic("it's theirs")
 }
 
 // A change can't ask for a random number, but the end of a new id is one.

@@ -1,10 +1,14 @@
 import calls
+import tasks
 import test_tabs { css }
-import server/scenarios { becomes_true }
+import server/scenarios { becomes_true, power_loss }
 import ./account { joined }
-import ./helpers { begin, gathered, line_of, opening, started }
+import ./helpers { begin, code_of, gathered, id_of, line_of, opening, retell, retelling, started }
+import ./invitations
+import ./line
 import ./main { play }
 import ./openings
+import ./tales
 
 test "the host starts the relay, and everyone sees who has the bones" with scenarios, test_tabs {
   play(() => {
@@ -53,5 +57,118 @@ test "only the one whose turn it is gets the bones, in the same heap each time" 
     expect party.cy.send(asking) fails e and e.message == "It isn't your turn."
     expect party.ann.send(asking) fails e and e.message == "It isn't your turn."
     expect joined("eve").send(asking) fails e and e.kind is :not_found
+  })
+}
+
+test "the bones pass down the line, and the last turn ends the relay" with scenarios {
+  play(() => {
+    party = started()
+    retell(party.bo, party.id, "Key. *Crow. Owl. Bell.")
+    expect line_of(party.ann, party.id) == ["cy*", "di"]
+    expect party.cy.send(Server.turns.loose_bones(party.id)).sorted()
+      == ["Bell.", "Crow.", "Key.", "Owl."]
+    retell(party.cy, party.id, "*Fog. Owl. Bell. Crow. Key.")
+    expect party.ann.send(Server.tales.one(party.id)).stage is :running
+    retell(party.di, party.id, "Owl. Bell. Key. Crow. Fog. *Moon.")
+    expect party.ann.send(Server.tales.one(party.id)).stage is :ended
+    expect party.bo.send(Server.tales.one(party.id)).my_version.join(" ") == "Key. Crow. Owl. Bell."
+  })
+}
+
+test "a version that drops, repeats, rewords or adds a bone is refused" with scenarios {
+  play(() => {
+    party = started()
+    for version in [
+      "*Crow. Owl. Bell.",
+      "*Crow. Owl. Owl. Bell.",
+      "*Crow. Owl. Bell. Key. Owl.",
+      "*Crow. Owl. Bell. Lock.",
+      "*Crow. Owl. Bell. Key. Fog.",
+    ] {
+      expect retell(party.bo, party.id, version) fails e
+        and e.message.starts_with("Use every bone exactly once.")
+    }
+
+    expect retell(party.bo, party.id, "*Key. Owl. Bell. Key.") fails e
+      and e.message == "The tale already has that sentence. Write another."
+    expect line_of(party.ann, party.id) == ["bo*", "cy", "di"]
+  })
+}
+
+test "nobody writes out of turn, or twice" with scenarios {
+  play(() => {
+    party = started()
+    for writer in [copy party.ann, copy party.cy] {
+      expect retell(writer, party.id, "*Crow. Owl. Bell. Key.") fails e
+        and e.message == "It isn't your turn."
+    }
+
+    retell(party.bo, party.id, "*Crow. Owl. Bell. Key.")
+    _ = party.bo.send(Server.invitations.accept(code_of(party.ann, party.id)))
+    expect retell(party.bo, party.id, "*Fog. Crow. Owl. Bell. Key.") fails e
+      and e.message == "You've already had your turn."
+    expect party.bo.send(Server.line.leave(party.id)) fails e and e.kind is :invalid
+    expect line_of(party.ann, party.id) == ["cy*", "di"]
+  })
+}
+
+test "a latecomer joins the end of the line, until the relay ends" with scenarios {
+  play(() => {
+    party = started()
+    (eve, joining) = (joined("eve"), Server.invitations.accept(code_of(party.ann, party.id)))
+    retell(party.bo, party.id, "*Crow. Owl. Bell. Key.")
+    _ = eve.send(joining)
+    expect line_of(eve, party.id) == ["cy*", "di", "eve"]
+    for friend in [copy party.cy, copy party.di, copy eve] {
+      friend.send(Server.line.leave(party.id))
+    }
+
+    expect party.ann.send(Server.tales.one(party.id)).stage is :ended
+    expect eve.send(joining) fails e and e.message == "This relay has already ended."
+  })
+}
+
+test "of two versions that one writer sends at once, just one is kept" with scenarios {
+  play(() => {
+    party = started()
+    versions = ["*Crow. Owl. Bell. Key.", "Key. Bell. Owl. *Fog."]
+    statuses = simulate(only: [], () => {
+      tasks.map_index(2, i => party.bo.post_call(retelling(party.id, versions[i])).status())
+    })
+
+    expect statuses.sorted() == [200, 403]
+    kept = party.bo.send(Server.tales.one(party.id)).my_version.join(" ")
+    expect kept == versions[statuses.find(200) else 0].replace("*", "")
+    expect line_of(party.ann, party.id) == ["cy*", "di"]
+  })
+}
+
+test "a friend who is removed just as they hand in is either in or out" with scenarios {
+  play(() => {
+    party = started()
+    calls_at_once = [
+      party.bo.new_call(retelling(party.id, "*Crow. Owl. Bell. Key.")),
+      party.ann.new_call(Server.line.remove(party.id, id_of(party, "bo"))),
+    ]
+    worked =
+      simulate(only: [], () => tasks.map_index(2, i => calls_at_once[i].send().status() == 200))
+    expect worked[0] != worked[1]
+    expect party.cy.send(Server.turns.loose_bones(party.id)).has("Crow.") == worked[0]
+  })
+}
+
+test "whatever fails while a version is handed in, sending it again saves it once" with scenarios {
+  play(() => {
+    party = started()
+    bo = party.bo.with_header("idempotency-key", "k1")
+    simulate(() => _ = bo.post_call(retelling(party.id, "*Crow. Owl. Bell. Key.")))
+    retell(bo, party.id, "*Crow. Owl. Bell. Key.")
+    heap = party.cy.send(Server.turns.loose_bones(party.id))
+    expect heap.sorted() == ["Bell.", "Crow.", "Key.", "Owl."]
+
+    power_loss()
+    scenarios.start([])
+    expect party.cy.send(Server.turns.loose_bones(party.id)) == heap
+    expect line_of(party.ann, party.id) == ["cy*", "di"]
   })
 }

@@ -13,6 +13,9 @@ pub view OrderOfPlay(tale: ShownTale) {
     <h2>"Order of play"</h2>
     <ul class="players">
       <li><PlayerRow player={tale.host} note="Wrote the opening"/></li>
+      for at, player in tale.retellers {
+        <li><PlayerRow player={player} note="Added the {words.ordinal(at + 4)} bone"/></li>
+      }
       if tale.holder is some(holder) {
         <li class="holder">
           <PlayerRow player={holder} note="Has the bones"/>

@@ -27,7 +27,9 @@ view TaleScreen(id: Text) at "/tales/{id}" in Shell {
 view OwnVersion(tale: ShownTale) {
   <section class="card stack">
     <div class="row">
-      <h2>"Your opening"</h2>
+      <h2>
+        if tale.host.is_me { "Your opening" } else { "Your version" }
+      </h2>
       if tale.stage is :gathering {
         <a class="button ghost small end" href="/tales/{tale.id}/opening">
           <Icon name={icons.pencil}/>"Edit"
