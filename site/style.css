@@ -36,6 +36,8 @@ h3 { font-size: 1.25rem }
   color: var(--ivory);
 }
 
+.plate.dark { --primary: var(--gold); --primary-foreground: var(--night); --muted-foreground: #c3b6d4 }
+
 .eyebrow {
   color: var(--muted-foreground);
   font-size: 0.8rem;
@@ -47,6 +49,7 @@ h3 { font-size: 1.25rem }
 .with-icon { display: flex; gap: 0.4rem; align-items: center; font-size: 0.9rem }
 .with-icon svg { flex: none }
 .story { font: 1.2rem / 1.6 var(--font-story); overflow-wrap: anywhere }
+.story mark { padding-inline: 0.15em; border-radius: 0.2em; background: var(--gold); color: var(--night) }
 .sentence-field { min-height: 0; font: 1.15rem / 1.5 var(--font-story); resize: none }
 
 .sign-in { width: 100%; max-width: 24rem; margin-inline: auto }

@@ -53,12 +53,13 @@ pub fn tale_on_turn(db: State, user: User, id: Str) -> Tale {
   found
 }
 
-pub fn heap(db: State, user: User, id: Str) -> Heap {
-  claim if succeeds {
+// Returns none unless it's the user's turn.
+pub fn heap(db: State, user: User, id: Str) -> Heap? {
+  claim if result is not none {
     db.tales.row(id) is some(saved) and saved.holder() == user.id
   }
 
-  _ = tale_on_turn(db, user, id)
+  if not has_turn(user, try db.tales.get(id)) { return none }
   stored = db.heaps.get(id) else panic("starting a relay scatters its bones")
-  stored.read(private_rows.read_as(id)) else panic("a heap belongs to its tale")
+  stored.read(private_rows.read_as(id))
 }

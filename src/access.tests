@@ -38,6 +38,5 @@ fn set_up_users(name: Str) -> Customer {
 
   host.send(Server.turns.start(running))
   retell(friends[0], running, "Key. *By-{name}. Owl. Bell.")
-  _ = friends[1].send(Server.turns.loose_bones(running))
   Customer { people: [host] + friends, refused: [(signed_out, "/_calls/account/my_name")] }
 }

@@ -62,3 +62,7 @@ pub fn id_of(party: Party, name: Str) -> Text {
   if tale.holder is some(holder) and holder.name == name { return holder.id }
   tale.waiting.first_where(player => player.name == name)?.id else panic("they aren't in line")
 }
+
+pub fn heap_for(member: TestClient, id: Text) -> List<Text> {
+  member.send(Server.tales.one(id)).heap
+}

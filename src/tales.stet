@@ -21,6 +21,7 @@ pub data ShownTale {
   bone_count: Int,
   code: Text?,             // Only the host gets this.
   my_version: List<Text>,  // This is empty until they've written one.
+  heap: List<Text>,        // This is empty unless it's their turn.
 }
 
 export query mine(user: User, db: State) -> List<ListedTale> {
@@ -45,6 +46,7 @@ export query one(user: User, db: State, id: Text) -> ShownTale {
     bone_count: tale.writers().size + 2,
     code: access.invitation_code(user, tale),
     my_version: access.own_version(db, user, id)?.sentences else [],
+    heap: access.heap(db, user, id)?.bones else [],
   }
 }
 

@@ -14,11 +14,6 @@ export mutation start(user: User, edit db: State, edit tx: Tx, id: Text) {
   hand_on(edit db, edit tx, id, tale)
 }
 
-// Every sentence so far, shuffled, for the friend whose turn it is.
-export query loose_bones(user: User, db: State, id: Text) -> List<Text> {
-  access.heap(db, user, id).bones
-}
-
 // Hands in a version. `order` has the bones as the writer has arranged them, and `place` is how
 // many of them come before the new sentence.
 export mutation retell(

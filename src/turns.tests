@@ -3,7 +3,9 @@ import tasks
 import test_tabs { css }
 import server/scenarios { becomes_true, power_loss }
 import ./account { joined }
-import ./helpers { begin, code_of, gathered, id_of, line_of, opening, retell, retelling, started }
+import ./helpers {
+  begin, code_of, gathered, heap_for, id_of, line_of, opening, retell, retelling, started,
+}
 import ./invitations
 import ./line
 import ./main { play }
@@ -48,15 +50,13 @@ test "the opening can't be rewritten once the relay has started" with scenarios 
 test "only the one whose turn it is gets the bones, in the same heap each time" with scenarios {
   play(() => {
     party = gathered()
-    asking = Server.turns.loose_bones(party.id)
-    expect party.bo.send(asking) fails e and e.kind is :forbidden
+    expect heap_for(party.bo, party.id).is_empty()
     party.ann.send(Server.turns.start(party.id))
-    heap = party.bo.send(asking)
+    heap = heap_for(party.bo, party.id)
     expect heap.sorted() == ["Bell.", "Key.", "Owl."] and heap != ["Owl.", "Bell.", "Key."]
-    for _ in 0..5 { expect party.bo.send(asking) == heap }
-    expect party.cy.send(asking) fails e and e.message == "It isn't your turn."
-    expect party.ann.send(asking) fails e and e.message == "It isn't your turn."
-    expect joined("eve").send(asking) fails e and e.kind is :not_found
+    for _ in 0..5 { expect heap_for(party.bo, party.id) == heap }
+    expect heap_for(party.cy, party.id).is_empty() and heap_for(party.ann, party.id).is_empty()
+    expect heap_for(joined("eve"), party.id) fails e and e.kind is :not_found
   })
 }
 
@@ -65,8 +65,7 @@ test "the bones pass down the line, and the last turn ends the relay" with scena
     party = started()
     retell(party.bo, party.id, "Key. *Crow. Owl. Bell.")
     expect line_of(party.ann, party.id) == ["cy*", "di"]
-    expect party.cy.send(Server.turns.loose_bones(party.id)).sorted()
-      == ["Bell.", "Crow.", "Key.", "Owl."]
+    expect heap_for(party.cy, party.id).sorted() == ["Bell.", "Crow.", "Key.", "Owl."]
     retell(party.cy, party.id, "*Fog. Owl. Bell. Crow. Key.")
     expect party.ann.send(Server.tales.one(party.id)).stage is :running
     retell(party.di, party.id, "Owl. Bell. Key. Crow. Fog. *Moon.")
@@ -153,7 +152,7 @@ test "a friend who is removed just as they hand in is either in or out" with sce
     worked =
       simulate(only: [], () => tasks.map_index(2, i => calls_at_once[i].send().status() == 200))
     expect worked[0] != worked[1]
-    expect party.cy.send(Server.turns.loose_bones(party.id)).has("Crow.") == worked[0]
+    expect heap_for(party.cy, party.id).has("Crow.") == worked[0]
   })
 }
 
@@ -163,12 +162,12 @@ test "whatever fails while a version is handed in, sending it again saves it onc
     bo = party.bo.with_header("idempotency-key", "k1")
     simulate(() => _ = bo.post_call(retelling(party.id, "*Crow. Owl. Bell. Key.")))
     retell(bo, party.id, "*Crow. Owl. Bell. Key.")
-    heap = party.cy.send(Server.turns.loose_bones(party.id))
+    heap = heap_for(party.cy, party.id)
     expect heap.sorted() == ["Bell.", "Crow.", "Key.", "Owl."]
 
     power_loss()
     scenarios.start([])
-    expect party.cy.send(Server.turns.loose_bones(party.id)) == heap
+    expect heap_for(party.cy, party.id) == heap
     expect line_of(party.ann, party.id) == ["cy*", "di"]
   })
 }

@@ -47,7 +47,7 @@ view Running(tale: ShownTale, holder: Player) {
     }
   </div>
   <p class="outlook">{outlook(tale)}</p>
-  <p class="muted">"They were handed over " <RelativeTime at={tale.since} is_past={true}/> "."</p>
+  <p class="muted">"This turn began " <RelativeTime at={tale.since} is_past={true}/> "."</p>
 }
 
 // What the viewer has to look forward to.

@@ -5,6 +5,7 @@ import ./invitation { InvitationLink }
 import ./layout { Shell }
 import ./order_of_play { OrderOfPlay }
 import ./progress { Progress }
+import ./workbench { Workbench }
 
 view TaleScreen(id: Text) at "/tales/{id}" in Shell {
   live tale = await Server.tales.one(id)
@@ -16,7 +17,7 @@ view TaleScreen(id: Text) at "/tales/{id}" in Shell {
   </hgroup>
   <div class="with-sidebar">
     <div class="stack">
-      <Progress tale={@tale}/>
+      if @tale.holder?.is_me == true { <Workbench tale={@tale}/> } else { <Progress tale={@tale}/> }
       if @tale.code is some(code) { <InvitationLink tale_id={id} code={code}/> }
       if not @tale.my_version.is_empty() { <OwnVersion tale={@tale}/> }
     </div>
