@@ -26,6 +26,11 @@ pub fn hosted_tale(db: State, user: User, id: Str) -> Tale {
   found
 }
 
+// A turn can be put off by the one whose turn it is, or by the host.
+pub fn tale_to_put_off(db: State, user: User, id: Str, friend_id: Str) -> Tale {
+  if friend_id == user.id { tale(db, user, id) } else { hosted_tale(db, user, id) }
+}
+
 // The tale that an invitation is to, with its id.
 pub fn invited_tale(db: State, code: Str) -> (Text, Tale) {
   db.tales.find(it => it.code, code)
@@ -48,7 +53,7 @@ pub fn has_turn(user: User, saved: Tale) -> Bool { saved.holder() == user.id }
 pub fn tale_on_turn(db: State, user: User, id: Str) -> Tale {
   found = tale(db, user, id)
   if found.retellers.has(user.id) { fail calls.forbidden("You've already had your turn.") }
-  if found.stage is :ended { fail calls.forbidden("This relay has ended.") }
+  found.check_has_not_ended()
   if not has_turn(user, found) { fail calls.forbidden("It isn't your turn.") }
   found
 }

@@ -1,6 +1,7 @@
 import server/access_test { Customer }
-import server/scenarios
+import server/scenarios { TestClient }
 import ./account { joined }
+import ./endings
 import ./helpers { begin, code_of, retell }
 import ./invitations
 import ./line
@@ -18,25 +19,33 @@ test "each route keeps users apart" with scenarios {
   ])
 }
 
-// This is called for each of two users, on one server.
+// This is called for each of two users, on one server. It leaves them a tale in each stage.
 fn set_up_users(name: Str) -> Customer {
   (host, signed_out) = (joined(name), joined("old-{name}"))
   expect signed_out.post("/_calls/sign_out", "").status() == 204
   friends = ["first", "second", "third"].map(place => joined("{place}-{name}"))
-  id = begin(host)
-  code = code_of(host, id)
-  _ = friends[0].send(Server.invitations.look(code))
-  for friend in friends { _ = friend.send(Server.invitations.accept(code)) }
 
-  ids = host.send(Server.tales.one(id)).waiting.map(player => player.id)
-  host.send(Server.line.move(id, ids[0], ids[1]))
+  gathering = tale_for(host, friends)
+  ids = host.send(Server.tales.one(gathering)).waiting.map(player => player.id)
+  _ = friends[0].send(Server.invitations.look(code_of(host, gathering)))
+  host.send(Server.line.move(gathering, ids[0], ids[1]))
 
-  running = begin(host)
-  for friend in friends {
-    _ = friend.send(Server.invitations.accept(code_of(host, running)))
+  (running, ended) = (tale_for(host, friends), tale_for(host, friends))
+  for id in [copy running, copy ended] {
+    host.send(Server.turns.start(id))
+    retell(friends[0], id, "Key. *By-{name}. Owl. Bell.")
   }
 
-  host.send(Server.turns.start(running))
-  retell(friends[0], running, "Key. *By-{name}. Owl. Bell.")
+  host.send(Server.line.put_off(running, ids[1]))
+  host.send(Server.endings.end_early(ended, calls.Seen.of(4)))
   Customer { people: [host] + friends, refused: [(signed_out, "/_calls/account/my_name")] }
+}
+
+fn tale_for(host: TestClient, friends: [TestClient]) -> Text {
+  id = begin(host)
+  for friend in friends {
+    _ = friend.send(Server.invitations.accept(code_of(host, id)))
+  }
+
+  id
 }

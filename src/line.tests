@@ -1,6 +1,6 @@
-import test_tabs { css, wait }
-import server/scenarios { becomes_true }
-import ./helpers { code_of, gathered, id_of, line_of, started }
+import test_tabs { css }
+import server/scenarios { becomes_true, wait }
+import ./helpers { code_of, gathered, heap_for, id_of, line_of, retell, started }
 import ./invitations
 import ./main { play }
 import ./tales
@@ -90,5 +90,39 @@ test "if everyone leaves before anyone has written, the host gathers again" with
     expect line_of(party.ann, party.id) == ["cy*", "di"]
     for friend in [copy party.di, copy party.cy] { friend.send(Server.line.leave(party.id)) }
     expect party.ann.send(Server.tales.one(party.id)).stage is :gathering
+  })
+}
+
+test "a writer can go later, and the host can skip a slow one" with scenarios, test_tabs {
+  play(() => {
+    party = started()
+    heap = heap_for(party.bo, party.id)
+    writer = party.bo.open_tab(party.address())
+    writer.click("Take my turn later")
+    writer.click("Pass the bones on")
+    expect writer.is_visible("cy has the bones") and writer.is_visible("2 writers come before you.")
+    expect not writer.is_visible("Skip cy for now")
+    expect heap_for(party.bo, party.id).is_empty() and heap_for(party.cy, party.id) == heap
+
+    wait(3h)
+    host = party.ann.open_tab(party.address())
+    expect host.screen().contains("This turn began 3 hours ago.")
+    host.click("Skip cy for now")
+    host.click("Pass the bones on")
+    expect line_of(party.ann, party.id) == ["di*", "bo", "cy"]
+    expect not host.screen().contains("hours ago")
+  })
+}
+
+test "a skip is refused from another friend, too late, or with nobody next" with scenarios {
+  play(() => {
+    party = started()
+    skipping = Server.line.put_off(party.id, id_of(party, "bo"))
+    expect party.cy.send(skipping) fails e and e.kind is :forbidden
+    retell(party.bo, party.id, "*Crow. Owl. Bell. Key.")
+    expect party.ann.send(skipping) fails e and e.message.starts_with("The line has changed.")
+    party.di.send(Server.line.leave(party.id))
+    expect party.ann.send(Server.line.put_off(party.id, id_of(party, "cy"))) fails e
+      and e.message == "There's nobody else to hand the bones to."
   })
 }

@@ -62,6 +62,7 @@ pub fn Tale.joined_by(self, person_id: Str) -> Tale {
 }
 
 pub fn Tale.left_by(self, friend_id: Str) -> Tale {
+  @check_has_not_ended()
   if not @waiting.has(friend_id) {
     fail calls.invalid("Only someone who is in line can leave it.")
   }
@@ -81,6 +82,8 @@ pub fn Tale.with_removed(self, friend_id: Str) -> Tale {
 // ## The order of play
 
 pub fn Tale.with_moved(self, friend_id: Str, before: Text?) -> Tale {
+  @check_has_not_ended()
+
   // A slip of the host's hand mustn't take the bones from someone who is writing.
   is_in_the_way = @holder() is some(holder) and (holder == friend_id or holder == before)
   if is_in_the_way or not @waiting.has(friend_id) { fail line_has_changed() }
@@ -90,7 +93,23 @@ pub fn Tale.with_moved(self, friend_id: Str, before: Text?) -> Tale {
   Tale { ..self, waiting }
 }
 
+// Sends the friend who has the bones to the end of the line.
+pub fn Tale.with_put_off(self, friend_id: Str) -> Tale {
+  if @holder() != friend_id { fail line_has_changed() }
+  if @waiting.size == 1 {
+    fail calls.invalid("There's nobody else to hand the bones to.")
+  }
+
+  Tale { ..self, waiting: without(@waiting, friend_id) + [friend_id] }
+}
+
 // ## The relay
+
+pub fn Tale.bone_count(self) -> Int { 3 + @retellers.size }
+
+pub fn Tale.check_has_not_ended(self) {
+  if @stage is :ended { fail calls.invalid("This relay has ended.") }
+}
 
 pub fn Tale.check_is_gathering(self) {
   if @stage is not :gathering { fail calls.invalid("The relay has already started.") }
@@ -109,6 +128,13 @@ pub fn Tale.after_turn(self) -> Tale {
   waiting = @waiting[1..].list()
   stage: Stage = if waiting.is_empty() { :ended } else { :running }
   Tale { ..self, stage, retellers: @retellers + [@waiting[0]], waiting }
+}
+
+// Those who are still in line stay in the tale, so that they can read it.
+pub fn Tale.ended_early(self) -> Tale {
+  @check_has_not_ended()
+  if @retellers.is_empty() { fail calls.invalid("Nobody has retold it yet.") }
+  Tale { ..self, stage: :ended }
 }
 
 pub fn without(ids: [Text], unwanted: Str) -> List<Text> { ids.filter(id => id != unwanted) }

@@ -43,7 +43,7 @@ export query one(user: User, db: State, id: Text) -> ShownTale {
     retellers: tale.retellers.map(it => player(db, user, it)),
     holder: tale.holder().map(it => player(db, user, it)),
     waiting: tale.waiting.filter(it => it != tale.holder()).map(it => player(db, user, it)),
-    bone_count: tale.writers().size + 2,
+    bone_count: tale.bone_count(),
     code: access.invitation_code(user, tale),
     my_version: access.own_version(db, user, id)?.sentences else [],
     heap: access.heap(db, user, id)?.bones else [],

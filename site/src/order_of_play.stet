@@ -1,11 +1,9 @@
 // Who has written, and who is still to. The host drags the line into order here.
 import avatar { Avatar }
-import icons { Icon }
-import router
 import extra/sortable { Sortable }
-import widgets/dialog
 import ../../src/line
 import ../../src/tales { Player, ShownTale }
+import ./line_buttons { LeaveButton, PutOffButton, RemoveButton }
 import ./words
 
 pub view OrderOfPlay(tale: ShownTale) {
@@ -23,6 +21,11 @@ pub view OrderOfPlay(tale: ShownTale) {
         </li>
       }
     </ul>
+    if tale.holder is some(holder)
+        and (holder.is_me or tale.host.is_me)
+        and not tale.waiting.is_empty() {
+      <PutOffButton tale={tale} holder={holder}/>
+    }
     if tale.waiting.is_empty() {
       if tale.stage is :gathering {
         <p class="muted">"Friends will line up here as they join."</p>
@@ -84,39 +87,5 @@ view PlayerRow(player: Player, note: Str) {
       if player.is_me { <span class="muted">" (you)"</span> }
       <small class="player-note">{note}</small>
     </div>
-  </div>
-}
-
-view RemoveButton(tale: ShownTale, player: Player) {
-  <button
-    class="ghost icon"
-    aria-label="Remove {player.name}"
-    on.click={
-      detail = "They'll lose their turn, and will need a new link to come back."
-      question = "Remove {player.name}?"
-      if await dialog.confirm(question, detail: detail, accept: "Remove", is_destructive: true) {
-        await Server.line.remove(tale.id, player.id)
-      }
-    }
-  >
-    <Icon name={icons.x}/>
-  </button>
-}
-
-view LeaveButton(tale: ShownTale) {
-  <div>
-    <button
-      class="ghost small"
-      on.click={
-        detail = "You'll give up your turn, and won't see how it comes out."
-        question = "Leave {tale.title}?"
-        if await dialog.confirm(question, detail: detail, accept: "Leave", is_destructive: true) {
-          await Server.line.leave(tale.id)
-          router.replace("/")
-        }
-      }
-    >
-      "Leave this tale"
-    </button>
   </div>
 }

@@ -1,6 +1,7 @@
 // A tale's own screen.
 import icons { Icon }
 import ../../src/tales { ShownTale }
+import ./host_menu { HostMenu }
 import ./invitation { InvitationLink }
 import ./layout { Shell }
 import ./order_of_play { OrderOfPlay }
@@ -11,10 +12,13 @@ view TaleScreen(id: Text) at "/tales/{id}" in Shell {
   live tale = await Server.tales.one(id)
 
   <title>{@tale.title}</title>
-  <hgroup>
-    <h1>{@tale.title}</h1>
-    <p>"Hosted by {@tale.host.name}"</p>
-  </hgroup>
+  <header class="tale-header">
+    <hgroup>
+      <h1>{@tale.title}</h1>
+      <p>"Hosted by {@tale.host.name}"</p>
+    </hgroup>
+    if @tale.host.is_me { <HostMenu tale={@tale}/> }
+  </header>
   <div class="with-sidebar">
     <div class="stack">
       if @tale.holder?.is_me == true { <Workbench tale={@tale}/> } else { <Progress tale={@tale}/> }

@@ -1,0 +1,64 @@
+// The buttons that take someone out of their place in line. Each asks first.
+import icons { Icon }
+import router
+import widgets/dialog
+import ../../src/line
+import ../../src/tales { Player, ShownTale }
+
+pub view PutOffButton(tale: ShownTale, holder: Player) {
+  live label = if holder.is_me { "Take my turn later" } else { "Skip {holder.name} for now" }
+
+  <div>
+    <button
+      class="small"
+      on.click={
+        who = if holder.is_me { "You" } else { copy holder.name }
+        detail = "{who} will go to the end of the line, and the bones will pass on as they are."
+        if await dialog.confirm("{@label}?", detail: detail, accept: "Pass the bones on") {
+          await Server.line.put_off(tale.id, holder.id)
+        }
+      }
+    >
+      <Icon name={icons.skip_forward}/>{@label}
+    </button>
+  </div>
+}
+
+pub view RemoveButton(tale: ShownTale, player: Player) {
+  <button
+    class="ghost icon"
+    aria-label="Remove {player.name}"
+    on.click={
+      detail = "They'll lose their turn, and will need a new link to come back.{if_last(tale)}"
+      question = "Remove {player.name}?"
+      if await dialog.confirm(question, detail: detail, accept: "Remove", is_destructive: true) {
+        await Server.line.remove(tale.id, player.id)
+      }
+    }
+  >
+    <Icon name={icons.x}/>
+  </button>
+}
+
+pub view LeaveButton(tale: ShownTale) {
+  <div>
+    <button
+      class="ghost small"
+      on.click={
+        detail = "You'll give up your turn, and won't see how it comes out.{if_last(tale)}"
+        question = "Leave {tale.title}?"
+        if await dialog.confirm(question, detail: detail, accept: "Leave", is_destructive: true) {
+          await Server.line.leave(tale.id)
+          router.replace("/")
+        }
+      }
+    >
+      "Leave this tale"
+    </button>
+  </div>
+}
+
+fn if_last(tale: ShownTale) -> Str {
+  is_last_turn = tale.waiting.is_empty() and not tale.retellers.is_empty()
+  if is_last_turn { " That was the last turn, so the relay will end." } else { "" }
+}

@@ -1,0 +1,1 @@
+.tale-header { flex-wrap: nowrap; align-items: start }
