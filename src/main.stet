@@ -17,11 +17,11 @@ import ./routes
 import ./state { database }
 import ./turns
 
-// Only these functions can look inside a saved version or heap. The two in turns.stet return
-// nothing.
+// Only these functions can look inside a saved version or heap. The last three return nothing.
 claim never uses private_rows.read_as except [
   access.own_version,
   access.heap,
+  state.State.rules,
   turns.start,
   turns.retell,
 ]

@@ -6,6 +6,7 @@ import server/saved_state
 import server/store
 import ../share/writing { Sentence }
 import ./bones
+import ./rules
 import ./tale { Tale }
 
 pub type UserName = Text
@@ -53,18 +54,34 @@ pub State is saved_state.Stored {
 
   // This runs after every change, whatever made it. If a rule is broken, nothing is saved.
   fn rules(before: State, after: State, edit tx: saved_state.Tx) {
-    State { names, tales, versions, heaps: _ } = after
+    State { names, tales: _, versions: _, heaps: _ } = after
+    user_id = copy tx.user_id
 
-    only_own_name = names.all_changes(before.names, (id, _, _) => id == tx.user_id)
+    only_own_name = names.all_changes(before.names, (id, _, _) => id == user_id)
     tx.guard_rule("nobody sets someone else's name", only_own_name)
 
-    is_host = tales.all_new_values(before.tales, tale => tale.host_id, id => id == tx.user_id)
-    tx.guard_rule("nobody hosts a tale in someone else's name", is_host)
+    is_hosts = rules.only_host_runs_it(before, after, user_id)
+    tx.guard_rule("only the host runs a tale and sets its order of play", is_hosts)
 
-    is_signed = versions.all_changes(before.versions, ((_, writer_id), _, version) => {
-      version is none or (writer_id == tx.user_id and version?.owner == writer_id)
-    })
-
+    is_signed = rules.versions_are_signed(before, after, user_id)
     tx.guard_rule("nobody writes in someone else's name", is_signed)
+
+    is_in_turn = rules.versions_are_in_turn(before, after)
+    tx.guard_rule("nobody writes out of turn", is_in_turn)
+
+    is_written = rules.turns_are_written(before, after, user_id)
+    tx.guard_rule("a turn only counts once its version is saved", is_written)
+
+    is_kept = rules.versions_are_kept(before, after)
+    tx.guard_rule("a version is fixed once the relay has started", is_kept)
+
+    is_whole = rules.every_bone_is_used(before, after)
+    tx.guard_rule("a version uses every sentence exactly once, and adds one", is_whole)
+
+    is_final = rules.endings_are_final(before, after)
+    tx.guard_rule("a relay that has ended never starts again", is_final)
+
+    is_scattered = rules.heaps_are_scattered(before, after)
+    tx.guard_rule("a heap has every sentence, and spells out no version", is_scattered)
   }
 }

@@ -31,6 +31,8 @@ pub data Tale {
   where bones.are_distinct([host_id] + retellers + waiting)
     // The relay is never stuck with nobody to write.
     and (stage is not :running or not waiting.is_empty())
+    // Nor can the opening be rewritten under a version that retells it.
+    and (stage is not :gathering or retellers.is_empty())
 
 pub fn Tale.people(self) -> List<Text> { [@host_id] + @retellers + @waiting }
 

@@ -1,0 +1,106 @@
+// What every change has to keep to, whichever mutation made it. `State.rules` gives each of these
+// its name. A row is none before it's added, and after it's removed.
+import server/private_rows
+import ../share/writing { Sentence }
+import ./bones
+import ./state { State }
+import ./tale { Tale, without }
+
+// ## Tales
+
+pub fn only_host_runs_it(before: State, after: State, user_id: Str) -> Bool {
+  after.tales.all_changes(before.tales, (_, was, now) => {
+    earlier = was else return now?.host_id == user_id
+    later = now else return earlier.host_id == user_id
+    later.host_id == earlier.host_id
+      and (earlier.host_id == user_id or is_a_friends_change(earlier, later, user_id))
+  })
+}
+
+// A friend can only take themselves out of the line or to its end. That may leave it empty, which
+// is the one way for them to stop the relay.
+fn is_a_friends_change(earlier: Tale, later: Tale, friend_id: Str) -> Bool {
+  others = without(earlier.waiting, friend_id)
+  (later.title, later.code, later.barred) == (earlier.title, earlier.code, earlier.barred)
+    and (later.waiting == others or later.waiting == others + [friend_id])
+    and (later.stage == earlier.stage or later.waiting.is_empty())
+}
+
+pub fn turns_are_written(before: State, after: State, user_id: Str) -> Bool {
+  after.tales.all_changes(before.tales, (id, was, now) => {
+    later = now else return true
+    earlier = was else return later.retellers.is_empty()
+    later.retellers == earlier.retellers
+      or (earlier.holder() == user_id
+        and later.retellers == earlier.retellers + [user_id]
+        and after.versions.has((id, user_id)))
+  })
+}
+
+pub fn endings_are_final(before: State, after: State) -> Bool {
+  after.tales.all_changes(before.tales, (_, was, now) => {
+    was?.stage != :ended or now is none or now?.stage == :ended
+  })
+}
+
+// ## Versions
+
+pub fn versions_are_signed(before: State, after: State, user_id: Str) -> Bool {
+  after.versions.all_changes(before.versions, ((_, writer_id), _, now) => {
+    now is none or (writer_id == user_id and now?.owner == user_id)
+  })
+}
+
+pub fn versions_are_in_turn(before: State, after: State) -> Bool {
+  after.versions.all_changes(before.versions, ((id, writer_id), _, now) => {
+    if now is none { return true }
+    tale = before.tales.get(id) else return after.tales.get(id)?.host_id == writer_id
+    if tale.stage is :gathering { tale.host_id == writer_id } else { tale.holder() == writer_id }
+  })
+}
+
+pub fn versions_are_kept(before: State, after: State) -> Bool {
+  after.versions.all_changes(before.versions, ((id, _), was, now) => {
+    was is none
+      or if now is none {
+        not after.tales.has(id)
+      } else {
+        before.tales.get(id)?.stage == :gathering
+      }
+  })
+}
+
+pub fn every_bone_is_used(before: State, after: State) -> Bool {
+  after.versions.all_changes(before.versions, ((id, writer_id), _, _) => {
+    version = sentences_by(after, id, writer_id) else return true
+    if before.tales.get(id) is some(tale) and tale.stage is not :gathering {
+      sentences_by(before, id, tale.latest_writer()) is some(earlier)
+        and bones.is_retelling(version, earlier)
+    } else {
+      version.size == 3
+    }
+  })
+}
+
+// ## Heaps
+
+pub fn heaps_are_scattered(before: State, after: State) -> Bool {
+  after.tales.all_changes(before.tales, (id, _, _) => is_scattered(after, id))
+    and after.heaps.all_changes(before.heaps, (id, _, _) => is_scattered(after, id))
+}
+
+fn is_scattered(db: State, id: Str) -> Bool {
+  tale = db.tales.get(id) else return true
+  if tale.stage is not :running { return true }
+  stored = db.heaps.get(id) else return false
+  heap = stored.read(private_rows.read_as(id)) else return false
+  sentences_by(db, id, tale.latest_writer())?.sorted() == heap.bones.sorted()
+    and tale.writers().all(writer_id => {
+      sentences_by(db, id, writer_id) is some(version) and not bones.spells_out(heap.bones, version)
+    })
+}
+
+fn sentences_by(db: State, id: Str, writer_id: Str) -> List<Sentence>? {
+  stored = try db.versions.get((id, writer_id))
+  stored.read(private_rows.read_as(stored.owner))?.sentences
+}

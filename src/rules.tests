@@ -1,0 +1,129 @@
+// These tests break each rule in `State.rules` on purpose. The mutations never do, so nothing else
+// would notice if a rule were weakened or removed.
+import server/private_rows { Private }
+import server/saved_state
+import ./state { Heap, Version }
+
+fn sentences(letters: Str) -> List<Sentence> {
+  letters.words().list().map(word => Sentence.of(word) else panic("it's short"))
+}
+
+fn put_version(edit db: State, writer_id: Str, letters: Str) {
+  db.versions.put(("well", writer_id), Private(writer_id, Version {
+    sentences: sentences(letters),
+  }))
+}
+
+fn put_heap(edit db: State, letters: Str) {
+  db.heaps.put("well", Private("well", Heap { bones: sentences(letters) }))
+}
+
+// Ann has opened with "a b c", and it's Bo's turn.
+const well = Tale {
+  title: "The Well",
+  host_id: "ann",
+  code: "abc",
+  stage: :running,
+  waiting: ["bo", "cy", "di"],
+}
+
+const after_bo = Tale { ..well, retellers: ["bo"], waiting: ["cy", "di"] }
+
+// The name of the rule that stops `user_id` from making this edit, or "" if none does.
+fn broken_rule(user_id: Str, saved: Tale = well, make_edit: fn(edit State)) -> Text {
+  var before = State {}
+  before.tales.put("well", saved)
+  put_version(edit before, "ann", "a b c")
+  put_heap(edit before, "c b a")
+
+  var after = copy before, tx = saved_state.fake_tx(user_id, Moment.epoch(), 0)
+  make_edit(edit after)
+  saved_state.run_rules(before, after, edit tx)
+  if tx.broken_rule is some(rule) { "{rule.text()}" } else { "" }
+}
+
+fn broken_by_tale(user_id: Str, changed: Tale) -> Text {
+  broken_rule(user_id, db => db.tales.put("well", changed))
+}
+
+fn broken_by_turn(version: Str, heap: Str) -> Text {
+  broken_rule("bo", db => {
+    db.tales.put("well", after_bo)
+    put_version(edit db, "bo", version)
+    put_heap(edit db, heap)
+  })
+}
+
+test "nobody sets someone else's name" {
+  expect broken_rule("ann", db => db.names.put("ann", "Ann")) == ""
+  expect broken_rule("bo", db => db.names.put("ann", "Ann")) == "nobody sets someone else's name"
+}
+
+test "only the host runs a tale and sets its order of play" {
+  rule = "only the host runs a tale and sets its order of play"
+  for changed in [
+    Tale { ..well, waiting: ["bo", "di", "cy"] },
+    Tale { ..well, waiting: ["di", "bo", "cy"] },
+    Tale { ..well, waiting: ["bo", "di"] },
+    Tale { ..well, title: "Mine" },
+    Tale { ..well, code: "known" },
+    Tale { ..well, barred: ["eve"] },
+    Tale { ..well, stage: :ended },
+  ] {
+    expect broken_by_tale("ann", changed) == "" and broken_by_tale("di", changed) == rule
+  }
+
+  expect broken_by_tale(each("ann", "eve"), Tale { ..well, host_id: "eve" }) == rule
+  expect broken_rule("bo", db => db.tales.remove("well")) == rule
+  expect broken_rule("bo", db => db.tales.put("new", Tale { ..well, code: "new" })) == rule
+}
+
+test "a friend can join the end of the line, go to it, or leave" {
+  expect broken_by_tale("eve", Tale { ..well, waiting: ["bo", "cy", "di", "eve"] }) == ""
+  expect broken_by_tale("bo", Tale { ..well, waiting: ["cy", "di", "bo"] }) == ""
+  expect broken_by_tale("cy", Tale { ..well, waiting: ["bo", "di"] }) == ""
+}
+
+test "nobody writes in someone else's name, or out of turn" {
+  expect broken_rule("ann", db => put_version(edit db, "bo", "a b c x"))
+    == "nobody writes in someone else's name"
+  writer_id = each("cy", "eve", "ann")
+  expect broken_rule(writer_id, db => put_version(edit db, writer_id, "a b c x"))
+    == "nobody writes out of turn"
+  expect broken_rule("bo", Tale { ..well, stage: each(:gathering, :ended) }, db => {
+    put_version(edit db, "bo", "a b c x")
+  }) == "nobody writes out of turn"
+}
+
+test "a turn only counts once its version is saved" {
+  expect broken_by_tale(each("bo", "ann"), after_bo)
+    == "a turn only counts once its version is saved"
+}
+
+test "a version is fixed once the relay has started" {
+  gathering = Tale { ..well, stage: :gathering }
+  expect broken_rule("ann", gathering, db => put_version(edit db, "ann", "x y z")) == ""
+  expect broken_rule("ann", db => db.versions.remove(("well", "ann")))
+    == "a version is fixed once the relay has started"
+}
+
+test "a version uses every sentence exactly once, and adds one" {
+  rule = "a version uses every sentence exactly once, and adds one"
+  expect broken_by_turn("c x a b", "b a x c") == ""
+  expect broken_by_turn(each("c a b", "c x a", "c x a y", "c x a b y"), "b a x c") == rule
+  gathering = Tale { ..well, stage: :gathering }
+  expect broken_rule("ann", gathering, db => put_version(edit db, "ann", each("a b", "a b c d")))
+    == rule
+}
+
+test "a relay that has ended never starts again" {
+  reopened = Tale { ..well, stage: each(:gathering, :running) }
+  expect broken_rule("ann", Tale { ..well, stage: :ended }, db => db.tales.put("well", reopened))
+    == "a relay that has ended never starts again"
+}
+
+test "a heap has every sentence, and spells out no version" {
+  rule = "a heap has every sentence, and spells out no version"
+  expect broken_by_turn("c x a b", each("c b a", "b a x x", "c x a b", "x a b c")) == rule
+  expect broken_rule("ann", db => put_heap(edit db, "a b c")) == rule
+}
