@@ -68,3 +68,17 @@ pub fn heap(db: State, user: User, id: Str) -> Heap? {
   stored = db.heaps.get(id) else panic("starting a relay scatters its bones")
   stored.read(private_rows.read_as(id))
 }
+
+// Every version, with its writer's id, from first to last. Returns nothing until the relay ends.
+pub fn revealed_versions(db: State, user: User, id: Str) -> List<(Text, Version)> {
+  claim result.is_empty()
+    or (db.tales.row(id) is some(saved) and saved.stage is :ended and saved.people().has(user.id))
+
+  found = db.tales.get(id) else return []
+  if found.stage is not :ended or not is_in(user, found) { return [] }
+  found.writers().map(writer_id => {
+    stored = db.versions.get((id, writer_id)) else panic("each writer has a version")
+    version = stored.read(private_rows.read_as(writer_id)) else panic("it's theirs")
+    (copy writer_id, copy version)
+  })
+}

@@ -1,11 +1,14 @@
+import calls { Edit }
 import server/access_test { Customer }
-import server/scenarios { TestClient }
+import server/scenarios { TestClient, anonymous }
+import server/two_worlds
 import ./account { joined }
 import ./endings
-import ./helpers { begin, code_of, retell }
+import ./helpers { begin, code_of, gathered, id_of, opening, retell, retelling, started }
 import ./invitations
 import ./line
 import ./main { play }
+import ./openings { Opening }
 import ./tales
 import ./turns
 
@@ -18,6 +21,58 @@ test "each route keeps users apart" with scenarios {
     :shared_input("/_calls/invitations/*", "code"),  // A link works for whoever has it.
   ])
 }
+
+// The versions are meant to be revealed by this.
+const ending_early: [Str] = ["POST /_calls/endings/end_early"]
+
+// The next three play a scene twice, changing only a secret, and fail if any route then sends an
+// outsider something different.
+test "nobody else can tell how a writer arranged the bones" with scenarios {
+  set_time_limit(5m)
+  two_worlds.run(play, worlds => {
+    party = started()
+    _ = worlds.secretly_either(
+      owner: party.bo,
+      outsiders: [party.ann, party.cy, party.di, anonymous()],
+      () => party.bo.post_call(retelling(party.id, "*Crow. Owl. Bell. Key.")),
+      () => party.bo.post_call(retelling(party.id, "Key. Bell. *Crow. Owl.")),
+    )
+
+    // The heap that both of the others get is compared too.
+    _ = party.cy.send(Server.tales.one(party.id))
+    party.cy.send(Server.line.put_off(party.id, id_of(party, "cy")))
+  }, except: ending_early)
+}
+
+test "only the next writer can tell what the last one wrote" with scenarios {
+  set_time_limit(5m)
+  two_worlds.run(play, worlds => {
+    party = started()
+    _ = worlds.secretly_either(
+      owner: party.bo,
+      outsiders: [party.di, joined("eve"), anonymous()],
+      () => party.bo.post_call(retelling(party.id, "*Crow. Owl. Bell. Key.")),
+      () => party.bo.post_call(retelling(party.id, "*Toad. Owl. Bell. Key.")),
+    )
+  })
+}
+
+test "a friend in line can't tell how the host arranged the opening" with scenarios {
+  set_time_limit(5m)
+  two_worlds.run(play, worlds => {
+    party = gathered()
+    rewriting = Server.openings.rewrite(party.id, Edit.of(opening, turned))
+    keeping = Server.openings.rewrite(party.id, Edit.of(opening, opening))
+    _ = worlds.secretly_either(
+      owner: party.ann,
+      outsiders: [party.bo, anonymous()],
+      () => party.ann.post_call(rewriting),
+      () => party.ann.post_call(keeping),
+    )
+  })
+}
+
+const turned = Opening { ..opening, first: opening.third, third: opening.first }
 
 // This is called for each of two users, on one server. It leaves them a tale in each stage.
 fn set_up_users(name: Str) -> Customer {

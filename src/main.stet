@@ -21,6 +21,7 @@ import ./turns
 claim never uses private_rows.read_as except [
   access.own_version,
   access.heap,
+  access.revealed_versions,
   state.State.rules,
   turns.start,
   turns.retell,

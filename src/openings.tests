@@ -37,6 +37,7 @@ test "a stranger can't tell that a tale exists, or rewrite it" with scenarios {
     (id, eve) = (begin(joined("ann")), joined("eve"))
     change = Edit.of(opening, Opening { ..opening, first: "Crow." })
     expect eve.send(Server.tales.one(id)) fails e and e.kind is :not_found
+    expect eve.post_call(Server.tales.one(id)).body == eve.post_call(Server.tales.one("none")).body
     expect eve.send(Server.openings.mine(id)) fails e and e.kind is :not_found
     expect eve.send(Server.openings.rewrite(id, change)) fails e and e.kind is :not_found
   })

@@ -9,6 +9,9 @@ pub data ListedTale { key id: Text, title: Text, host: Text }
 
 pub data Player { key id: Text, name: Text, is_me: Bool }
 
+// A version, with its writer's name.
+pub data Telling { writer: Text, sentences: List<Text> }
+
 pub data ShownTale {
   id: Text,
   title: Text,
@@ -19,9 +22,10 @@ pub data ShownTale {
   holder: Player?,        // whose turn it is
   waiting: List<Player>,  // the rest of those who haven't written
   bone_count: Int,
-  code: Text?,             // Only the host gets this.
-  my_version: List<Text>,  // This is empty until they've written one.
-  heap: List<Text>,        // This is empty unless it's their turn.
+  code: Text?,              // Only the host gets this.
+  my_version: List<Text>,   // This is empty until they've written one.
+  heap: List<Text>,         // This is empty unless it's their turn.
+  tellings: List<Telling>,  // This is empty until the relay ends.
 }
 
 export query mine(user: User, db: State) -> List<ListedTale> {
@@ -47,6 +51,10 @@ export query one(user: User, db: State, id: Text) -> ShownTale {
     code: access.invitation_code(user, tale),
     my_version: access.own_version(db, user, id)?.sentences else [],
     heap: access.heap(db, user, id)?.bones else [],
+    tellings: access.revealed_versions(db, user, id).map(((writer_id, version)) => Telling {
+      writer: account.name_of(db, writer_id),
+      sentences: version.sentences,
+    }),
   }
 }
 

@@ -6,6 +6,7 @@ import ./invitation { InvitationLink }
 import ./layout { Shell }
 import ./order_of_play { OrderOfPlay }
 import ./progress { Progress }
+import ./reveal { Reveal }
 import ./workbench { Workbench }
 
 view TaleScreen(id: Text) at "/tales/{id}" in Shell {
@@ -19,13 +20,21 @@ view TaleScreen(id: Text) at "/tales/{id}" in Shell {
     </hgroup>
     if @tale.host.is_me { <HostMenu tale={@tale}/> }
   </header>
+  if @tale.stage is :ended {
+    <Reveal title={@tale.title} tellings={@tale.tellings}/>
+  } else {
+    <Relay tale={@tale}/>
+  }
+}
+
+view Relay(tale: ShownTale) {
   <div class="with-sidebar">
     <div class="stack">
-      if @tale.holder?.is_me == true { <Workbench tale={@tale}/> } else { <Progress tale={@tale}/> }
-      if @tale.code is some(code) { <InvitationLink tale_id={id} code={code}/> }
-      if not @tale.my_version.is_empty() { <OwnVersion tale={@tale}/> }
+      if tale.holder?.is_me == true { <Workbench tale={tale}/> } else { <Progress tale={tale}/> }
+      if tale.code is some(code) { <InvitationLink tale_id={tale.id} code={code}/> }
+      if not tale.my_version.is_empty() { <OwnVersion tale={tale}/> }
     </div>
-    <OrderOfPlay tale={@tale}/>
+    <OrderOfPlay tale={tale}/>
   </div>
 }
 
