@@ -4,7 +4,7 @@
 //     bo    Key.  Crow. Owl.  Bell.
 //     cy    Fog.  Owl.  Bell. Key.  Crow.
 //     di    Bell. Owl.  Moon. Key.  Crow. Fog.
-import test_tabs { css }
+import test_tabs { BrowserTab, css }
 import server/scenarios { becomes_true }
 import ./helpers { Party, retell, started }
 import ./main { play }
@@ -18,6 +18,13 @@ fn before_last_turn() -> Party {
 
 fn take_last_turn(party: Party) {
   retell(party.di, party.id, "Bell. Owl. *Moon. Key. Crow. Fog.")
+}
+
+// Returns Cy's tab.
+fn open_ended_tale() -> BrowserTab {
+  party = before_last_turn()
+  take_last_turn(party)
+  party.cy.open_tab(party.address())
 }
 
 test "every version is revealed by the last turn, and not before" with scenarios, test_tabs {
@@ -43,5 +50,26 @@ test "every version is revealed by the last turn, and not before" with scenarios
       .starts_with(
         "The Well\n\nann’s opening\nOwl. Bell. Key.\n\nbo’s retelling\nKey. Crow. Owl. Bell.\n"
       )
+  })
+}
+
+test "every joint is listed with its strength, strongest first" with scenarios, test_tabs {
+  play(() => {
+    tab = open_ended_tale()
+    tab.click("Joints")
+    (sentences, strengths) = (tab.texts(css("td .sentence")), tab.texts(css("td .strength")))
+    rows = List.filled_by(
+      strengths.size,
+      i => "{sentences[2 * i]} {sentences[2 * i + 1]} {strengths[i]}",
+    )
+    expect rows[..3] == ["Key. Crow. 3", "Owl. Bell. 3", "Bell. Key. 2"]
+    expect rows[3..].sorted() == [
+      "Bell. Owl. 1",
+      "Crow. Fog. 1",
+      "Crow. Owl. 1",
+      "Fog. Owl. 1",
+      "Moon. Key. 1",
+      "Owl. Moon. 1",
+    ]
   })
 }

@@ -1,7 +1,30 @@
 // What everyone sees once a relay has ended.
+import widgets/tabs
 import ../../src/tales { Telling }
+import ./joint_table { JointTable }
 import ./versions { Versions }
 
-pub view Reveal(title: Text, tellings: [Telling]) {
-  <Versions title={title} tellings={tellings}/>
+pub table Exhibit | label: Str {
+  versions        | "Versions"
+  joints          | "Joints"
+}
+
+pub view Reveal(title: Text, tellings: [Telling], edit show: Exhibit) {
+  live versions = tellings.map(telling => copy telling.sentences)
+
+  <tabs.Tabs
+    id="exhibits"
+    aria-label="Ways to look at the tale"
+    items={Exhibit.all}
+    selected={@show}
+    on.select={@show = value}
+  >
+    view label(exhibit) { {exhibit.label} }
+  </tabs.Tabs>
+  <tabs.Panel id="exhibits">
+    match @show {
+      :versions => <Versions title={title} tellings={tellings}/>
+      :joints => <JointTable versions={@versions}/>
+    }
+  </tabs.Panel>
 }

@@ -6,10 +6,10 @@ import ./invitation { InvitationLink }
 import ./layout { Shell }
 import ./order_of_play { OrderOfPlay }
 import ./progress { Progress }
-import ./reveal { Reveal }
+import ./reveal { Exhibit, Reveal }
 import ./workbench { Workbench }
 
-view TaleScreen(id: Text) at "/tales/{id}" in Shell {
+view TaleScreen(id: Text, edit show: Exhibit = :versions) at "/tales/{id}" in Shell {
   live tale = await Server.tales.one(id)
 
   <title>{@tale.title}</title>
@@ -21,7 +21,7 @@ view TaleScreen(id: Text) at "/tales/{id}" in Shell {
     if @tale.host.is_me { <HostMenu tale={@tale}/> }
   </header>
   if @tale.stage is :ended {
-    <Reveal title={@tale.title} tellings={@tale.tellings}/>
+    <Reveal title={@tale.title} tellings={@tale.tellings} show={edit @show}/>
   } else {
     <Relay tale={@tale}/>
   }
