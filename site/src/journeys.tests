@@ -1,0 +1,38 @@
+// Each letter of a word stands for a sentence.
+fn summaries(words: Str) -> List<Text> {
+  tellings = words.words()
+    .list()
+    .map(word => Telling { writer: word, sentences: word.chars.list().map(c => "{c}") })
+
+  all_in(tellings).map(journey => "{journey.sentence}: {journey.summary()}")
+}
+
+fn regions(count: Int) -> List<Region> {
+  List.filled_by(count, index => Place { index, last: count - 1 }.region())
+}
+
+test "a body has one head and one toe, and a waist, in order" {
+  body = regions(each(3..=23))
+  expect body.is_sorted_by(region => Int(region)) and body.has(:waist)
+  expect body.count(it => it is :head) == 1 and body.count(it => it is :toe) == 1
+}
+
+expect regions(7) == [:head, :chest, :chest, :waist, :waist, :knees, :toe]
+
+test "a journey is told from the extreme that it reached first" {
+  expect summaries("abc cbda") == [
+    "a: Wandered from head to toe",
+    "b: Drifted from waist to chest",
+    "c: Wandered from toe to head",
+    "d: The newest bone",
+  ]
+}
+
+test "a sentence that comes back has still wandered" {
+  expect summaries("abc bcda abcde")[0] == "a: Wandered from head to toe"
+}
+
+test "the last sentence stays at the toe as the tale grows above it" {
+  expect summaries("abc adbc aedbc")[..3]
+    == ["a: Stayed at the head", "b: Drifted from waist to knees", "c: Stayed at the toe"]
+}
