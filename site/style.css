@@ -12,6 +12,7 @@
   --night: #251a36;
   --ivory: #f4ead3;
   --gold: #f0bf5a;
+  --wanderer: #7fe3c0;
 }
 
 main { width: 100%; max-width: 68rem; margin-inline: auto }

@@ -4,8 +4,10 @@
 //     bo    Key.  Crow. Owl.  Bell.
 //     cy    Fog.  Owl.  Bell. Key.  Crow.
 //     di    Bell. Owl.  Moon. Key.  Crow. Fog.
+import calls
 import test_tabs { BrowserTab, css }
 import server/scenarios { becomes_true }
+import ./endings
 import ./helpers { Party, retell, started }
 import ./main { play }
 
@@ -71,5 +73,72 @@ test "every joint is listed with its strength, strongest first" with scenarios, 
       "Moon. Key. 1",
       "Owl. Moon. 1",
     ]
+  })
+}
+
+test "the skeleton shows the last version, and how far each bone went" with scenarios, test_tabs {
+  play(() => {
+    tab = open_ended_tale()
+    expect tab.texts(css(".bone-sentence")).join(" ") == "Bell. Owl. Moon. Key. Crow. Fog."
+    expect tab.texts(css(".writer")) == ["ann", "ann", "di", "ann", "bo", "cy"]
+    expect tab.texts(css(".journey")) == [
+      "Wandered from toe to head",
+      "Drifted from head to waist",
+      "The newest bone",
+      "Wandered from toe to head",
+      "Wandered from chest to toe",
+      "Wandered from head to toe",
+    ]
+    expect tab.texts(css(".wanderer .bone-sentence")) == ["Bell.", "Key.", "Crow.", "Fog."]
+    expect tab.texts(css(".bone:has(.piece-skull) .bone-sentence")) == ["Bell."]
+    expect tab.texts(css(".bone:has(.piece-feet) .bone-sentence")) == ["Fog."]
+    expect tab.texts(css(".joint-strength")) == ["1", "1", "1", "3", "1"]
+
+    // Fog was at the top of the third version of four, and the bottom of the fourth.
+    expect tab.attribute(css(".whole-body li:last-child polyline"), "points")
+      == "29.3,0.0 44.0,16.0"
+  })
+}
+
+test "another version's skeleton has its own joints, as thick as they're strong"
+    with scenarios, test_tabs {
+  play(() => {
+    tab = open_ended_tale()
+    tab.click("3. cy")
+    expect tab.texts(css(".bone-sentence")).join(" ") == "Fog. Owl. Bell. Key. Crow."
+    expect tab.texts(css(".joint-strength")) == ["1", "3", "2", "3"]
+    expect tab.texts(css(".joint-note")) == [
+      "joined only here",
+      "joined in 3 of the 4 versions with both",
+      "joined in 2 of the 4 versions with both",
+      "never parted in 3 versions",
+    ]
+
+    widths = [3, 4, 5].map(row => {
+      tab.attribute(css(".whole-body li:nth-child({row}) .sinew:first-of-type"), "width") else ""
+    })
+
+    expect widths == ["20", "11", "20"] and tab.count(css(".thread")) == 1
+  })
+}
+
+test "the strongest joint and the farthest wanderer are picked out" with scenarios, test_tabs {
+  play(() => {
+    tab = open_ended_tale()
+    expect tab.texts(css(".strongest p"))
+      == ["Key. Crow.", "Joined in 3 of 4 versions. It’s tied with 1 other."]
+    expect tab.texts(css(".farthest p"))
+      == ["Bell.", "Wandered from toe to head. It’s tied with 2 others."]
+  })
+}
+
+test "a friend who missed their turn sees a short skeleton too" with scenarios, test_tabs {
+  play(() => {
+    party = started()
+    retell(party.bo, party.id, "Key. Bell. Owl. *Crow.")
+    party.ann.send(Server.endings.end_early(party.id, calls.Seen.of(4)))
+    tab = party.di.open_tab(party.address())
+    expect tab.texts(css(".joint-strength")) == ["1", "1", "1"]
+    expect tab.is_visible("Not one joint was made twice. This tale fell apart every time.")
   })
 }

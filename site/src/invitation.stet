@@ -9,8 +9,10 @@ import ./layout { Doorway }
 import ./sign_in { SignInForm }
 
 pub view InvitationLink(tale_id: Text, code: Text) {
-  var origin = window.origin
+  var origin = ""
   live link = "{@origin}/join/{code}"
+
+  task find_origin { @origin = window.origin }
 
   action copy_link() {
     skip if running

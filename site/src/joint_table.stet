@@ -4,15 +4,12 @@ import ./joints
 
 pub view JointTable(versions: [List<Text>]) {
   live columns = [
-    data_table.column("first", "This sentence"),
-    data_table.column("second", "Directly before this one"),
+    data_table.column("first", "First sentence"),
+    data_table.column("second", "Second sentence"),
     data_table.column("strength", "Strength", numeric: true, searchable: false),
   ]
-  live table = data_table.table(
-    joints.all_in(versions),
-    joint => "{joint.first}\n{joint.second}",
-    @columns,
-  )
+  live table =
+    data_table.table(joints.all_in(versions), joint => "{joint.first}\n{joint.second}", @columns)
 
   <div class="stack">
     <div class="row">

@@ -2,9 +2,11 @@
 import widgets/tabs
 import ../../src/tales { Telling }
 import ./joint_table { JointTable }
+import ./skeleton_exhibit { SkeletonExhibit }
 import ./versions { Versions }
 
 pub table Exhibit | label: Str {
+  skeleton        | "Skeleton"
   versions        | "Versions"
   joints          | "Joints"
 }
@@ -23,6 +25,7 @@ pub view Reveal(title: Text, tellings: [Telling], edit show: Exhibit) {
   </tabs.Tabs>
   <tabs.Panel id="exhibits">
     match @show {
+      :skeleton => <SkeletonExhibit tellings={tellings}/>
       :versions => <Versions title={title} tellings={tellings}/>
       :joints => <JointTable versions={@versions}/>
     }

@@ -9,7 +9,7 @@ import ./progress { Progress }
 import ./reveal { Exhibit, Reveal }
 import ./workbench { Workbench }
 
-view TaleScreen(id: Text, edit show: Exhibit = :versions) at "/tales/{id}" in Shell {
+view TaleScreen(id: Text, edit show: Exhibit = :skeleton) at "/tales/{id}" in Shell {
   live tale = await Server.tales.one(id)
 
   <title>{@tale.title}</title>
