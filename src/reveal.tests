@@ -142,3 +142,26 @@ test "a friend who missed their turn sees a short skeleton too" with scenarios, 
     expect tab.is_visible("Not one joint was made twice. This tale fell apart every time.")
   })
 }
+
+test "the chart follows a sentence through its place in each version" with scenarios, test_tabs {
+  play(() => {
+    tab = open_ended_tale()
+    tab.click("Wanderings")
+    expect tab.texts(css(".column")) == ["ann", "bo", "cy", "di"]
+    expect tab.count(css(".beads circle")) == 3 + 4 + 5 + 6 and tab.count(css(".link.held")) == 8
+    tab.click(css(".sentences li:nth-child(4) button"))
+    expect tab.texts(css(".beads.followed text")) == ["D", "D", "D"]
+
+    // Crow came in with Bo, a third of the way down. Then it was last, and then four fifths down.
+    // The body runs from 60 to 400, and the columns from 90 to 610.
+    beads = [1, 2, 3].map(number => {
+      bead = css(".beads.followed circle:nth-of-type({number})")
+      "{tab.attribute(bead, "cx") else ""},{tab.attribute(bead, "cy") else ""}"
+    })
+
+    expect beads == ["263,173", "437,400", "610,332"]
+    expect tab.attribute(css(".line.followed"), "d") is some(path)
+      and path.starts_with("M263")
+      and path.contains(" 437")
+  })
+}

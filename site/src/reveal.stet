@@ -4,10 +4,12 @@ import ../../src/tales { Telling }
 import ./joint_table { JointTable }
 import ./skeleton_exhibit { SkeletonExhibit }
 import ./versions { Versions }
+import ./wanderings { Wanderings }
 
 pub table Exhibit | label: Str {
   skeleton        | "Skeleton"
   versions        | "Versions"
+  wanderings      | "Wanderings"
   joints          | "Joints"
 }
 
@@ -27,6 +29,7 @@ pub view Reveal(title: Text, tellings: [Telling], edit show: Exhibit) {
     match @show {
       :skeleton => <SkeletonExhibit tellings={tellings}/>
       :versions => <Versions title={title} tellings={tellings}/>
+      :wanderings => <Wanderings tellings={tellings}/>
       :joints => <JointTable versions={@versions}/>
     }
   </tabs.Panel>
