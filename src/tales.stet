@@ -5,9 +5,18 @@ import ./account
 import ./state { State }
 import ./tale { Stage }
 
-pub data ListedTale { key id: Text, title: Text, host: Text }
-
 pub data Player { key id: Text, name: Text, is_me: Bool }
+
+pub data ListedTale {
+  key id: Text,
+  title: Text,
+  host: Text,
+  stage: Stage,
+  since: Moment,
+  holder: Player?,
+  written: Int,  // how many of its people have written
+  people: Int,
+}
 
 // A version, with its writer's name.
 pub data Telling { writer: Text, sentences: List<Text> }
@@ -33,6 +42,11 @@ export query mine(user: User, db: State) -> List<ListedTale> {
     id,
     title: tale.title,
     host: account.name_of(db, tale.host_id),
+    stage: tale.stage,
+    since: tale.since,
+    holder: tale.holder().map(it => player(db, user, it)),
+    written: tale.writers().size,
+    people: tale.people().size,
   })
 }
 
