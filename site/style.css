@@ -51,9 +51,13 @@ h3 { font-size: 1.25rem }
 .with-icon svg { flex: none }
 .story { font: 1.2rem / 1.6 var(--font-story); overflow-wrap: anywhere }
 .story mark { padding-inline: 0.15em; border-radius: 0.2em; background: var(--gold); color: var(--night) }
+
+/* On a phone a table's rows are cards, where a cell with this class gets a line to itself. */
+td.whole-line { flex-basis: 100%; grid-column: 1 / -1 }
+
 .sentence-field { min-height: 0; font: 1.15rem / 1.5 var(--font-story); resize: none }
 
-.sign-in { width: 100%; max-width: 24rem; margin-inline: auto }
+.sign-in { width: 100%; max-width: 28rem; margin-inline: auto }
 .signed-out { visibility: hidden }
 .sign-in-again { width: 26rem; border: 0; background: none; box-shadow: none }
 .sign-in-again[open] { display: grid; gap: 1rem }

@@ -1,14 +1,16 @@
 // The page. Each screen is a view with an address, in one of the files that's imported here.
 import calls { CallError }
+import icons { Icon }
 import site
 import ./account_screen
+import ./example
 import ./home_screen
 import ./invitation
-import ./layout { Doorway }
+import ./layout { Doorway, PlainFrame }
 import ./opening_screens
 import ./reset_screens
-import ./sign_in { SignInForm }
 import ./tale_screen
+import ./welcome { Welcome }
 
 const config = site.Config {}
 
@@ -17,9 +19,13 @@ const config = site.Config {}
 view ErrorPage(error: CallError) at else in Doorway {
   // If a session has just ended, the layout is already offering a sign-in.
   if error.kind is :signed_out and not Server.session_ended {
-    <SignInForm/>
+    // It's Shell that was refused, so there's no frame yet.
+    <PlainFrame><Welcome/></PlainFrame>
   } else {
-    <h1>{error.message}</h1>
-    <p><a href="/">"Go to your tales"</a></p>
+    <div class="empty">
+      <Icon name={icons.bone}/>
+      <h1 class="story">{error.message}</h1>
+      <a class="button" href="/">"Go to your tales"</a>
+    </div>
   }
 }

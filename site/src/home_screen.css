@@ -1,4 +1,11 @@
-.shelf { display: grid; gap: 0.75rem; margin-top: 0.75rem }
+.shelves {
+  display: grid;
+  grid-template-columns: repeat(auto-fit, minmax(min(19rem, 100%), 1fr));
+  gap: 1.5rem;
+  align-items: start;
+}
+
+.shelf { display: grid; gap: 0.75rem }
 .shelf > *, .tale-card > * { margin: 0 }
 
 .tale-cards {

@@ -28,18 +28,21 @@ view Home() at "/" in Shell {
       <Icon name={icons.bone}/>
       <h2>"No bones yet"</h2>
       <p>"Begin a tale and invite your friends, or open a link that one of them has sent you."</p>
+      <a href="/example">"See a finished skeleton"</a>
     </div>
   }
-  for shelf in Shelf.all key shelf {
-    on_shelf = @mine.filter(tale => shelf_for(tale) == shelf)
-    if on_shelf.is_empty() { continue }
-    <div class="shelf {shelf.name}">
-      <h2>{shelf.heading}</h2>
-      <ul class="tale-cards">
-        for tale in on_shelf { <TaleCard tale={tale}/> }
-      </ul>
-    </div>
-  }
+  <div class="shelves">
+    for shelf in Shelf.all key shelf {
+      on_shelf = @mine.filter(tale => shelf_for(tale) == shelf)
+      if on_shelf.is_empty() { continue }
+      <div class="shelf">
+        <h2>{shelf.heading}</h2>
+        <ul class="tale-cards">
+          for tale in on_shelf { <TaleCard tale={tale}/> }
+        </ul>
+      </div>
+    }
+  </div>
 }
 
 view TaleCard(tale: ListedTale) {
@@ -51,13 +54,19 @@ view TaleCard(tale: ListedTale) {
         <span class.taken={at < tale.written}><Icon name={icons.bone}/></span>
       }
     </div>
-    <small class="muted">"Hosted by {tale.host} · " <RelativeTime at={tale.since} is_past={true}/></small>
+    <small class="muted">
+      "Hosted by {tale.host} · " <RelativeTime at={tale.since} is_past={true}/>
+    </small>
   </li>
 }
 
 fn standing(tale: ListedTale) -> Text {
   if tale.holder is some(holder) {
-    return if holder.is_me { "The bones are waiting for you" } else { "{holder.name} has the bones" }
+    return if holder.is_me {
+      "The bones are waiting for you"
+    } else {
+      "{holder.name} has the bones"
+    }
   }
 
   if tale.stage is :ended { return "See the skeleton of its {tale.written} versions" }

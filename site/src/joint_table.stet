@@ -5,7 +5,7 @@ import ./joints
 pub view JointTable(versions: [List<Text>]) {
   live columns = [
     data_table.column("first", "First sentence"),
-    data_table.column("second", "Second sentence"),
+    data_table.column("second", "Second sentence", cell_class: "whole-line"),
     data_table.column("strength", "Strength", numeric: true, searchable: false),
   ]
   live table =

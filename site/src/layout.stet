@@ -42,9 +42,14 @@ pub view Shell(children: view()) in Layout {
 }
 
 // Goes around the screens that a visitor may see too.
-pub view Doorway(children: view()) in Layout {
+pub view Doorway(children: view()) in Layout { <PlainFrame>children()</PlainFrame> }
+
+pub view PlainFrame(children: view()) {
   <div class="shell">
-    <header><Brand/></header>
+    <header>
+      <Brand/>
+      <div class="end"></div>
+    </header>
     <main class="flow">children()</main>
   </div>
 }
