@@ -6,6 +6,7 @@ import ./account_mail
 import ./endings
 import ./invitations
 import ./line
+import ./news
 import ./openings
 import ./reset
 import ./state { database }
@@ -25,6 +26,7 @@ pub fn add(edit router: backend.Router) {
   endings.add_routes(edit router)
   invitations.add_routes(edit router)
   line.add_routes(edit router)
+  news.add_routes(edit router)
   openings.add_routes(edit router)
   reset.add_routes(edit router)
   tales.add_routes(edit router)
@@ -32,6 +34,7 @@ pub fn add(edit router: backend.Router) {
   backend.add_sign_out(edit router, database)
   router.background(() => account_mail.send_codes(database))
   router.background(() => account_mail.send_links(database))
+  router.background(() => news.send_notices())
 }
 
 // Says who sent each request.

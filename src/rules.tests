@@ -54,9 +54,11 @@ fn broken_by_turn(version: Str, heap: Str) -> Text {
   })
 }
 
-test "nobody sets someone else's name" {
+test "nobody changes someone else's account" {
+  rule = "nobody changes someone else's account"
   expect broken_rule("ann", db => db.names.put("ann", "Ann")) == ""
-  expect broken_rule("bo", db => db.names.put("ann", "Ann")) == "nobody sets someone else's name"
+  expect broken_rule("bo", db => db.names.put("ann", "Ann")) == rule
+  expect broken_rule("bo", db => db.muted.put("ann", true)) == rule
 }
 
 test "only the host runs a tale and sets its order of play" {

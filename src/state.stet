@@ -30,6 +30,7 @@ pub TaleIndexes is store.Indexes<Text, Tale> {
 pub type State {
   // By user id. People are shown these, and never each other's email addresses.
   pub names: store.Table<Text, UserName> = store.Table(),
+  pub muted: store.Table<Text, Bool> = store.Table(),  // those who want no mail about their tales
   pub tales: store.Table<Text, Tale, store.InMemory, TaleIndexes> = store.Table(),  // by id
 
   // By tale and writer, who is the row's owner.
@@ -54,11 +55,12 @@ pub State is saved_state.Stored {
 
   // This runs after every change, whatever made it. If a rule is broken, nothing is saved.
   fn rules(before: State, after: State, edit tx: saved_state.Tx) {
-    State { names, tales: _, versions: _, heaps: _ } = after
+    State { names, muted, tales: _, versions: _, heaps: _ } = after
     user_id = copy tx.user_id
 
-    only_own_name = names.all_changes(before.names, (id, _, _) => id == user_id)
-    tx.guard_rule("nobody sets someone else's name", only_own_name)
+    is_own_account = names.all_changes(before.names, (id, _, _) => id == user_id)
+      and muted.all_changes(before.muted, (id, _, _) => id == user_id)
+    tx.guard_rule("nobody changes someone else's account", is_own_account)
 
     is_hosts = rules.only_host_runs_it(before, after, user_id)
     tx.guard_rule("only the host runs a tale and sets its order of play", is_hosts)

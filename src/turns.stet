@@ -5,6 +5,7 @@ import server/private_rows { Private }
 import ../share/writing { Sentence }
 import ./access
 import ./bones
+import ./news
 import ./state { Heap, State, Version }
 import ./tale { Tale }
 
@@ -39,7 +40,9 @@ pub fn hand_on(edit db: State, edit tx: Tx, id: Str, tale: Tale) {
   is_same_turn = db.tales.get(id) is some(earlier)
     and earlier.stage == tale.stage
     and earlier.holder() == tale.holder()
-  db.tales.put(id, Tale { ..tale, since: if is_same_turn { tale.since } else { tx.now } })
+  saved = Tale { ..tale, since: if is_same_turn { tale.since } else { tx.now } }
+  if not is_same_turn { news.announce(edit tx, id, saved) }
+  db.tales.put(id, saved)
 }
 
 // Throws the latest version's sentences into a new heap.

@@ -1,12 +1,25 @@
 // A user's own account.
 import ../../src/account
+import ../../src/news
 import ./layout { Field, Shell }
 
 view AccountScreen() at "/account" in Shell {
+  live wants_news = await Server.news.is_wanted()
   var is_changed = false
 
   <title>"Your account"</title>
   <h1>"Your account"</h1>
+  <div class="card reading-width">
+    <label>
+      <input
+        type="checkbox"
+        role="switch"
+        checked={Server.news.set_wanted.pending.last()?.args.is_wanted else @wants_news}
+        on.change={Server.news.set_wanted(checked)}
+      />
+      "Email me when it's my turn, and when a relay ends"
+    </label>
+  </div>
   <form
     class="card reading-width"
     on.submit={
