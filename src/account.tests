@@ -3,6 +3,7 @@ import test_tabs { BrowserTab, open_tab }
 import server/scenarios {
   Checkpoint, Reply, TestClient, anonymous, as_user, becomes_true, checkpoint, last_as_reply,
 }
+import ./helpers
 import ./main { play }
 
 // `Server.FILE.NAME(…)` makes the call that the page would. A client's `send` sends it and returns
@@ -63,5 +64,15 @@ test "nobody joins without the code that was mailed to their address" with scena
     _ = post_join("ann", none)
     expect post_join("bo", mailed_code("ann", since)).contains("That code is wrong")
     expect anonymous().send(Server.account.sign_in("bo@example.com", "a-password")) fails _
+  })
+}
+
+test "someone can change the name that their friends see" with scenarios, test_tabs {
+  play(() => {
+    party = helpers.gathered()
+    tab = party.bo.open_tab("/account")
+    tab.type("The name that your friends see", "Boris")
+    tab.click("Change name")
+    expect helpers.line_of(party.ann, party.id) == ["Boris", "cy", "di"]
   })
 }

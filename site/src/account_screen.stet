@@ -1,14 +1,29 @@
 // A user's own account.
+import editing { Draft }
+import widgets/toasts
 import ../../src/account
 import ../../src/news
 import ./layout { Field, Shell }
 
 view AccountScreen() at "/account" in Shell {
+  live name = await Server.account.my_name()
   live wants_news = await Server.news.is_wanted()
-  var is_changed = false
+  var draft = Draft.of(@name)
 
   <title>"Your account"</title>
   <h1>"Your account"</h1>
+  <form
+    class="card reading-width"
+    edits={edit @draft}
+    key={1}
+    on.submit={
+      await Server.account.rename(form)
+      toasts.show("Your name has been changed.", kind: :success)
+    }
+  >
+    <Field label="The name that your friends see" value={edit @draft} required/>
+    <button>"Change name"</button>
+  </form>
   <div class="card reading-width">
     <label>
       <input
@@ -20,6 +35,12 @@ view AccountScreen() at "/account" in Shell {
       "Email me when it's my turn, and when a relay ends"
     </label>
   </div>
+  <PasswordForm/>
+}
+
+view PasswordForm() {
+  var is_changed = false
+
   <form
     class="card reading-width"
     on.submit={
@@ -43,7 +64,7 @@ view AccountScreen() at "/account" in Shell {
       required
       autocomplete="new-password"
     />
-    <button class="primary">"Change password"</button>
+    <button>"Change password"</button>
     <p role="status">
       if @is_changed { "Your password has been changed." }
     </p>
