@@ -71,8 +71,13 @@ pub fn heap(db: State, user: User, id: Str) -> Heap? {
 
 // Every version, with its writer's id, from first to last. Returns nothing until the relay ends.
 pub fn revealed_versions(db: State, user: User, id: Str) -> List<(Text, Version)> {
-  claim result.is_empty()
-    or (db.tales.row(id) is some(saved) and saved.stage is :ended and saved.people().has(user.id))
+  claim if db.tales.row(id) is some(saved)
+      and saved.stage is :ended
+      and (saved.host_id == user.id or saved.retellers.has(user.id) or saved.waiting.has(user.id)) {
+    result.size == 1 + saved.retellers.size
+  } else {
+    result.is_empty()
+  }
 
   found = db.tales.get(id) else return []
   if found.stage is not :ended or not is_in(user, found) { return [] }

@@ -5,8 +5,16 @@ import random
 import unicode
 import ../share/writing { Sentence }
 
-pub fn are_distinct<T: Equal>(items: [T]) -> Bool {
-  items.all(item => items.count(other => other == item) == 1)
+pub fn are_distinct(items: [Text]) -> Bool {
+  claim result == every j in 0..items.size {
+    every i in 0..j { items[i] != items[j] }
+  }
+
+  for at, item in items {
+    if items[..at].has(item) { return false }
+  }
+
+  true
 }
 
 // Makes what was typed in `field` into a sentence that isn't among `others`.
@@ -37,6 +45,10 @@ fn tidied(typed: Str) -> Text {
 
 // Whether `version` uses every sentence of `earlier` exactly once, and has one more.
 pub fn is_retelling(version: [Sentence], earlier: [Sentence]) -> Bool {
+  claim result
+    == (version.size == earlier.size + 1
+      and every sentence in earlier { version.count_of(sentence) == 1 })
+
   version.size == earlier.size + 1
     and earlier.all(sentence => version.count(other => other == sentence) == 1)
 }
@@ -44,6 +56,14 @@ pub fn is_retelling(version: [Sentence], earlier: [Sentence]) -> Bool {
 // The version that a writer has made, by putting the `earlier` sentences in `order`, and their own
 // at `place`.
 pub fn retold(earlier: [Sentence], order: [Sentence], place: Int, typed: Str) -> List<Sentence> {
+  claim if succeeds { is_retelling(result, earlier) }
+
+  // What's saved is what the writer arranged, and nobody's sentence is lost from it.
+  claim if succeeds { result[..place] + result[place + 1..] == order }
+  claim if succeeds {
+    not earlier.has(result[place]) and every sentence in earlier { order.has(sentence) }
+  }
+
   sentence = new_sentence(typed, earlier, "sentence")
   if not (0 <= place <= order.size) { fail calls.invalid("Your sentence has to go in the tale.") }
   var version = order.list()
@@ -57,8 +77,10 @@ pub fn retold(earlier: [Sentence], order: [Sentence], place: Int, typed: Str) ->
 
 // Whether `version` can be read straight off the heap, from start to finish.
 pub fn spells_out(heap: [Sentence], version: [Sentence]) -> Bool {
-  for at in 0..=heap.size {
-    if heap[at..].starts_with(version) { return true }
+  claim result == any at in 0..=heap.size - version.size { heap[at..at + version.size] == version }
+
+  for at in 0..=heap.size - version.size {
+    if heap[at..at + version.size] == version { return true }
   }
 
   false
@@ -67,6 +89,12 @@ pub fn spells_out(heap: [Sentence], version: [Sentence]) -> Bool {
 // Shuffles the sentences, and again for as long as they spell out one of the `earlier` versions.
 // At most one order in six does, so it seldom takes long.
 pub fn scattered(sentences: [Sentence], earlier: [List<Sentence>], seed: u64) -> List<Sentence> {
+  claim is_permutation(result, sentences)
+  claim every version in earlier { not spells_out(result, version) }
+
+  // In particular, nobody is handed the last writer's arrangement as it stood.
+  claim not earlier.has(result)
+
   // Sorting forgets their order, so even someone who knew the seed couldn't undo the shuffle.
   var heap = sentences.sorted(), rng = random.new(seed)
   loop {

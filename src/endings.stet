@@ -24,7 +24,7 @@ export mutation end_early(
 export mutation delete(user: User, edit db: State, id: Text, bone_count: Seen<Int>) {
   tale = access.hosted_tale(db, user, id)
   bone_count.check_unchanged(tale.bone_count(), message: has_grown)
-  for writer_id in tale.writers() { db.versions.remove((id, writer_id)) }
+  _ = db.versions.remove_range(:under(id))
   db.heaps.remove(id)
   db.tales.remove(id)
 }

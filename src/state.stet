@@ -53,35 +53,44 @@ pub State is saved_state.Stored {
   keeps_members = true
   keeps_jobs = true
 
-  // This runs after every change, whatever made it. If a rule is broken, nothing is saved.
+  // This runs after every change, whatever made it. If a rule is broken, nothing is saved. Each
+  // `proved require` has the prover show that no mutation can break that rule.
   fn rules(before: State, after: State, edit tx: saved_state.Tx) {
     State { names, muted, tales: _, versions: _, heaps: _ } = after
     user_id = copy tx.user_id
 
     is_own_account = names.all_changes(before.names, (id, _, _) => id == user_id)
       and muted.all_changes(before.muted, (id, _, _) => id == user_id)
-    tx.guard_rule("nobody changes someone else's account", is_own_account)
+    kept_accounts = tx.keeps_rule("nobody changes someone else's account", is_own_account)
+    proved require kept_accounts
 
     is_hosts = rules.only_host_runs_it(before, after, user_id)
-    tx.guard_rule("only the host runs a tale and sets its order of play", is_hosts)
+    kept_hosting = tx.keeps_rule("only the host runs a tale and sets its order of play", is_hosts)
+    proved require kept_hosting
 
     is_signed = rules.versions_are_signed(before, after, user_id)
-    tx.guard_rule("nobody writes in someone else's name", is_signed)
+    kept_signatures = tx.keeps_rule("nobody writes in someone else's name", is_signed)
+    proved require kept_signatures
 
     is_in_turn = rules.versions_are_in_turn(before, after)
-    tx.guard_rule("nobody writes out of turn", is_in_turn)
+    kept_turns = tx.keeps_rule("nobody writes out of turn", is_in_turn)
+    proved require kept_turns
 
     is_written = rules.turns_are_written(before, after, user_id)
-    tx.guard_rule("a turn only counts once its version is saved", is_written)
+    kept_count = tx.keeps_rule("a turn only counts once its version is saved", is_written)
+    proved require kept_count
 
     is_kept = rules.versions_are_kept(before, after)
-    tx.guard_rule("a version is fixed once the relay has started", is_kept)
+    kept_versions = tx.keeps_rule("a version is fixed once the relay has started", is_kept)
+    proved require kept_versions
 
     is_whole = rules.every_bone_is_used(before, after)
-    tx.guard_rule("a version uses every sentence exactly once, and adds one", is_whole)
+    kept_bones = tx.keeps_rule("a version uses every sentence exactly once, and adds one", is_whole)
+    proved require kept_bones
 
     is_final = rules.endings_are_final(before, after)
-    tx.guard_rule("a relay that has ended never starts again", is_final)
+    kept_endings = tx.keeps_rule("a relay that has ended never starts again", is_final)
+    proved require kept_endings
 
     is_scattered = rules.heaps_are_scattered(before, after)
     tx.guard_rule("a heap has every sentence, and spells out no version", is_scattered)

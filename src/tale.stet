@@ -39,10 +39,20 @@ pub fn Tale.people(self) -> List<Text> { [@host_id] + @retellers + @waiting }
 // Those who have written a version, in the order that they did.
 pub fn Tale.writers(self) -> List<Text> { [@host_id] + @retellers }
 
-pub fn Tale.latest_writer(self) -> Text { @retellers.last() else @host_id }
+pub fn Tale.latest_writer(self) -> Text {
+  claim @writers().last() == result
+
+  @retellers.last() else @host_id
+}
 
 // Whose turn it is.
 pub fn Tale.holder(self) -> Text? {
+  // The rules and the code both call this, so only these claims would notice a mistake in it.
+  claim (result is not none) == (@stage is :running)
+  claim if result is some(id) {
+    id == @waiting[0] and id != @host_id and not @retellers.has(id)
+  }
+
   if @stage is :running { @waiting.first() } else { none }
 }
 
@@ -126,10 +136,12 @@ pub fn Tale.started(self) -> Tale {
 // The tale once the friend who has the bones has handed in their version.
 pub fn Tale.after_turn(self) -> Tale {
   require @stage is :running
+  claim (result.stage is :ended) == (@waiting.size == 1)
 
-  waiting = @waiting[1..].list()
+  writer_id = @waiting[0]
+  waiting = without(@waiting, writer_id)
   stage: Stage = if waiting.is_empty() { :ended } else { :running }
-  Tale { ..self, stage, retellers: @retellers + [@waiting[0]], waiting }
+  Tale { ..self, stage, retellers: @retellers + [writer_id], waiting }
 }
 
 // Those who are still in line stay in the tale, so that they can read it.

@@ -22,6 +22,13 @@ pub fn is_joined(version: [Text], first: Str, second: Str) -> Bool {
 }
 
 pub fn between(versions: [List<Text>], first: Str, second: Str) -> Joint {
+  claim result.strength == versions.count(version => any at in 0..version.size - 1 {
+    version[at] == first and version[at + 1] == second
+  })
+
+  // So a joint is never shown as holding in more versions than it could have.
+  claim result.strength <= result.chances <= versions.size
+
   Joint {
     first,
     second,

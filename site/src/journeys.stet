@@ -9,6 +9,10 @@ pub data Place { index: Int, last: Int }
 
 // Versions differ in length, so places are compared by how far down the body they are.
 pub fn Place.region(self) -> Region {
+  // Only the first sentence is at the head, and only the last is at the toe.
+  claim (result is :head) == (@index == 0)
+  claim (result is :toe) == (@index == @last and @index != 0)
+
   if @index == 0 { return :head }
   if @index == @last { return :toe }
   if @index * 2 < @last { :chest } else if @index * 3 <= @last * 2 { :waist } else { :knees }
