@@ -1,5 +1,6 @@
 import calls { Edit }
 import server/access_test { Customer }
+import server/request_search
 import server/scenarios { TestClient, anonymous }
 import server/two_worlds
 import ./account { joined }
@@ -20,6 +21,11 @@ test "each route keeps users apart" with scenarios {
     :shared("/_calls/reset/*"),
     :shared_input("/_calls/invitations/*", "code"),  // A link works for whoever has it.
   ])
+}
+
+test "no run of requests breaks a rule or crashes" (seed: request_search.Seed) with scenarios {
+  set_time_limit(10m)
+  request_search.run(play, seed, set_up_users)
 }
 
 // The versions are meant to be revealed by this.
