@@ -126,3 +126,33 @@ test "a skip is refused from another friend, too late, or with nobody next" with
       and e.message == "There's nobody else to hand the bones to."
   })
 }
+
+test "a moved friend stays put while the server is slow to answer" with scenarios, test_tabs {
+  play(() => {
+    party = gathered()
+    host = party.ann.open_tab(party.address())
+    host.set_network(:late_request(5s), only: "/_calls/line/move")
+    host.press_in("Move bo", "enter")
+    for key in ["arrowdown", "arrowdown", "enter"] { host.press(key) }
+    expect line_of(party.ann, party.id) == ["bo", "cy", "di"]
+    expect host.texts(css(".player-name")) == ["ann", "cy", "di", "bo"]
+    wait(1m)
+    expect line_of(party.ann, party.id) == ["cy", "di", "bo"]
+  })
+}
+
+test "the host is warned if removing someone will end the relay" with scenarios, test_tabs {
+  play(() => {
+    party = started()
+    retell(party.bo, party.id, "*Crow. Owl. Bell. Key.")
+    host = party.ann.open_tab(party.address())
+    for (name, is_last) in [("di", false), ("cy", true)] {
+      host.click("Remove {name}")
+      expect host.screen().contains("the relay will end") == is_last
+      host.click("Remove")
+      wait(1s)
+    }
+
+    expect host.is_visible("bo’s retelling")
+  })
+}

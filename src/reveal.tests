@@ -65,6 +65,8 @@ test "every joint is listed with its strength, strongest first" with scenarios, 
       i => "{sentences[2 * i]} {sentences[2 * i + 1]} {strengths[i]}",
     )
     expect rows[..3] == ["Key. Crow. 3", "Owl. Bell. 3", "Bell. Key. 2"]
+    expect tab.attribute(css("tbody tr:first-child .bar"), "style") is some(it)
+      and it.contains("75%")
     expect rows[3..].sorted() == [
       "Bell. Owl. 1",
       "Crow. Fog. 1",

@@ -18,11 +18,15 @@ test "the host starts the relay, and everyone sees who has the bones" with scena
     (host, friend) = (party.ann.open_tab(party.address()), party.cy.open_tab(party.address()))
     expect friend.is_visible("Waiting for ann to start")
       and not friend.is_visible("Start the relay")
+    expect friend.is_visible("The first three bones are written. 1 writer comes before you.")
+    expect party.bo.open_tab(party.address()).screen().contains("You're first.")
+    expect host.screen().contains("bo will get them first.")
     host.click("Start the relay")
     expect host.is_visible("bo has the bones") and not host.is_visible("Edit")
     expect becomes_true(2s, () => friend.is_visible("bo has the bones"))
     expect friend.texts(css(".outlook")) == ["You're next."]
     expect host.texts(css(".outlook")) == ["3 turns to go."]
+    expect host.count(css(".rattle svg")) == 3
   })
 }
 

@@ -95,3 +95,17 @@ test "a tab that has missed a turn taken elsewhere can't take another" with scen
     expect tab.texts(css(".own-version")) == ["Crow. Owl. Bell. Key."]
   })
 }
+
+test "a bone is dragged with the mouse, and the writer is told who's next"
+    with scenarios, test_tabs {
+  play(() => {
+    party = started()
+    tab = party.bo.open_tab(party.address())
+    tab.resize(1280, 1400)
+    tab.type("Your sentence", "Crow.")
+    tab.drag(css(".new-bone"), css(".body .eyebrow", text: "Head"))
+    expect tab.texts(css(".bone-text")) == ["Crow."] + heap_for(party.bo, party.id)
+    tab.click("Hand in my version")
+    expect tab.screen().contains("The bones will be scattered again for cy.")
+  })
+}

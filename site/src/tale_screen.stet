@@ -13,7 +13,9 @@ view TaleScreen(id: Text, edit show: Exhibit = :skeleton) at "/tales/{id}" in Sh
   live tale = await Server.tales.one(id)
 
   <title>{@tale.title}</title>
-  <nav><a class="with-icon back" href="/"><Icon name={icons.arrow_left}/>"Your tales"</a></nav>
+  <nav id="top-of-tale">
+    <a class="with-icon back" href="/"><Icon name={icons.arrow_left}/>"Your tales"</a>
+  </nav>
   <header class="tale-header">
     <hgroup>
       <h1>{@tale.title}</h1>

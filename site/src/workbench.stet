@@ -28,6 +28,7 @@ pub view Workbench(tale: ShownTale) {
     if await dialog.confirm("Hand in this version?", detail: detail, accept: "Hand it in") {
       await Server.turns.retell(tale.id, bones, place, sentence)
       _ = Storage.set(:local, attempt_key(tale), none)
+      Window.scroll_to("top-of-tale")
     }
   }
 
