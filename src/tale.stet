@@ -151,7 +151,14 @@ pub fn Tale.ended_early(self) -> Tale {
   Tale { ..self, stage: :ended }
 }
 
-pub fn without(ids: [Text], unwanted: Str) -> List<Text> { ids.filter(id => id != unwanted) }
+pub fn without(ids: [Text], unwanted: Str) -> List<Text> {
+  // The rules call this too, to say that the others stay in line and in order.
+  claim not result.has(unwanted)
+  claim if not ids.has(unwanted) { result == ids }
+  claim result == ids.filter(id => id != unwanted)
+
+  ids.filter(id => id != unwanted)
+}
 
 fn line_has_changed() -> calls.CallError {
   calls.invalid("The line has changed. Have another look at it.")

@@ -53,7 +53,6 @@ view MovableLine(tale: ShownTale) {
   }))
 
   <Sortable
-    class="movable-line"
     items={@friends}
     id={player => player.id}
     name={player => player.name}
