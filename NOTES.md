@@ -35,3 +35,22 @@ The relay:
 - A relay that has ended never starts again.
 - A joint's strength is the number of versions in which its first sentence comes directly before
   its second. The opening counts as a version.
+
+## Other rules
+- A tale has at most 20 friends. Latecomers join the end of the line, even after the start.
+- A tale can't have the same sentence twice. Line breaks and extra spaces are tidied away first.
+- A turn has no time limit. Its writer or the host can put it off to the end of the line, and the
+  same heap passes on. Dragging the line never takes the bones from someone who is writing.
+- Someone who has written can't leave or be removed. Someone who is removed can't come back until
+  the host makes a new link.
+- If the line empties because people leave, the relay ends. If nobody had retold it, it goes back
+  to waiting for the host to start it.
+- The host can end a relay early once one friend has written. Those left in line can still read it.
+- The host can delete a tale at any stage, for everyone.
+- A half-finished turn is kept on the writer's device until they hand it in or sign out.
+- People are mailed when it's their turn and when a relay ends, unless they did it themselves or have
+  switched that off. The mail waits two minutes, and isn't sent if the turn is over by then.
+- The first sentence of a version is its head, and the last its toe. Between them, those above
+  halfway are the chest, those down to two thirds the waist, and the rest the knees. A bone has
+  "wandered" if it has been in two of those that are at least three steps apart, and "drifted" if
+  it has moved less.
