@@ -155,7 +155,12 @@ pub fn without(ids: [Text], unwanted: Str) -> List<Text> {
   // The rules call this too, to say that the others stay in line and in order.
   claim not result.has(unwanted)
   claim if not ids.has(unwanted) { result == ids }
-  claim result == ids.filter(id => id != unwanted)
+  claim every at in 0..ids.size {
+    (ahead, behind) = (ids[..at], ids[at + 1..])
+    if ids[at] == unwanted and not ahead.has(unwanted) and not behind.has(unwanted) {
+      result == ahead + behind
+    }
+  }
 
   ids.filter(id => id != unwanted)
 }
