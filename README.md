@@ -6,7 +6,7 @@ A relay story for friends. The host writes three sentences, sends a link and set
     stet test           # runs the tests. With --scripts, it also tries the built server
     stet prove          # proves the claims
 
-It needs Node 22.15 or later, and one script needs Python 3. It needs no settings and no data. To play alone, sign up twice, in two browsers.
+It needs Node 22.15 or later, and one script needs Python 3. `stet run` needs no settings and no data. A release starts without them too, but nobody can sign up until it has the mail settings below, or SMTP=log to print its mail. To play alone, sign up twice, in two browsers.
 
 NOTES.md has the rules. The server is in src/: start at tale.stet and bones.stet for the game, rules.stet for what every change has to keep to, and access.stet for who sees what. The page is in site/src/, and starts at app.stet.
 

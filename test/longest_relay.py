@@ -1,6 +1,6 @@
 #!/usr/bin/env python3
-"""Plays the longest relay that's allowed on the built server, which starts with no data or mail
-settings, and reads it back after the server has been killed."""
+"""Plays the longest relay that's allowed on the built server, which starts with no data, and
+reads it back after the server has been killed."""
 import http.cookiejar
 import json
 import os
@@ -32,8 +32,10 @@ def is_up():
 
 
 def start_server():
+    # A release only prints its mail, with the codes to join, if it's told to.
+    settings = {**os.environ, "SMTP": "log"}
     with open("server.log", "a") as log:
-        return subprocess.Popen([os.environ["PROGRAM"]], stdout=log, stderr=log)
+        return subprocess.Popen([os.environ["PROGRAM"]], env=settings, stdout=log, stderr=log)
 
 
 def mailed_code(email):
