@@ -30,6 +30,8 @@ The relay:
 - Each version uses every earlier sentence exactly once, and adds exactly one new one.
 - No writer sees an earlier arrangement until the relay ends. The bones don't say who wrote them or
   when, and never lie in the order of an earlier version.
+- The bones are thrown once for each version. A relay that's started again has the same heap, and if
+  the opening was rewritten meanwhile, each new sentence lies where the one that it replaced did.
 - A version that has been handed in is never changed. The opening can be until the relay starts.
 - The relay ends after the last turn, and then everyone in the tale can read every version.
 - A relay that has ended never starts again.

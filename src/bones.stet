@@ -86,6 +86,11 @@ pub fn spells_out(heap: [Sentence], version: [Sentence]) -> Bool {
   false
 }
 
+// Whether `heap` has just these sentences, and spells out none of the `earlier` versions.
+pub fn is_heap_of(heap: [Sentence], sentences: [Sentence], earlier: [List<Sentence>]) -> Bool {
+  heap.sorted() == sentences.sorted() and not earlier.any(version => spells_out(heap, version))
+}
+
 // Shuffles the sentences, and again for as long as they spell out one of the `earlier` versions.
 // At most one order in six does, so it seldom takes long.
 pub fn scattered(sentences: [Sentence], earlier: [List<Sentence>], seed: u64) -> List<Sentence> {

@@ -13,19 +13,21 @@ import server/http
 import server/private_rows
 import server/saved_state
 import ./access
+import ./heaps
 import ./routes
 import ./secrecy
 import ./state { database }
-import ./turns
 
-// Only these functions can look inside a saved version or heap. The last three return nothing.
+// Only these functions can look inside a saved version or heap. The last four give no arrangement
+// to their callers.
 claim never uses private_rows.read_as except [
   access.own_version,
   access.heap,
   access.revealed_versions,
   state.State.rules,
-  turns.start,
-  turns.retell,
+  heaps.loose_bones,
+  heaps.next,
+  heaps.follow_opening,
 ]
 
 fn main() {

@@ -5,6 +5,7 @@ import server/private_rows { Private }
 import ../share/writing { Sentence, Title }
 import ./access
 import ./bones
+import ./heaps
 import ./state { State, Version }
 import ./tale { Tale }
 
@@ -21,9 +22,17 @@ export mutation create(user: User, edit db: State, edit tx: Tx, opening: Opening
 export query mine(user: User, db: State, id: Text) -> Opening { saved_opening(db, user, id) }
 
 export mutation rewrite(user: User, edit db: State, id: Text, change: Edit<Opening>) -> Opening {
-  opening = change.over(saved_opening(db, user, id))
+  earlier = saved_opening(db, user, id)
+  opening = change.over(earlier)
+  version = as_version(opening)
+  heaps.follow_opening(
+    edit db,
+    id,
+    [earlier.first, earlier.second, earlier.third],
+    version.sentences,
+  )
   db.tales.put(id, Tale { ..access.hosted_tale(db, user, id), title: opening.title })
-  db.versions.put((id, user.id), Private(user.id, as_version(opening)))
+  db.versions.put((id, user.id), Private(user.id, version))
   saved_opening(db, user, id)
 }
 

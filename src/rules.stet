@@ -100,6 +100,31 @@ fn is_scattered(db: State, id: Str) -> Bool {
     })
 }
 
+// Each throw rules out one order, so a second one for the same turn would narrow the version down.
+// This looks at the versions too, since an opening that no longer fit its heap would get a new one.
+pub fn heaps_are_thrown_once(before: State, after: State) -> Bool {
+  after.heaps.all_changes(before.heaps, (id, _, _) => keeps_its_throw(before, after, id))
+    and after.versions.all_changes(before.versions, ((id, _), _, _) => {
+      keeps_its_throw(before, after, id)
+    })
+}
+
+fn keeps_its_throw(before: State, after: State, id: Str) -> Bool {
+  earlier = before.tales.get(id) else return true
+  later = after.tales.get(id) else return true
+  places = throw_of(before, id, earlier) else return true
+  later.retellers != earlier.retellers or throw_of(after, id, later) == places
+}
+
+// Where each bone of the heap is in the latest version, or none if it isn't a throw of that one.
+fn throw_of(db: State, id: Str, tale: Tale) -> List<Int?>? {
+  version = try sentences_by(db, id, tale.latest_writer())
+  stored = try db.heaps.get(id)
+  heap = try stored.read(private_rows.read_as(id))
+  if heap.bones == version or heap.bones.sorted() != version.sorted() { return none }
+  heap.bones.map(bone => version.find(bone))
+}
+
 fn sentences_by(db: State, id: Str, writer_id: Str) -> List<Sentence>? {
   stored = try db.versions.get((id, writer_id))
   stored.read(private_rows.read_as(stored.owner))?.sentences

@@ -104,7 +104,11 @@ test "a turn only counts once its version is saved" {
 
 test "a version is fixed once the relay has started" {
   gathering = Tale { ..well, stage: :gathering }
-  expect broken_rule("ann", gathering, db => put_version(edit db, "ann", "x y z")) == ""
+  expect broken_rule("ann", gathering, db => {
+    put_version(edit db, "ann", "x y z")
+    put_heap(edit db, "z y x")
+  }) == ""
+
   expect broken_rule("ann", db => db.versions.remove(("well", "ann")))
     == "a version is fixed once the relay has started"
 }
@@ -128,4 +132,15 @@ test "a heap has every sentence, and spells out no version" {
   rule = "a heap has every sentence, and spells out no version"
   expect broken_by_turn("c x a b", each("c b a", "b a x x", "c x a b", "x a b c")) == rule
   expect broken_rule("ann", db => put_heap(edit db, "a b c")) == rule
+}
+
+test "the bones are only thrown again for a new version" {
+  rule = "the bones are only thrown again for a new version"
+  gathering = Tale { ..well, stage: :gathering }
+  expect broken_rule("ann", each(well, gathering), db => put_heap(edit db, "b a c")) == rule
+
+  // Each of these would leave the next start to throw them again.
+  expect broken_rule("ann", gathering, db => db.heaps.remove("well")) == rule
+  expect broken_rule("ann", gathering, db => put_version(edit db, "ann", each("a b x", "c b a")))
+    == rule
 }

@@ -94,5 +94,8 @@ pub State is saved_state.Stored {
 
     is_scattered = rules.heaps_are_scattered(before, after)
     tx.guard_rule("a heap has every sentence, and spells out no version", is_scattered)
+
+    is_thrown_once = rules.heaps_are_thrown_once(before, after)
+    tx.guard_rule("the bones are only thrown again for a new version", is_thrown_once)
   }
 }

@@ -5,13 +5,14 @@ import server/private_rows { Private }
 import ../share/writing { Sentence }
 import ./access
 import ./bones
+import ./heaps
 import ./news
-import ./state { Heap, State, Version }
+import ./state { State, Version }
 import ./tale { Tale }
 
 export mutation start(user: User, edit db: State, edit tx: Tx, id: Text) {
   tale = access.hosted_tale(db, user, id).started()
-  scatter(edit db, edit tx, id, tale)
+  db.heaps.put(id, heaps.next(db, id, tale, new_seed(edit tx)))
   hand_on(edit db, edit tx, id, tale)
 }
 
@@ -27,11 +28,11 @@ export mutation retell(
   sentence: Sentence,
 ) {
   tale = access.tale_on_turn(db, user, id)
-  earlier = sentences_by(db, id, tale.latest_writer())
+  earlier = heaps.loose_bones(db, id, tale)
   version = Version { sentences: bones.retold(earlier, order, place, sentence) }
   db.versions.insert((id, user.id), Private(user.id, version))
   next = tale.after_turn()
-  scatter(edit db, edit tx, id, next)
+  db.heaps.put(id, heaps.next(db, id, next, new_seed(edit tx)))
   hand_on(edit db, edit tx, id, next)
 }
 
@@ -43,20 +44,6 @@ pub fn hand_on(edit db: State, edit tx: Tx, id: Str, tale: Tale) {
   saved = Tale { ..tale, since: if is_same_turn { tale.since } else { tx.now } }
   if not is_same_turn { news.announce(edit tx, id, saved) }
   db.tales.put(id, saved)
-}
-
-// Throws the latest version's sentences into a new heap.
-fn scatter(edit db: State, edit tx: Tx, id: Str, tale: Tale) {
-  earlier = tale.writers().map(writer_id => sentences_by(db, id, writer_id))
-  latest = sentences_by(db, id, tale.latest_writer())
-  heap = Heap { bones: bones.scattered(latest, earlier, new_seed(edit tx)) }
-  db.heaps.put(id, Private(id, heap))
-}
-
-// This tests nobody's right to read, so main.stet only lets `start` and `retell` reach it.
-fn sentences_by(db: State, id: Str, writer_id: Str) -> List<Sentence> {
-  stored = db.versions.get((id, writer_id)) else panic("each writer has a version")
-  stored.read(private_rows.read_as(writer_id))?.sentences else panic("it's theirs")
 }
 
 // A change can't ask for a random number, but the end of a new id is one.
