@@ -12,6 +12,9 @@ The brief leaves these open. Each says what the app does today.
 - **Who is "everyone" who can read the versions?** The people in that tale, and nobody else.
 - **What is a sentence?** One line of up to 200 characters. The app doesn't judge its grammar, so
   someone can put two short ones on a bone.
+- **When are two sentences alike?** When they differ only in extra spaces, in characters that can't
+  be seen, or in two forms of one character, such as "…" and "..." or "²" and "2". Capitals and
+  accents count. So does a letter from another alphabet, and a Cyrillic "А" can pass for a Latin one.
 
 ## Rules that always hold
 Who may see and do what:
@@ -28,6 +31,7 @@ The relay:
 - Only the friend whose turn it is gets the bones, and only they can hand in a version.
 - Nobody has two turns.
 - Each version uses every earlier sentence exactly once, and adds exactly one new one.
+- A sentence is refused if it and another in its tale would be alike.
 - No writer sees an earlier arrangement until the relay ends. The bones don't say who wrote them or
   when, and never lie in the order of an earlier version.
 - The bones are thrown once for each version. A relay that's started again has the same heap, and if
@@ -40,7 +44,7 @@ The relay:
 
 ## Other rules
 - A tale has at most 20 friends. Latecomers join the end of the line, even after the start.
-- A tale can't have the same sentence twice. Line breaks and extra spaces are tidied away first.
+- Line breaks and extra spaces are tidied out of a sentence.
 - A turn has no time limit. Its writer or the host can put it off to the end of the line, and the
   same heap passes on. Dragging the line never takes the bones from someone who is writing.
 - Someone who has written can't leave or be removed. Someone who is removed can't come back until

@@ -17,30 +17,63 @@ pub fn are_distinct(items: [Text]) -> Bool {
   true
 }
 
-// Makes what was typed in `field` into a sentence that isn't among `others`.
+// Makes what was typed in `field` into a sentence that looks like none of the `others`.
 pub fn new_sentence(typed: Str, others: [Sentence], field: Str) -> Sentence {
+  claim if succeeds { looks_new(result, others) and not others.has(result) }
+
   sentence = Sentence.of(tidied(typed))
     else fail calls.invalid("Write a sentence of up to 200 characters.", field: field)
-  if sentence.chars.all(c => c == ' ' or unicode.is_default_ignorable(c)) {
+  if appearance(sentence).is_empty() {
     fail calls.invalid("Write something that can be seen.", field: field)
   }
 
-  if others.has(sentence) {
+  if not looks_new(sentence, others) {
     fail calls.invalid("The tale already has that sentence. Write another.", field: field)
   }
 
   sentence
 }
 
-// Puts the text on one line with single spaces, as a page would show it. Otherwise two sentences
-// could look the same and count as different.
+// Puts the text on one line with single spaces, as a page would show it.
 fn tidied(typed: Str) -> Text {
   var line = ""
   for c in unicode.nfc(typed).chars {
-    line.push_char(if c < ' ' or unicode.trim("{c}").is_empty() { ' ' } else { c })
+    line.push_char(if is_gap(c) { ' ' } else { c })
   }
 
   line.words().list().join(" ")
+}
+
+const blank_braille = '\u{2800}'
+
+fn is_gap(c: Char) -> Bool {
+  unicode.category(c) is :control or c == blank_braille or unicode.trim("{c}").is_empty()
+}
+
+pub fn looks_new(sentence: Str, others: [Sentence]) -> Bool {
+  claim result == every other in others { appearance(other) != appearance(sentence) }
+
+  seen = appearance(sentence)
+  others.all(other => appearance(other) != seen)
+}
+
+pub fn has_one_that_looks_new(version: [Sentence], earlier: [Sentence]) -> Bool {
+  claim result == any sentence in version { looks_new(sentence, earlier) }
+
+  version.any(sentence => looks_new(sentence, earlier))
+}
+
+// What a reader sees of a sentence. It's only for comparing, since some emoji and some scripts need
+// their invisible characters.
+fn appearance(sentence: Str) -> Text {
+  var visible = ""
+  for c in sentence.chars {
+    if not unicode.is_default_ignorable(c) and unicode.category(c) is not :format {
+      visible.push_char(c)
+    }
+  }
+
+  tidied(unicode.nfkc(visible))
 }
 
 // Whether `version` uses every sentence of `earlier` exactly once, and has one more.
@@ -64,6 +97,9 @@ pub fn retold(earlier: [Sentence], order: [Sentence], place: Int, typed: Str) ->
     not earlier.has(result[place]) and every sentence in earlier { order.has(sentence) }
   }
 
+  // The writer's own sentence can be told from all the rest.
+  claim if succeeds { has_one_that_looks_new(result, earlier) }
+
   sentence = new_sentence(typed, earlier, "sentence")
   if not (0 <= place <= order.size) { fail calls.invalid("Your sentence has to go in the tale.") }
   var version = order.list()
@@ -73,6 +109,14 @@ pub fn retold(earlier: [Sentence], order: [Sentence], place: Int, typed: Str) ->
   }
 
   version
+}
+
+// Sorting the earlier sentences makes no difference to what counts as a retelling of them.
+pub proof fn order_is_ignored(version: [Sentence], loose: [Sentence], earlier: [Sentence]) {
+  require is_permutation(loose, earlier)
+
+  claim is_retelling(version, loose) == is_retelling(version, earlier)
+  claim if has_one_that_looks_new(version, loose) { has_one_that_looks_new(version, earlier) }
 }
 
 // Whether `version` can be read straight off the heap, from start to finish.

@@ -3,14 +3,67 @@ test "a sentence is put on one line, with single spaces" {
 }
 
 test "a sentence is refused if nothing of it would show" {
-  expect new_sentence(each("", " \n", "\u{a0}", "\u{200b} \u{200b}"), [], "sentence") fails e
-    and e.kind is :invalid
+  expect new_sentence(
+    each("", " \n", "\u{a0}", "\u{200b} \u{200b}", "\u{2800}", "\u{7f}"),
+    [],
+    "sentence",
+  ) fails e and e.kind is :invalid
 }
 
 test "a sentence is refused if it only differs in how it was typed" {
   typed = each("Café shut.", " Café  shut.", "Cafe\u{301} shut.")
   expect new_sentence(typed, ["Café shut."], "sentence") fails e
     and e.message == "The tale already has that sentence. Write another."
+}
+
+test "a sentence is refused if it only differs in what can't be seen" {
+  // Each of these hides a character in "Café fills up...", or draws some of it another way.
+  disguised: Sentence = each(
+    "Café fills up...\u{200b}",
+    "\u{2060}Café fills up...",
+    "Café fi\u{ad}lls up...",
+    "Café \u{200b} fills up...",
+    "Cafe\u{34f}\u{301} fills up...",
+    "Café fills up...\u{fe0f}\u{e0041}\u{fff9}",
+    "Café fills up...\u{3164}",
+    "Café fills up...\u{7f}",
+    "Café\u{2800}fills up...",
+    "Café \u{fb01}lls up\u{2026}",
+  )
+  taken = "The tale already has that sentence. Write another."
+  expect new_sentence(disguised, ["Owl.", "Café fills up..."], "sentence") fails e
+    and e.message == taken
+  expect new_sentence("Café fills up...", [disguised], "sentence") fails e and e.message == taken
+}
+
+test "no invisible character makes a sentence new, wherever it's put" {
+  hidden = unicode.property_ranges("Default_Ignorable_Code_Point") else panic("it's a property")
+  for range in hidden.chunks(2) {
+    for code in range[0]..=range[1] {
+      c = Char.of(code) else panic("none is a surrogate")
+      for disguised in ["{c}A b.", "A{c} b.", "A {c} b.", "A b{c}.", "A b.{c}"] {
+        expect not looks_new(disguised, ["A b."])
+      }
+    }
+  }
+}
+
+test "a sentence that can be told apart is kept as it was written" {
+  // The last two are an astronaut and a Persian word, which each need an invisible character.
+  typed = each(
+    "café shut.",
+    "Cafe shut.",
+    "Café shut!",
+    "Caféshut.",
+    "\u{1f469}\u{200d}\u{1f680}",
+    "می\u{200c}رود",
+  )
+  expect new_sentence(typed, ["Café shut."], "sentence") == typed
+}
+
+test "a tale that already has two sentences that look alike can still be retold" {
+  earlier: List<Sentence> = ["A.", "A.\u{200b}", "B."]
+  expect retold(earlier, earlier, 3, "C.") == earlier + ["C."]
 }
 
 test "a sentence may have 200 characters, and no more" {

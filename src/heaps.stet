@@ -8,7 +8,13 @@ import ./tale { Tale }
 
 // The sentences of the latest version, sorted so as to forget how they were arranged.
 pub fn loose_bones(db: State, id: Str, tale: Tale) -> List<Sentence> {
+  claim is_permutation(result, latest_version(db, id, tale))
+
   sentences_by(db, id, tale.latest_writer()).sorted()
+}
+
+pub spec fn latest_version(db: State, id: Str, tale: Tale) -> [Sentence] {
+  sentences_by(db, id, tale.latest_writer())
 }
 
 // The heap for the tale's next turn. A throw is never the version's own order, so each new one

@@ -32,6 +32,14 @@ test "a host writes three different sentences, and can rewrite them" with scenar
   })
 }
 
+test "an opening can't have two sentences that look the same" with scenarios {
+  play(() => {
+    twins = Opening { ..opening, first: "A.", third: "A.\u{200b}" }
+    expect joined("ann").send(Server.openings.create(twins)) fails e
+      and e.message == "The tale already has that sentence. Write another."
+  })
+}
+
 test "a stranger can't tell that a tale exists, or rewrite it" with scenarios {
   play(() => {
     (id, eve) = (begin(joined("ann")), joined("eve"))

@@ -82,6 +82,22 @@ pub fn every_bone_is_used(before: State, after: State) -> Bool {
   })
 }
 
+// A retelling has just one new sentence. This doesn't compare the others with each other, so a tale
+// can go on if an earlier release let in two that look alike.
+pub fn new_bones_look_new(before: State, after: State) -> Bool {
+  after.versions.all_changes(before.versions, ((id, writer_id), _, _) => {
+    version = sentences_by(after, id, writer_id) else return true
+    if before.tales.get(id) is some(tale) and tale.stage is not :gathering {
+      sentences_by(before, id, tale.latest_writer()) is some(earlier)
+        and bones.has_one_that_looks_new(version, earlier)
+    } else {
+      version is [first, second, third]
+        and bones.looks_new(second, [first])
+        and bones.looks_new(third, [first, second])
+    }
+  })
+}
+
 // ## Heaps
 
 pub fn heaps_are_scattered(before: State, after: State) -> Bool {

@@ -122,6 +122,13 @@ test "a version uses every sentence exactly once, and adds one" {
     == rule
 }
 
+test "a new sentence looks like no other in its tale" {
+  rule = "a new sentence looks like no other in its tale"
+  expect broken_by_turn("c a\u{200b} a b", "b a a\u{200b} c") == rule
+  gathering = Tale { ..well, stage: :gathering }
+  expect broken_rule("ann", gathering, db => put_version(edit db, "ann", "a b a\u{200b}")) == rule
+}
+
 test "a relay that has ended never starts again" {
   reopened = Tale { ..well, stage: each(:gathering, :running) }
   expect broken_rule("ann", Tale { ..well, stage: :ended }, db => db.tales.put("well", reopened))

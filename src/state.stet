@@ -88,6 +88,10 @@ pub State is saved_state.Stored {
     kept_bones = tx.keeps_rule("a version uses every sentence exactly once, and adds one", is_whole)
     proved require kept_bones
 
+    looks_new = rules.new_bones_look_new(before, after)
+    kept_looks = tx.keeps_rule("a new sentence looks like no other in its tale", looks_new)
+    proved require kept_looks
+
     is_final = rules.endings_are_final(before, after)
     kept_endings = tx.keeps_rule("a relay that has ended never starts again", is_final)
     proved require kept_endings
