@@ -24,6 +24,8 @@ Who may see and do what:
 - Everyone in a tale sees who is in it, the order of play, and whose turn it is.
 - Only the host sets the order of play, starts the relay, removes someone, ends it early or deletes
   it. A friend can only join the end of the line, go to the end of it, or leave it.
+- Nobody is put in a tale but by themselves. A tale has at most 20 friends, and someone who is
+  removed can't come back until the host makes a new link.
 - Nobody sees another person's email address.
 
 The relay:
@@ -43,12 +45,11 @@ The relay:
   its second. The opening counts as a version.
 
 ## Other rules
-- A tale has at most 20 friends. Latecomers join the end of the line, even after the start.
+- Latecomers join the end of the line, even after the start.
 - Line breaks and extra spaces are tidied out of a sentence.
 - A turn has no time limit. Its writer or the host can put it off to the end of the line, and the
   same heap passes on. Dragging the line never takes the bones from someone who is writing.
-- Someone who has written can't leave or be removed. Someone who is removed can't come back until
-  the host makes a new link.
+- Someone who has written can't leave or be removed. Nor can anyone once the relay has ended.
 - If the line empties because people leave, the relay ends. If nobody had retold it, it goes back
   to waiting for the host to start it.
 - The host can end a relay early once one friend has written. Those left in line can still read it.

@@ -32,5 +32,8 @@ export mutation accept(user: User, edit db: State, code: Text) -> Text {
 
 // For a link that has reached the wrong people, or to let someone who was removed come back.
 export mutation replace_link(user: User, edit db: State, edit tx: Tx, id: Text) {
-  db.tales.put(id, Tale { ..access.hosted_tale(db, user, id), code: tx.new_id(), barred: [] })
+  tale = access.hosted_tale(db, user, id)
+  code = tx.new_id()
+  if code == tale.code { panic("an id is never made twice") }
+  db.tales.put(id, Tale { ..tale, code, barred: [] })
 }

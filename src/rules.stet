@@ -1,7 +1,7 @@
 // What every change has to keep to, whichever mutation made it. `State.rules` gives each of these
 // its name. A row is none before it's added, and after it's removed.
 import server/private_rows
-import ../share/writing { Sentence }
+import ../share/writing { Sentence, max_friends }
 import ./bones
 import ./state { State }
 import ./tale { Tale, without }
@@ -23,7 +23,31 @@ fn is_a_friends_change(earlier: Tale, later: Tale, friend_id: Str) -> Bool {
   others = without(earlier.waiting, friend_id)
   (later.title, later.code, later.barred) == (earlier.title, earlier.code, earlier.barred)
     and (later.waiting == others or later.waiting == others + [friend_id])
-    and (later.stage == earlier.stage or later.waiting.is_empty())
+    and (later.stage == earlier.stage
+      or (earlier.waiting == [friend_id] and later.waiting.is_empty()))
+}
+
+// This doesn't call `join_refusal`, or a slip there would change the rule along with the code.
+pub fn only_the_welcome_join(before: State, after: State, user_id: Str) -> Bool {
+  after.tales.all_changes(before.tales, (_, was, now) => {
+    later = now else return true
+    earlier = was else return later.waiting.is_empty()
+    is_welcome = earlier.stage is not :ended
+      and not earlier.barred.has(user_id)
+      and later.retellers.size + later.waiting.size <= max_friends
+    later.waiting.all(id => earlier.waiting.has(id) or (id == user_id and is_welcome))
+  })
+}
+
+pub fn the_removed_stay_out(before: State, after: State, user_id: Str) -> Bool {
+  after.tales.all_changes(before.tales, (_, was, now) => {
+    (some(earlier), some(later)) = (was, now) else return true
+    are_barred = earlier.waiting.all(id => {
+      id == user_id or later.barred.has(id) or later.waiting.has(id) or later.retellers.has(id)
+    })
+
+    are_barred and (later.code != earlier.code or earlier.barred.all(id => later.barred.has(id)))
+  })
 }
 
 pub fn turns_are_written(before: State, after: State, user_id: Str) -> Bool {
@@ -40,6 +64,15 @@ pub fn turns_are_written(before: State, after: State, user_id: Str) -> Bool {
 pub fn endings_are_final(before: State, after: State) -> Bool {
   after.tales.all_changes(before.tales, (_, was, now) => {
     was?.stage != :ended or now is none or now?.stage == :ended
+  })
+}
+
+pub fn endings_are_shared(before: State, after: State) -> Bool {
+  after.tales.all_changes(before.tales, (_, was, now) => {
+    later = now else return true
+    if later.stage is not :ended { return true }
+    if was is some(earlier) and earlier.stage is :ended { return later.waiting == earlier.waiting }
+    not later.retellers.is_empty()
   })
 }
 

@@ -46,6 +46,10 @@ fn broken_by_tale(user_id: Str, changed: Tale) -> Text {
   broken_rule(user_id, db => db.tales.put("well", changed))
 }
 
+fn broken_between(user_id: Str, saved: Tale, changed: Tale) -> Text {
+  broken_rule(user_id, saved, db => db.tales.put("well", changed))
+}
+
 fn broken_by_turn(version: Str, heap: Str) -> Text {
   broken_rule("bo", db => {
     db.tales.put("well", after_bo)
@@ -66,14 +70,20 @@ test "only the host runs a tale and sets its order of play" {
   for changed in [
     Tale { ..well, waiting: ["bo", "di", "cy"] },
     Tale { ..well, waiting: ["di", "bo", "cy"] },
-    Tale { ..well, waiting: ["bo", "di"] },
+    Tale { ..well, waiting: ["bo", "di"], barred: ["cy"] },
     Tale { ..well, title: "Mine" },
     Tale { ..well, code: "known" },
     Tale { ..well, barred: ["eve"] },
-    Tale { ..well, stage: :ended },
   ] {
     expect broken_by_tale("ann", changed) == "" and broken_by_tale("di", changed) == rule
   }
+
+  expect broken_by_tale("di", Tale { ..well, waiting: ["bo", "di"] }) == rule
+  ended = Tale { ..after_bo, stage: :ended }
+  expect broken_between("ann", after_bo, ended) == ""
+    and broken_between("di", after_bo, ended) == rule
+  empty = Tale { ..well, stage: :gathering, waiting: [] }
+  expect broken_between("eve", empty, Tale { ..empty, stage: :ended }) == rule
 
   expect broken_by_tale(each("ann", "eve"), Tale { ..well, host_id: "eve" }) == rule
   expect broken_rule("bo", db => db.tales.remove("well")) == rule
@@ -84,6 +94,33 @@ test "a friend can join the end of the line, go to it, or leave" {
   expect broken_by_tale("eve", Tale { ..well, waiting: ["bo", "cy", "di", "eve"] }) == ""
   expect broken_by_tale("bo", Tale { ..well, waiting: ["cy", "di", "bo"] }) == ""
   expect broken_by_tale("cy", Tale { ..well, waiting: ["bo", "di"] }) == ""
+}
+
+fn with_eve(tale: Tale) -> Tale { Tale { ..tale, waiting: tale.waiting + ["eve"] } }
+
+test "people join by themselves, if they may and there's room" {
+  rule = "people join by themselves, if they may and there's room"
+  nearly_full = Tale { ..well, waiting: List.filled_by(19, number => "friend {number}") }
+  expect broken_between("eve", nearly_full, with_eve(nearly_full)) == ""
+  for closed in [
+    Tale { ..well, barred: ["fay", "eve"] },
+    Tale { ..well, waiting: nearly_full.waiting + ["cy"] },
+    Tale { ..after_bo, waiting: nearly_full.waiting },
+    Tale { ..after_bo, stage: :ended },
+  ] {
+    expect broken_between("eve", closed, with_eve(closed)) == rule
+  }
+
+  expect broken_by_tale("ann", with_eve(well)) == rule
+  expect broken_rule("ann", db => db.tales.put("new", Tale { ..well, code: "new" })) == rule
+}
+
+test "someone who is removed is barred until there's a new link" {
+  rule = "someone who is removed is barred until there's a new link"
+  expect broken_by_tale("ann", Tale { ..well, waiting: ["bo", "di"] }) == rule
+  barring = Tale { ..well, barred: ["eve"] }
+  expect broken_between("ann", barring, well) == rule
+  expect broken_between("ann", barring, Tale { ..well, code: "new" }) == ""
 }
 
 test "nobody writes in someone else's name, or out of turn" {
@@ -133,6 +170,13 @@ test "a relay that has ended never starts again" {
   reopened = Tale { ..well, stage: each(:gathering, :running) }
   expect broken_rule("ann", Tale { ..well, stage: :ended }, db => db.tales.put("well", reopened))
     == "a relay that has ended never starts again"
+}
+
+test "a relay ends with a retelling, and keeps its people" {
+  rule = "a relay ends with a retelling, and keeps its people"
+  expect broken_by_tale("ann", Tale { ..well, stage: :ended }) == rule
+  ended = Tale { ..after_bo, stage: :ended }
+  expect broken_between("ann", ended, Tale { ..ended, waiting: ["cy"], barred: ["di"] }) == rule
 }
 
 test "a heap has every sentence, and spells out no version" {

@@ -68,6 +68,14 @@ pub State is saved_state.Stored {
     kept_hosting = tx.keeps_rule("only the host runs a tale and sets its order of play", is_hosts)
     proved require kept_hosting
 
+    is_welcome = rules.only_the_welcome_join(before, after, user_id)
+    kept_door = tx.keeps_rule("people join by themselves, if they may and there's room", is_welcome)
+    proved require kept_door
+
+    stay_out = rules.the_removed_stay_out(before, after, user_id)
+    kept_bars = tx.keeps_rule("someone who is removed is barred until there's a new link", stay_out)
+    proved require kept_bars
+
     is_signed = rules.versions_are_signed(before, after, user_id)
     kept_signatures = tx.keeps_rule("nobody writes in someone else's name", is_signed)
     proved require kept_signatures
@@ -95,6 +103,10 @@ pub State is saved_state.Stored {
     is_final = rules.endings_are_final(before, after)
     kept_endings = tx.keeps_rule("a relay that has ended never starts again", is_final)
     proved require kept_endings
+
+    is_shared = rules.endings_are_shared(before, after)
+    kept_readers = tx.keeps_rule("a relay ends with a retelling, and keeps its people", is_shared)
+    proved require kept_readers
 
     is_scattered = rules.heaps_are_scattered(before, after)
     tx.guard_rule("a heap has every sentence, and spells out no version", is_scattered)
