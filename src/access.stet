@@ -3,6 +3,7 @@
 import calls
 import server/backend { User }
 import server/private_rows
+import ../share/writing { Sentence }
 import ./state { Heap, State, Version }
 import ./tale { Tale }
 
@@ -71,10 +72,10 @@ pub fn heap(db: State, user: User, id: Str) -> Heap? {
 
 // Every version, with its writer's id, from first to last. Returns nothing until the relay ends.
 pub fn revealed_versions(db: State, user: User, id: Str) -> List<(Text, Version)> {
-  claim if db.tales.row(id) is some(saved)
-      and saved.stage is :ended
-      and (saved.host_id == user.id or saved.retellers.has(user.id) or saved.waiting.has(user.id)) {
-    result.size == 1 + saved.retellers.size
+  claim if db.tales.row(id) is some(saved) and is_revealed_to(user, saved) {
+    result.size == 1 + saved.retellers.size and every at, (writer_id, version) in result {
+      writer_id == writer_at(saved, at) and version.sentences == written_by(db, id, writer_id)
+    }
   } else {
     result.is_empty()
   }
@@ -86,4 +87,25 @@ pub fn revealed_versions(db: State, user: User, id: Str) -> List<(Text, Version)
     version = stored.read(private_rows.read_as(writer_id)) else panic("it's theirs")
     (copy writer_id, copy version)
   })
+}
+
+// ## Words for claims
+// These share no helper with the code above, so that a slip there can't change a claim to match.
+
+pub spec fn is_member(user: User, saved: Tale) -> Bool {
+  saved.host_id == user.id or saved.retellers.has(user.id) or saved.waiting.has(user.id)
+}
+
+pub spec fn is_revealed_to(user: User, saved: Tale) -> Bool {
+  saved.stage is :ended and is_member(user, saved)
+}
+
+// Who wrote the version at this index. The opening's is 0.
+pub spec fn writer_at(saved: Tale, at: Int) -> Text {
+  if at == 0 { saved.host_id } else { saved.retellers[at - 1] }
+}
+
+pub spec fn written_by(db: State, id: Str, writer_id: Str) -> List<Sentence>? {
+  stored = try db.versions.row((id, writer_id))
+  stored.read(private_rows.read_as(writer_id))?.sentences
 }

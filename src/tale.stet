@@ -71,7 +71,9 @@ pub fn Tale.joined_by(self, person_id: Str) -> Tale {
   spec is_new = not @people().has(person_id)
   spec has_room = @retellers.size + @waiting.size < max_friends
   claim fails == (is_new and (@stage is :ended or @barred.has(person_id) or not has_room))
-  claim if succeeds { result.waiting == if is_new { @waiting + [person_id] } else { @waiting } }
+  claim if succeeds {
+    result.waiting == if is_new { @waiting + [person_id] } else { @waiting }
+  }
 
   if @people().has(person_id) { return self }
   if @join_refusal(person_id) is some(reason) { fail calls.invalid(reason) }

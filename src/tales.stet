@@ -51,6 +51,22 @@ export query mine(user: User, db: State) -> List<ListedTale> {
 }
 
 export query one(user: User, db: State, id: Text) -> ShownTale {
+  claim succeeds == (db.tales.row(id) is some(saved) and access.is_member(user, saved))
+
+  // At the end, each version is sent as it was saved, in the order written and under its writer's
+  // name.
+  claim if succeeds and db.tales.row(id) is some(saved) and saved.stage is :ended {
+    result.tellings.size == 1 + saved.retellers.size and every at, telling in result.tellings {
+      writer_id = access.writer_at(saved, at)
+      telling.writer == (db.names.row(writer_id) else "")
+        and telling.sentences == access.written_by(db, id, writer_id)
+    }
+  }
+
+  claim if succeeds and db.tales.row(id) is some(saved) {
+    result.code == if saved.host_id == user.id { some(saved.code) } else { none }
+  }
+
   tale = access.tale(db, user, id)
   ShownTale {
     id,
