@@ -91,6 +91,13 @@ pub fn is_retelling(version: [Sentence], earlier: [Sentence]) -> Bool {
 pub fn retold(earlier: [Sentence], order: [Sentence], place: Int, typed: Str) -> List<Sentence> {
   claim if succeeds { is_retelling(result, earlier) }
 
+  // Any order of the bones is accepted, with a new sentence in any place.
+  claim if are_distinct(earlier) and is_permutation(order, earlier) and 0 <= place <= order.size {
+    if new_sentence(typed, earlier, "sentence") returns sentence {
+      succeeds and result[place] == sentence
+    }
+  }
+
   // What's saved is what the writer arranged, and nobody's sentence is lost from it.
   claim if succeeds { result[..place] + result[place + 1..] == order }
   claim if succeeds {
@@ -104,11 +111,27 @@ pub fn retold(earlier: [Sentence], order: [Sentence], place: Int, typed: Str) ->
   if not (0 <= place <= order.size) { fail calls.invalid("Your sentence has to go in the tale.") }
   var version = order.list()
   version.insert(place, sentence)
+  proof if are_distinct(earlier) and is_permutation(order, earlier) {
+    each_is_there_once(earlier)
+    prove every bone in earlier { version.count_of(bone) == order.count_of(bone) }
+    prove every bone in earlier { order.count_of(bone) == earlier.count_of(bone) }
+  }
+
   if not is_retelling(version, earlier) {
     fail calls.invalid("Use every bone exactly once. If you have, reload to see the latest heap.")
   }
 
   version
+}
+
+proof fn each_is_there_once(sentences: [Sentence]) {
+  require every j in 0..sentences.size {
+    every i in 0..j { sentences[i] != sentences[j] }
+  }
+
+  claim every sentence in sentences { sentences.count_of(sentence) == 1 }
+
+  if sentences.size > 0 { each_is_there_once(sentences[..sentences.size - 1]) }
 }
 
 // Sorting the earlier sentences makes no difference to what counts as a retelling of them.

@@ -8,7 +8,7 @@ import ./tale { Tale }
 
 // The sentences of the latest version, sorted so as to forget how they were arranged.
 pub fn loose_bones(db: State, id: Str, tale: Tale) -> List<Sentence> {
-  claim is_permutation(result, latest_version(db, id, tale))
+  claim is_permutation(result, latest_version(db, id, tale)) and result.is_sorted()
 
   sentences_by(db, id, tale.latest_writer()).sorted()
 }

@@ -2,10 +2,14 @@
 // twice, with a secret swapped for any other in between, and claims that the answer is the same.
 import calls { CallError }
 import error
-import server/backend { User }
+import server/backend { Tx, User }
 import server/private_rows { Private }
+import ../share/writing { Sentence }
+import ./access
+import ./heaps
 import ./state { Heap, State, Version }
 import ./tales { ShownTale }
+import ./turns
 
 type Answer = shown(ShownTale) | refused(CallError) | failed(error.Error)
 
@@ -43,4 +47,87 @@ pub fn hides_heap(edit db: State, user: User, id: Text, other: Private<Heap>) ->
   before = ask(db, user, id)
   db.heaps.put(id, other)
   proof_only(identical(before, ask(db, user, id)))
+}
+
+// ## Starting a relay, and taking a turn
+// Each of these makes the same call on two stores, which have the same tales and any versions.
+
+type Outcome = saved | refused(CallError) | failed(error.Error)
+
+pub data Turn { order: List<Sentence>, place: Int, sentence: Sentence }
+
+fn start(edit db: State, edit tx: Tx, user: User, id: Text) -> Outcome {
+  turns.start(user, edit db, edit tx, id) catch failure {
+    match failure {
+      CallError(refusal) => return :refused(refusal)
+      error.Error(fault) => return :failed(fault)
+    }
+  }
+
+  :saved
+}
+
+fn retell(edit db: State, edit tx: Tx, user: User, id: Text, turn: Turn) -> Outcome {
+  turns.retell(user, edit db, edit tx, id, turn.order, turn.place, turn.sentence) catch failure {
+    match failure {
+      CallError(refusal) => return :refused(refusal)
+      error.Error(fault) => return :failed(fault)
+    }
+  }
+
+  :saved
+}
+
+// The opening makes no difference to how a start is refused, or to the tale that it saves.
+pub fn start_hides_versions(
+  edit one: State,
+  edit other: State,
+  edit tx: Tx,
+  user: User,
+  id: Text,
+) -> ProofOnly<Bool> fails nothing {
+  claim result
+
+  other.tales = copy one.tales
+  var other_tx = copy tx
+  outcome = start(edit one, edit tx, user, id)
+
+  // allow(lost-edit): only the stores are compared.
+  other_outcome = start(edit other, edit other_tx, user, id)
+  proof_only(identical(outcome, other_outcome) and one.tales.row(id) == other.tales.row(id))
+}
+
+// How the bones were arranged before makes no difference to how a turn is refused, or to the tale
+// and the version that it saves.
+pub fn retell_hides_versions(
+  edit one: State,
+  edit other: State,
+  edit tx: Tx,
+  user: User,
+  id: Text,
+  turn: Turn,
+) -> ProofOnly<Bool> fails nothing {
+  claim result
+
+  other.tales = copy one.tales
+  if one.tales.get(id) is some(tale)
+      and tale.holder() == user.id
+      and heaps.loose_bones(one, id, tale) != heaps.loose_bones(other, id, tale) {
+    return proof_only(true)
+  }
+
+  var other_tx = copy tx
+  outcome = retell(edit one, edit tx, user, id, turn)
+
+  // allow(lost-edit): only the stores are compared.
+  other_outcome = retell(edit other, edit other_tx, user, id, turn)
+  prove (outcome is :saved) == (other_outcome is :saved)
+  prove identical(outcome, other_outcome)
+  prove one.tales.row(id) == other.tales.row(id)
+  proof_only(
+    identical(outcome, other_outcome)
+      and one.tales.row(id) == other.tales.row(id)
+      and (outcome is not :saved
+        or access.written_by(one, id, user.id) == access.written_by(other, id, user.id))
+  )
 }

@@ -144,6 +144,8 @@ pub fn Tale.started(self) -> Tale {
 pub fn Tale.after_turn(self) -> Tale {
   require @stage is :running
   claim (result.stage is :ended) == (@waiting.size == 1)
+  claim result.stage is not :gathering
+  claim result.retellers == @retellers + [@waiting[0]] and result.waiting == @waiting[1..]
 
   writer_id = @waiting[0]
   waiting = without(@waiting, writer_id)

@@ -8,9 +8,16 @@ import ./bones
 import ./heaps
 import ./news
 import ./state { State, Version }
-import ./tale { Tale }
+import ./tale { Stage, Tale }
 
 export mutation start(user: User, edit db: State, edit tx: Tx, id: Text) {
+  claim succeeds
+    == ((old db).tales.row(id) is some(tale)
+      and tale.host_id == user.id
+      and tale.stage is :gathering
+      and not tale.waiting.is_empty())
+  claim if succeeds { db.tales.row(id)?.stage == :running }
+
   tale = access.hosted_tale(db, user, id).started()
   db.heaps.put(id, heaps.next(db, id, tale, new_seed(edit tx)))
   hand_on(edit db, edit tx, id, tale)
@@ -27,8 +34,28 @@ export mutation retell(
   place: Int,
   sentence: Sentence,
 ) {
+  // Only the bones decide whether it's accepted on its writer's turn, and what's saved.
+  spec was = (old db).tales.row(id)
+  claim succeeds
+    == (was is some(tale)
+      and tale.holder() == user.id
+      and bones.retold(heaps.loose_bones(old db, id, tale), order, place, sentence) returns _)
+  claim if succeeds and was is some(tale) {
+    access.written_by(db, id, user.id)
+      == bones.retold(heaps.loose_bones(old db, id, tale), order, place, sentence)
+  }
+
+  // The bones pass to the next in line. If there's nobody, the relay ends.
+  claim if succeeds and was is some(tale) {
+    db.tales.row(id) is some(now)
+      and now.retellers == tale.retellers + [user.id]
+      and now.waiting == tale.waiting[1..]
+      and now.stage == if tale.waiting.size == 1 { Stage.ended } else { Stage.running }
+  }
+
   tale = access.tale_on_turn(db, user, id)
   earlier = heaps.loose_bones(db, id, tale)
+  prove identical(was, some(tale))
   version = Version { sentences: bones.retold(earlier, order, place, sentence) }
   proof bones.order_is_ignored(version.sentences, earlier, heaps.latest_version(db, id, tale))
   prove bones.has_one_that_looks_new(version.sentences, heaps.latest_version(db, id, tale))
@@ -40,6 +67,10 @@ export mutation retell(
 
 // Saves a change to a tale that may have given someone else the turn, or changed the stage.
 pub fn hand_on(edit db: State, edit tx: Tx, id: Str, tale: Tale) {
+  claim identical(db, State { ..old db, tales: db.tales })
+  claim db.tales.differs_only_at((old db).tales, id)
+  claim db.tales.row(id) is some(saved) and identical(saved, Tale { ..tale, since: saved.since })
+
   is_same_turn = db.tales.get(id) is some(earlier)
     and earlier.stage == tale.stage
     and earlier.holder() == tale.holder()
