@@ -52,6 +52,9 @@ pub fn own_version(db: State, user: User, id: Str) -> Version? {
 pub fn has_turn(user: User, saved: Tale) -> Bool { saved.holder() == user.id }
 
 pub fn tale_on_turn(db: State, user: User, id: Str) -> Tale {
+  claim succeeds == (db.tales.row(id) is some(saved) and saved.holder() == user.id)
+  claim if succeeds { identical(some(result), db.tales.row(id)) }
+
   found = tale(db, user, id)
   if found.retellers.has(user.id) { fail calls.forbidden("You've already had your turn.") }
   found.check_has_not_ended()

@@ -153,9 +153,27 @@ pub fn spells_out(heap: [Sentence], version: [Sentence]) -> Bool {
   false
 }
 
-// Whether `heap` has just these sentences, and spells out none of the `earlier` versions.
-pub fn is_heap_of(heap: [Sentence], sentences: [Sentence], earlier: [List<Sentence>]) -> Bool {
-  heap.sorted() == sentences.sorted() and not earlier.any(version => spells_out(heap, version))
+pub fn spells_out_any(heap: [Sentence], versions: [List<Sentence>]) -> Bool {
+  claim result == any version in versions { spells_out(heap, version) }
+
+  versions.any(version => spells_out(heap, version))
+}
+
+// Returns `kept` if it will do as a heap of these sentences, and otherwise throws them.
+pub fn kept_or_scattered(
+  kept: [Sentence],
+  sentences: [Sentence],
+  earlier: [List<Sentence>],
+  seed: u64,
+) -> List<Sentence> {
+  claim is_permutation(result, sentences) and not spells_out_any(result, earlier)
+  claim if is_permutation(kept, sentences) and not spells_out_any(kept, earlier) { result == kept }
+
+  if kept.sorted() == sentences.sorted() and not spells_out_any(kept, earlier) {
+    return kept.list()
+  }
+
+  scattered(sentences, earlier, seed)
 }
 
 // Shuffles the sentences, and again for as long as they spell out one of the `earlier` versions.
@@ -167,10 +185,42 @@ pub fn scattered(sentences: [Sentence], earlier: [List<Sentence>], seed: u64) ->
   // In particular, nobody is handed the last writer's arrangement as it stood.
   claim not earlier.has(result)
 
-  // Sorting forgets their order, so even someone who knew the seed couldn't undo the shuffle.
-  var heap = sentences.sorted(), rng = random.new(seed)
-  loop {
-    rng.shuffle(edit heap)
-    if not earlier.any(version => spells_out(heap, version)) { return heap }
+  // The versions only ever rule a throw out. They have no other say in how the bones fall.
+  claim any attempt: Size {
+    is_first_to_fit(result, sentences.sorted(), earlier, seed, attempt)
   }
+
+  // Sorting forgets their order, so even someone who knew the seed couldn't undo the shuffle.
+  loose = sentences.sorted()
+  var attempt: Size = 0
+  loop {
+    invariant every past in 0..attempt { spells_out_any(thrown(loose, seed, past), earlier) }
+
+    heap = thrown(loose, seed, attempt)
+    if not spells_out_any(heap, earlier) {
+      prove is_first_to_fit(heap, loose, earlier, seed, attempt)
+      return heap
+    }
+
+    attempt += 1
+  }
+}
+
+fn thrown(loose: [Sentence], seed: u64, attempt: Size) -> List<Sentence> {
+  claim is_permutation(result, loose)
+
+  var heap = loose.list(), rng = random.new(i128(seed) + i128(attempt) * 0x1_0000_0000)
+  rng.shuffle(edit heap)
+  heap
+}
+
+pub spec fn is_first_to_fit(
+  heap: [Sentence],
+  loose: [Sentence],
+  earlier: [List<Sentence>],
+  seed: u64,
+  attempt: Size,
+) -> Bool {
+  heap == thrown(loose, seed, attempt)
+    and every past in 0..attempt { spells_out_any(thrown(loose, seed, past), earlier) }
 }

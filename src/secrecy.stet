@@ -8,6 +8,7 @@ import ../share/writing { Sentence }
 import ./access
 import ./heaps
 import ./state { Heap, State, Version }
+import ./tale { Tale }
 import ./tales { ShownTale }
 import ./turns
 
@@ -129,5 +130,31 @@ pub fn retell_hides_versions(
       and one.tales.row(id) == other.tales.row(id)
       and (outcome is not :saved
         or access.written_by(one, id, user.id) == access.written_by(other, id, user.id))
+  )
+}
+
+// ## The heap
+
+// A heap tells its reader nothing about the versions, except that it spells out none of them. With
+// the same luck, two stores get the same heap unless one's would spell out a version in the other.
+pub fn heap_hides_versions(
+  one: State,
+  edit other: State,
+  id: Text,
+  tale: Tale,
+  seed: u64,
+) -> ProofOnly<Bool> fails nothing {
+  claim result
+
+  other.heaps = copy one.heaps
+  if heaps.loose_bones(one, id, tale) != heaps.loose_bones(other, id, tale) {
+    return proof_only(true)
+  }
+
+  (heap, other_heap) = (heaps.next(one, id, tale, seed), heaps.next(other, id, tale, seed))
+  proof_only(
+    heap == other_heap
+      or heaps.gives_away(heap, other, id, tale)
+      or heaps.gives_away(other_heap, one, id, tale)
   )
 }

@@ -55,7 +55,6 @@ export mutation retell(
 
   tale = access.tale_on_turn(db, user, id)
   earlier = heaps.loose_bones(db, id, tale)
-  prove identical(was, some(tale))
   version = Version { sentences: bones.retold(earlier, order, place, sentence) }
   proof bones.order_is_ignored(version.sentences, earlier, heaps.latest_version(db, id, tale))
   prove bones.has_one_that_looks_new(version.sentences, heaps.latest_version(db, id, tale))
