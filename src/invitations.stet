@@ -25,6 +25,9 @@ fn welcome(user: User, id: Str, tale: Tale) -> Welcome {
 
 // Returns the tale's id.
 export mutation accept(user: User, edit db: State, code: Text) -> Text {
+  claim if succeeds { (old db).tales.row(result)?.code == code }
+  claim if succeeds { db.tales.differs_only_at((old db).tales, result) }
+
   (id, tale) = access.invited_tale(db, code)
   db.tales.put(id, tale.joined_by(user.id))
   id

@@ -1,5 +1,5 @@
-// Proofs that a tale's screen gives no arrangement away. Nothing calls these. Each asks the query
-// twice, with a secret swapped for any other in between, and claims that the answer is the same.
+// Proofs that no arrangement is given away. Nothing calls these. Each makes a call twice, with a
+// secret swapped for any other in between, and claims that the answer is the same.
 import calls { CallError }
 import error
 import server/backend { Tx, User }
@@ -11,6 +11,8 @@ import ./state { Heap, State, Version }
 import ./tale { Tale }
 import ./tales { ShownTale }
 import ./turns
+
+// ## A tale's screen
 
 type Answer = shown(ShownTale) | refused(CallError) | failed(error.Error)
 
@@ -27,6 +29,7 @@ fn ask(db: State, user: User, id: Text) -> Answer {
 pub fn hides_versions(
   edit db: State,
   user: User,
+  asked_id: Text,
   id: Text,
   writer_id: Text,
   other: Private<Version>,
@@ -34,20 +37,40 @@ pub fn hides_versions(
   claim result
 
   if writer_id == user.id or db.tales.get(id)?.stage == :ended { return proof_only(true) }
-  before = ask(db, user, id)
+  before = ask(db, user, asked_id)
+  revealed = access.revealed_versions(db, user, asked_id)
   db.versions.put((id, writer_id), other)
-  proof_only(identical(before, ask(db, user, id)))
+  after = ask(db, user, asked_id)
+  revealed_after = access.revealed_versions(db, user, asked_id)
+  prove revealed == revealed_after
+  proof_only(identical(before, after))
 }
 
 // The heap makes no difference to anyone but the friend whose turn it is.
-pub fn hides_heap(edit db: State, user: User, id: Text, other: Private<Heap>) -> ProofOnly<Bool>
-    fails nothing {
+pub fn hides_heap(
+  edit db: State,
+  user: User,
+  asked_id: Text,
+  id: Text,
+  other: Private<Heap>,
+) -> ProofOnly<Bool> fails nothing {
   claim result
 
   if db.tales.get(id) is some(tale) and tale.holder() == user.id { return proof_only(true) }
-  before = ask(db, user, id)
+  before = ask(db, user, asked_id)
   db.heaps.put(id, other)
-  proof_only(identical(before, ask(db, user, id)))
+  proof_only(identical(before, ask(db, user, asked_id)))
+}
+
+// Someone who isn't in a tale gets the same answer as they would if it didn't exist.
+pub fn hides_tale(edit db: State, user: User, id: Text) -> ProofOnly<Bool> fails nothing {
+  claim result
+
+  spec is_member = db.tales.row(id) is some(tale) and access.is_member(user, tale)
+  before = ask(db, user, id)
+  db.tales.remove(id)
+  after = ask(db, user, id)
+  proof_only(is_member or identical(before, after))
 }
 
 // ## Starting a relay, and taking a turn

@@ -22,6 +22,10 @@ pub data TaleIndexes { person: store.Index<Text>, code: store.Index<Text> }
 
 pub TaleIndexes is store.Indexes<Text, Tale> {
   fn add_keys(edit self, _id: Text, tale: Tale) {
+    claim every code: Text {
+      @code.has(code) == ((old @code).has(code) or code == tale.code)
+    }
+
     @code.add_unique(tale.code)
     for person in tale.people() { @person.add(person) }
   }
