@@ -5,10 +5,8 @@ import server/scenarios {
   stored_rows, wait,
 }
 import ./helpers
-import ./invitations
 import ./main { play }
 import ./reset
-import ./tales
 import ./turns
 
 // `Server.FILE.NAME(…)` makes the call that the page would. A client's `send` sends it and returns

@@ -21,10 +21,16 @@ pub fn is_joined(version: [Text], first: Str, second: Str) -> Bool {
   false
 }
 
-pub fn between(versions: [List<Text>], first: Str, second: Str) -> Joint {
-  claim result.strength == versions.count(version => any at in 0..version.size - 1 {
+// The number of versions in which `first` comes directly before `second`.
+pub spec fn strength_of(versions: [List<Text>], first: Str, second: Str) -> Int {
+  versions.count(version => any at in 0..version.size - 1 {
     version[at] == first and version[at + 1] == second
   })
+}
+
+pub fn between(versions: [List<Text>], first: Str, second: Str) -> Joint {
+  claim result.first == first and result.second == second
+  claim result.strength == strength_of(versions, first, second)
 
   // So a joint is never shown as holding in more versions than it could have.
   claim result.strength <= result.chances <= versions.size
@@ -40,12 +46,74 @@ pub fn between(versions: [List<Text>], first: Str, second: Str) -> Joint {
 // Every joint that any version has, strongest first. Of two that are as strong, the one that was
 // parted less often comes first.
 pub fn all_in(versions: [List<Text>]) -> List<Joint> {
-  var pairs = Set<(Text, Text)>()
-  for version in versions {
-    for at in 1..version.size { pairs.add((version[at - 1], version[at])) }
+  // No joint is left out, and none is listed twice or made up.
+  claim every version in versions {
+    every at in 1..version.size {
+      any joint in result {
+        joint.first == version[at - 1] and joint.second == version[at]
+      }
+    }
   }
 
+  claim every j in 0..result.size {
+    every i in 0..j {
+      (result[i].first, result[i].second) != (result[j].first, result[j].second)
+    }
+  }
+
+  claim every joint in result {
+    joint.strength == strength_of(versions, joint.first, joint.second) and joint.strength >= 1
+  }
+
+  claim every at in 1..result.size { result[at - 1].strength >= result[at].strength }
+
+  pairs = pairs_in(versions)
   var found = List<Joint>()
-  for (first, second) in pairs { found.push(between(versions, first, second)) }
+  for (first, second) in pairs {
+    invariant every pair in pairs {
+      _rest.has(pair) or any joint in found { (joint.first, joint.second) == pair }
+    }
+
+    invariant every joint in found { not _rest.has((joint.first, joint.second)) }
+    invariant every j in 0..found.size {
+      every i in 0..j {
+        (found[i].first, found[i].second) != (found[j].first, found[j].second)
+      }
+    }
+
+    found.push(between(versions, first, second))
+  }
+
   found.sorted_by(joint => (-joint.strength, joint.chances))
+}
+
+// Each two sentences that are next to each other in some version.
+fn pairs_in(versions: [List<Text>]) -> Set<(Text, Text)> {
+  claim every version in versions {
+    every at in 1..version.size { result.has((version[at - 1], version[at])) }
+  }
+
+  claim every (first, second) in result { strength_of(versions, first, second) >= 1 }
+
+  var pairs = Set<(Text, Text)>()
+  for done, version in versions {
+    invariant every earlier in versions[..done] {
+      every at in 1..earlier.size { pairs.has((earlier[at - 1], earlier[at])) }
+    }
+
+    invariant every (first, second) in pairs { strength_of(versions, first, second) >= 1 }
+
+    for at in 1..version.size {
+      invariant every earlier in versions[..done] {
+        every i in 1..earlier.size { pairs.has((earlier[i - 1], earlier[i])) }
+      }
+
+      invariant every i in 1..at { pairs.has((version[i - 1], version[i])) }
+      invariant every (first, second) in pairs { strength_of(versions, first, second) >= 1 }
+
+      pairs.add((version[at - 1], version[at]))
+    }
+  }
+
+  pairs
 }

@@ -28,18 +28,56 @@ pub data Journey {
   places: List<Place>,  // one for that version, and one for each after it
 }
 
+// Whether the journey starts at the first version that has its sentence, under that one's writer,
+// and has the sentence's place in each version from there to the last.
+spec fn is_true_to(journey: Journey, tellings: [Telling]) -> Bool {
+  0 <= journey.born < tellings.size
+    and journey.writer == tellings[journey.born].writer
+    and (every at in 0..journey.born { not tellings[at].sentences.has(journey.sentence) })
+    and journey.places.size == tellings.size - journey.born
+    and every step, place in journey.places {
+      version = tellings[journey.born + step].sentences
+      place.last == version.size - 1 and version.get(place.index) == journey.sentence
+    }
+}
+
 // One for each sentence, in the order that they were written.
 pub fn all_in(tellings: [Telling]) -> List<Journey> {
-  var journeys = Map<Text, Journey>()
-  for born, telling in tellings {
-    for index, sentence in telling.sentences {
-      newborn = Journey { sentence, writer: telling.writer, born, places: [] }
-      place = Place { index, last: telling.sentences.size - 1 }
-      journeys.get_or_insert(sentence, newborn).places.push(place)
+  claim every telling in tellings {
+    every sentence in telling.sentences {
+      any journey in result { journey.sentence == sentence }
     }
   }
 
-  journeys.values()
+  claim every j in 0..result.size {
+    every i in 0..j { result[i].sentence != result[j].sentence }
+  }
+
+  claim every journey in result { is_true_to(journey, tellings) }
+  claim result.is_sorted_by(journey => journey.born)
+
+  var journeys = List<Journey>()
+  for born, telling in tellings {
+    invariant journeys.is_sorted_by(journey => journey.born),
+      every journey in journeys { journey.born <= born }
+
+    for sentence in telling.sentences {
+      invariant journeys.is_sorted_by(journey => journey.born),
+        every journey in journeys { journey.born <= born }
+
+      if not journeys.any(journey => journey.sentence == sentence) {
+        places = tellings[born..].map(later => place_in(later.sentences, sentence))
+        journeys.push(Journey { sentence, writer: telling.writer, born, places })
+      }
+    }
+  }
+
+  journeys
+}
+
+fn place_in(version: [Text], sentence: Str) -> Place {
+  index = version.find(sentence) else panic("a retelling has every earlier sentence")
+  Place { index, last: version.size - 1 }
 }
 
 // The highest and the lowest region that it was in, in the order that it first reached them.
@@ -57,7 +95,13 @@ pub fn Journey.reach(self) -> Int {
   (Int(from) - Int(to)).abs()
 }
 
-pub fn Journey.has_wandered(self) -> Bool { @reach() >= 3 }
+pub fn Journey.has_wandered(self) -> Bool {
+  claim result == any high in @places {
+    any low in @places { Int(low.region()) - Int(high.region()) >= 3 }
+  }
+
+  @reach() >= 3
+}
 
 pub fn Journey.summary(self) -> Text {
   (from, to) = @extremes()

@@ -1,3 +1,5 @@
+import random
+
 // Each letter of a word stands for a sentence.
 fn summaries(words: Str) -> List<Text> {
   tellings = words.words()
@@ -35,4 +37,23 @@ test "a sentence that comes back has still wandered" {
 test "the last sentence stays at the toe as the tale grows above it" {
   expect summaries("abc adbc aedbc")[..3]
     == ["a: Stayed at the head", "b: Drifted from waist to knees", "c: Stayed at the toe"]
+}
+
+test "the journeys of any relay put its versions back together" (seed: u64, turns: u8) {
+  var rng = random.new(seed), letters: List<Text> = ["a", "b", "c"]
+  var tellings: List<Telling> = [Telling { writer: "host", sentences: letters }]
+  for turn in 0..turns % 21 {
+    letters.push("{Char(u8('d') + u8(turn))}")
+    rng.shuffle(edit letters)
+    tellings.push(Telling { writer: "friend {turn}", sentences: letters })
+  }
+
+  var rebuilt = tellings.map(telling => List.filled(telling.sentences.size, Text("")))
+  for journey in all_in(tellings) {
+    for step, place in journey.places {
+      rebuilt[journey.born + step][place.index] += journey.sentence
+    }
+  }
+
+  expect rebuilt == tellings.map(telling => copy telling.sentences)
 }
