@@ -81,6 +81,12 @@ pub fn Tale.joined_by(self, person_id: Str) -> Tale {
 }
 
 pub fn Tale.left_by(self, friend_id: Str) -> Tale {
+  claim succeeds == (@stage is not :ended and @waiting.has(friend_id))
+  claim if succeeds { result.waiting == without(@waiting, friend_id) }
+
+  // Leaving reveals nothing while someone else has a turn to take.
+  claim if succeeds and @waiting.any(id => id != friend_id) { result.stage == @stage }
+
   @check_has_not_ended()
   if not @waiting.has(friend_id) {
     fail calls.invalid("Only someone who is in line can leave it.")
@@ -101,6 +107,11 @@ pub fn Tale.with_removed(self, friend_id: Str) -> Tale {
 // ## The order of play
 
 pub fn Tale.with_moved(self, friend_id: Str, before: Text?) -> Tale {
+  // Nobody loses the bones, and the rest stay in their order.
+  claim if succeeds { result.holder() == @holder() }
+  claim if succeeds { without(result.waiting, friend_id) == without(@waiting, friend_id) }
+  claim if succeeds { result.waiting.find(friend_id) is some(at) and result.waiting.get(at + 1) == before }
+
   @check_has_not_ended()
 
   // A slip of the host's hand mustn't take the bones from someone who is writing.
@@ -114,6 +125,9 @@ pub fn Tale.with_moved(self, friend_id: Str, before: Text?) -> Tale {
 
 // Sends the friend who has the bones to the end of the line.
 pub fn Tale.with_put_off(self, friend_id: Str) -> Tale {
+  claim succeeds == (@holder() == friend_id and @waiting.size > 1)
+  claim if succeeds { result.waiting == @waiting[1..] + [@waiting[0]] }
+
   if @holder() != friend_id { fail line_has_changed() }
   if @waiting.size == 1 {
     fail calls.invalid("There's nobody else to hand the bones to.")
