@@ -14,9 +14,11 @@ import server/private_rows
 import server/saved_state
 import ./access
 import ./heaps
+import ./openings
 import ./routes
 import ./secrecy
 import ./state { database }
+import ./turns
 
 // Only these functions can look inside a saved version or heap. The last four give no arrangement
 // to their callers.
@@ -29,6 +31,11 @@ claim never uses private_rows.read_as except [
   heaps.next,
   heaps.follow_opening,
 ]
+
+// The three in heaps.stet test nobody's right to read, so only these mutations may reach them.
+claim never uses heaps.loose_bones except [heaps.next, turns.retell]
+claim never uses heaps.next except [turns.start, turns.retell]
+claim never uses heaps.follow_opening except [openings.rewrite]
 
 fn main() {
   system.private_file_modes()  // so that this machine's other users can't read what it saves

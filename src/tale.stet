@@ -109,8 +109,13 @@ pub fn Tale.with_removed(self, friend_id: Str) -> Tale {
 pub fn Tale.with_moved(self, friend_id: Str, before: Text?) -> Tale {
   // Nobody loses the bones, and the rest stay in their order.
   claim if succeeds { result.holder() == @holder() }
-  claim if succeeds { without(result.waiting, friend_id) == without(@waiting, friend_id) }
-  claim if succeeds { result.waiting.find(friend_id) is some(at) and result.waiting.get(at + 1) == before }
+  claim if succeeds {
+    without(result.waiting, friend_id) == without(@waiting, friend_id)
+  }
+
+  claim if succeeds {
+    result.waiting.find(friend_id) is some(at) and result.waiting.get(at + 1) == before
+  }
 
   @check_has_not_ended()
 
