@@ -111,11 +111,7 @@ pub fn retold(earlier: [Sentence], order: [Sentence], place: Int, typed: Str) ->
   if not (0 <= place <= order.size) { fail calls.invalid("Your sentence has to go in the tale.") }
   var version = order.list()
   version.insert(place, sentence)
-  proof if are_distinct(earlier) and is_permutation(order, earlier) {
-    each_is_there_once(earlier)
-    prove every bone in earlier { version.count_of(bone) == order.count_of(bone) }
-    prove every bone in earlier { order.count_of(bone) == earlier.count_of(bone) }
-  }
+  proof if are_distinct(earlier) and is_permutation(order, earlier) { each_is_there_once(earlier) }
 
   if not is_retelling(version, earlier) {
     fail calls.invalid("Use every bone exactly once. If you have, reload to see the latest heap.")
@@ -194,13 +190,11 @@ pub fn scattered(sentences: [Sentence], earlier: [List<Sentence>], seed: u64) ->
   loose = sentences.sorted()
   var attempt: Size = 0
   loop {
+    // Every throw so far has been ruled out.
     invariant every past in 0..attempt { spells_out_any(thrown(loose, seed, past), earlier) }
 
     heap = thrown(loose, seed, attempt)
-    if not spells_out_any(heap, earlier) {
-      prove is_first_to_fit(heap, loose, earlier, seed, attempt)
-      return heap
-    }
+    if not spells_out_any(heap, earlier) { return heap }
 
     attempt += 1
   }

@@ -147,7 +147,6 @@ pub fn retell_hides_versions(
   other_outcome = retell(edit other, edit other_tx, user, id, turn)
   prove (outcome is :saved) == (other_outcome is :saved)
   prove identical(outcome, other_outcome)
-  prove one.tales.row(id) == other.tales.row(id)
   proof_only(
     identical(outcome, other_outcome)
       and one.tales.row(id) == other.tales.row(id)

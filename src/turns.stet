@@ -56,6 +56,8 @@ export mutation retell(
   tale = access.tale_on_turn(db, user, id)
   earlier = heaps.loose_bones(db, id, tale)
   version = Version { sentences: bones.retold(earlier, order, place, sentence) }
+
+  // The rules judge it by the version before, where this only had its sorted bones.
   proof bones.order_is_ignored(version.sentences, earlier, heaps.latest_version(db, id, tale))
   prove bones.has_one_that_looks_new(version.sentences, heaps.latest_version(db, id, tale))
   db.versions.insert((id, user.id), Private(user.id, version))

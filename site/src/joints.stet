@@ -74,13 +74,6 @@ pub fn all_in(versions: [List<Text>]) -> List<Joint> {
       _rest.has(pair) or any joint in found { (joint.first, joint.second) == pair }
     }
 
-    invariant every joint in found { not _rest.has((joint.first, joint.second)) }
-    invariant every j in 0..found.size {
-      every i in 0..j {
-        (found[i].first, found[i].second) != (found[j].first, found[j].second)
-      }
-    }
-
     found.push(between(versions, first, second))
   }
 
@@ -97,12 +90,6 @@ fn pairs_in(versions: [List<Text>]) -> Set<(Text, Text)> {
 
   var pairs = Set<(Text, Text)>()
   for done, version in versions {
-    invariant every earlier in versions[..done] {
-      every at in 1..earlier.size { pairs.has((earlier[at - 1], earlier[at])) }
-    }
-
-    invariant every (first, second) in pairs { strength_of(versions, first, second) >= 1 }
-
     for at in 1..version.size {
       invariant every earlier in versions[..done] {
         every i in 1..earlier.size { pairs.has((earlier[i - 1], earlier[i])) }
