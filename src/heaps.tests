@@ -1,6 +1,7 @@
 import calls { Edit }
 import server/scenarios
-import ./helpers { Party, code_of, heap_for, opening, started }
+import ./account { joined }
+import ./helpers { Party, begin, code_of, heap_for, opening, started }
 import ./invitations
 import ./line
 import ./main { play }
@@ -27,6 +28,22 @@ test "a friend who leaves and joins again never gets a second throw" with scenar
       party.ann.send(Server.turns.start(party.id))
       expect heap_for(party.bo, party.id) == heap
     }
+  })
+}
+
+// If the luck were always the same, a heap that differed from the usual one would name the opening.
+test "one opening falls every way but its own, from tale to tale" with scenarios {
+  play(() => {
+    (ann, bo) = (joined("ann"), joined("bo"))
+    var seen = Set<Text>()
+    for _ in 0..60 {
+      id = begin(ann)
+      _ = bo.send(Server.invitations.accept(code_of(ann, id)))
+      ann.send(Server.turns.start(id))
+      seen.add(heap_for(bo, id).join(" "))
+    }
+
+    expect seen.size == 5 and not seen.has("Owl. Bell. Key.")
   })
 }
 
