@@ -9,6 +9,10 @@ The brief leaves these open. Each says what the app does today.
 - **May the shuffle happen to be an earlier arrangement?** No. Three bones would fall into the
   host's order one time in six, so such a shuffle is thrown again. The price is that a writer can
   rule out the order that they were handed.
+- **May someone see the heaps of several turns?** Yes, if they put off their turn, or leave and join
+  again, and others write meanwhile. They can then tell which bones are new, and each heap may rule
+  out another order of the older ones. Stopping that would mean that nobody could give up the bones
+  and get them back.
 - **Who is "everyone" who can read the versions?** The people in that tale, and nobody else.
 - **What is a sentence?** One line of up to 200 characters. The app doesn't judge its grammar, so
   someone can put two short ones on a bone.

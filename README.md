@@ -8,29 +8,53 @@ A relay story for friends. The host writes three sentences, sends a link and set
 
 It needs Node 22.15 or later, and one script needs Python 3. `stet run` needs no settings and no data. A release starts without them too, but nobody can sign up until it has the mail settings below, or SMTP=log to print its mail. To play alone, sign up twice, in two browsers.
 
-NOTES.md has the rules. The server is in src/: start at tale.stet and bones.stet for the game, rules.stet for what every change has to keep to, and access.stet for who sees what. The page is in site/src/, and starts at app.stet.
+NOTES.md has the rules. The server is in src/: start at tale.stet, bones.stet and heaps.stet for the game, rules.stet for what every change has to keep to, and access.stet for who sees what. The page is in site/src/, and starts at app.stet.
 
 ## What's proved
-These take Stet's store and sign-in on trust. The first four hold for every mutation, including any that's added later.
+These take Stet's store and sign-in on trust, and say nothing of a call that panics, or of how long one takes.
+
+Of every mutation, including any that's added later (src/rules.stet):
 - A friend's version has every sentence of the one before it exactly once, and one more. An opening has three.
+- A new sentence is unlike every other in its tale. Working out what a sentence looks like is only tested.
 - A version is only saved in its writer's own name, and a friend's only on their turn. Once the relay has started, no version is changed, or removed without its tale.
-- Only the host can reorder the line, remove someone else from it, or stop a relay while someone is still waiting. A friend can only go to the end of the line, or out of it.
-- A relay that has ended never starts again.
-- Until a relay ends, what one person wrote in their version makes no difference to what the tale's screen is sent for another, apart from the heap. The heap makes no difference for anyone but the friend whose turn it is (src/secrecy.stet). No other query can look inside someone else's version before the end.
-- Once a relay has ended, the tale's people can get as many versions as there were writers. Nobody else gets that list, and nobody gets it sooner.
-- The shuffle keeps every sentence, and never returns an order that has an earlier version in it unbroken.
-- A joint's strength is worked out as the number of versions in which its first sentence comes directly before its second.
+- Only the host can reorder the line, remove someone else from it, or stop a relay while someone else is still waiting. A friend can only go to the end of the line, or out of it.
+- People only join by themselves, and never as the 21st friend, after the end, or while they're barred. Whoever is removed is barred until there's a new link.
+- A relay only ends once someone has retold it. It then never starts again, and nobody leaves its line.
+
+Of today's mutations:
+- The host can start a gathering tale that has a friend in it.
+- Joining only changes the tale that the link is to, and is only refused there for the reasons above. That a good link finds its tale is only tested.
+- On their turn, a friend can hand in the bones in any order, with a new sentence in any place, and that's what is saved. The bones pass to the next in line, and the last turn ends the relay.
+
+Of secrets (src/secrecy.stet):
+- Until a relay ends, what one person wrote in their version makes no difference to what any tale's screen is sent for another, apart from the heap. The heap makes no difference for anyone but the friend whose turn it is.
+- The shuffle keeps every sentence and spells out no version. The arrangements have no other say in how a heap falls: with the same luck, they'd give the same heap unless one ruled it out. That's about one heap. NOTES.md says what someone can learn from several.
+- The arrangements make no difference to how starting a relay or taking a turn is refused, or to the tale and the version that it saves. That leaves out the mail that it queues, and a refusal by one of the checks in the next section.
+- A tale's screen answers a stranger just as it would if there were no such tale, and gives its invitation code to the host alone.
+
+Of the ending:
+- Once a relay has ended, each of its people is sent every version as it was saved, in the order written and with its writer's name. Nobody else gets them, and nobody gets them sooner.
+- A joint's strength is worked out as the number of versions in which its first sentence comes directly before its second. The list of joints has each one that any version has, once, strongest first, and no others.
+- Each sentence has one journey, with its writer and its true place in every version from its first to the last. It has "wandered" just if two of those places are three or more regions apart. Where the chest, waist and knees begin is only tested.
+
+Putting those lists on the screen is only tested.
+
+## What the compiler checks
+- Only the functions that src/main.stet lists can look inside a version or a heap, and no query can reach those in src/heaps.stet. Other code could still compare a whole row with a guess, which only the tests would notice.
+- Only src/news.stet can look up a member's email address (package.stet).
 
 ## What's checked on every save
 - Nobody is in a tale twice, so nobody has two turns.
-- No two sentences of a version are alike.
-- The saved heap has just the latest version's sentences, and spells out no version.
+- No version has the very same sentence twice.
+- While a relay runs, its saved heap has just the latest version's sentences, and spells out no version.
+- The bones are only thrown again for a new version, so starting a relay again tells nobody more about its opening.
 
 ## What's only tested
-- That the shuffle is fair, and tells no more of the last arrangement than that it isn't this one.
-- That a fair turn is accepted and passes the bones on, that the last one ends the relay, and that each version is shown under the right name.
-- Invitations, the mail, and that a stranger can't see who is in a tale.
-- Everything on the page: which joints are listed, how far a bone wandered, and the drawings.
+- That the shuffle is fair, and differs from tale to tale.
+- That no email address reaches another person's screen or mail, the app's tables or the log, and that a visitor can't tell whether one has an account.
+- That the other queries and mutations give away no version and no tale.
+- What an invitation shows, and the mail.
+- Everything that the page draws.
 - Lost replies, crashes, stale screens and people acting at once. test/longest_relay.py plays a full tale of 20 friends on the built server.
 
 Nothing stops a host from joining their own tale with a second account, or friends from telling each other what they wrote.
