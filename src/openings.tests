@@ -1,9 +1,12 @@
 import test_tabs { BrowserTab, css }
 import server/scenarios
 import ./account { joined }
-import ./helpers { begin, opening }
+import ./endings
+import ./helpers { begin, code_of, opening, retell }
+import ./invitations
 import ./main { play }
 import ./tales
+import ./turns
 
 fn type_opening(tab: BrowserTab, third: Str) {
   tab.type("Title", "The Well")
@@ -48,5 +51,27 @@ test "a stranger can't tell that a tale exists, or rewrite it" with scenarios {
     expect eve.post_call(Server.tales.one(id)).body == eve.post_call(Server.tales.one("none")).body
     expect eve.send(Server.openings.mine(id)) fails e and e.kind is :not_found
     expect eve.send(Server.openings.rewrite(id, change)) fails e and e.kind is :not_found
+  })
+}
+
+test "the host of 500 tales can play on, but has to delete one to begin another" with scenarios {
+  set_time_limit(5m)
+  play(() => {
+    (ann, bo) = (joined("ann"), joined("bo"))
+
+    // The tales that she has only joined don't count.
+    _ = ann.send(Server.invitations.accept(code_of(bo, begin(bo))))
+    ids = List.filled_by(500, _ => begin(ann))
+    expect begin(ann) fails e and e.message == "You host 500 tales. Delete one to make room."
+
+    _ = ann.send(Server.invitations.accept(code_of(bo, begin(bo))))
+    _ = ann.send(Server.openings.rewrite(ids[0], Edit.of(opening, opening)))
+    _ = bo.send(Server.invitations.accept(code_of(ann, ids[0])))
+    ann.send(Server.turns.start(ids[0]))
+    retell(bo, ids[0], "*Crow. Owl. Bell. Key.")
+    expect ann.send(Server.tales.mine()).size == 502
+
+    ann.send(Server.endings.delete(ids[0], calls.Seen.of(4)))
+    _ = begin(ann)
   })
 }
