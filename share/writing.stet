@@ -11,3 +11,6 @@ pub type Sentence = Text
 
 // With more, the last writer's heap would be too big to enjoy.
 pub const max_friends = 20
+
+// Anyone can make an account, and without this, one could fill the server for everyone.
+pub const max_hosted_tales = 500

@@ -1,7 +1,7 @@
 // What every change has to keep to, whichever mutation made it. `State.rules` gives each of these
 // its name. A row is none before it's added, and after it's removed.
 import server/private_rows
-import ../share/writing { Sentence, max_friends }
+import ../share/writing { Sentence, max_friends, max_hosted_tales }
 import ./bones
 import ./state { State }
 import ./tale { Tale, without }
@@ -129,6 +129,30 @@ pub fn new_bones_look_new(before: State, after: State) -> Bool {
         and bones.looks_new(third, [first, second])
     }
   })
+}
+
+// ## Room
+// A tale's size is limited, so together these limit what one account can have the server keep.
+
+// This only looks at new tales, so a host who had more under an earlier release can play on.
+pub fn hosts_have_a_limit(before: State, after: State) -> Bool {
+  after.tales.all_new_values(
+    before.tales,
+    tale => tale.host_id,
+    host_id => after.tales.count_by(it => it.host, host_id) <= max_hosted_tales,
+  )
+}
+
+pub fn nothing_outlives_its_tale(before: State, after: State) -> Bool {
+  leaves_nothing = after.tales.all_changes(before.tales, (id, _, now) => {
+    now is not none or (after.versions.count_under(id) == 0 and not after.heaps.has(id))
+  })
+
+  leaves_nothing
+    and after.versions.all_changes(before.versions, ((id, _), _, now) => {
+      now is none or after.tales.has(id)
+    })
+    and after.heaps.all_changes(before.heaps, (id, _, now) => now is none or after.tales.has(id))
 }
 
 // ## Heaps

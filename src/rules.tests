@@ -179,6 +179,32 @@ test "a relay ends with a retelling, and keeps its people" {
   expect broken_between("ann", ended, Tale { ..ended, waiting: ["cy"], barred: ["di"] }) == rule
 }
 
+// Gives Ann this many more tales.
+fn add_tales(edit db: State, count: Int) {
+  for number in 0..count {
+    db.tales.put("tale {number}", Tale { title: "More", host_id: "ann", code: "code {number}" })
+  }
+}
+
+test "nobody begins more tales than their share" {
+  expect broken_rule("ann", db => add_tales(edit db, 499)) == ""
+  expect broken_rule("ann", db => add_tales(edit db, 500))
+    == "nobody begins more tales than their share"
+}
+
+test "no version or heap is kept without its tale" {
+  (keeps_version, keeps_heap) = (each(false, true), each(false, true))
+  broken = broken_rule("ann", db => {
+    db.tales.remove("well")
+    if not keeps_version { db.versions.remove(("well", "ann")) }
+    if not keeps_heap { db.heaps.remove("well") }
+  })
+
+  rule = "no version or heap is kept without its tale"
+  expect broken == if keeps_version or keeps_heap { rule } else { "" }
+  expect broken_rule("ann", db => db.heaps.put("none", Private("none", Heap { bones: [] }))) == rule
+}
+
 test "a heap has every sentence, and spells out no version" {
   rule = "a heap has every sentence, and spells out no version"
   expect broken_by_turn("c x a b", each("c b a", "b a x x", "c x a b", "x a b c")) == rule

@@ -18,7 +18,7 @@ pub data Version { sentences: List<Sentence> } where bones.are_distinct(sentence
 // The sentences of a tale's latest version, in the order that they fell.
 pub data Heap { bones: List<Sentence> }
 
-pub data TaleIndexes { person: store.Index<Text>, code: store.Index<Text> }
+pub data TaleIndexes { person: store.Index<Text>, host: store.Index<Text>, code: store.Index<Text> }
 
 pub TaleIndexes is store.Indexes<Text, Tale> {
   fn add_keys(edit self, _id: Text, tale: Tale) {
@@ -26,7 +26,10 @@ pub TaleIndexes is store.Indexes<Text, Tale> {
       @code.has(code) == ((old @code).has(code) or code == tale.code)
     }
 
+    claim every id: Text { @host.has(id) == ((old @host).has(id) or id == tale.host_id) }
+
     @code.add_unique(tale.code)
+    @host.add(tale.host_id)
     for person in tale.people() { @person.add(person) }
   }
 }
@@ -111,6 +114,14 @@ pub State is saved_state.Stored {
     is_shared = rules.endings_are_shared(before, after)
     kept_readers = tx.keeps_rule("a relay ends with a retelling, and keeps its people", is_shared)
     proved require kept_readers
+
+    has_room = rules.hosts_have_a_limit(before, after)
+    kept_room = tx.keeps_rule("nobody begins more tales than their share", has_room)
+    proved require kept_room
+
+    is_tidy = rules.nothing_outlives_its_tale(before, after)
+    kept_tidy = tx.keeps_rule("no version or heap is kept without its tale", is_tidy)
+    proved require kept_tidy
 
     is_scattered = rules.heaps_are_scattered(before, after)
     tx.guard_rule("a heap has every sentence, and spells out no version", is_scattered)
