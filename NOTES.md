@@ -14,6 +14,9 @@ The brief leaves these open. Each says what the app does today.
   out another order of the older ones. Stopping that would mean that nobody could give up the bones
   and get them back.
 - **Who is "everyone" who can read the versions?** The people in that tale, and nobody else.
+- **How many tales may one person host?** 500 at a time, ended ones included, since with no limit
+  one account could fill the server. Someone with many email addresses still could. Stopping that
+  would take an admin, or sign-up by invitation.
 - **What is a sentence?** One line of up to 200 characters. The app doesn't judge its grammar, so
   someone can put two short ones on a bone.
 - **When are two sentences alike?** When they differ only in extra spaces, in characters that can't
@@ -31,6 +34,7 @@ Who may see and do what:
 - Nobody is put in a tale but by themselves. A tale has at most 20 friends, and someone who is
   removed can't come back until the host makes a new link.
 - Nobody sees another person's email address.
+- Nobody who hosts 500 tales begins another. A tale's versions and heap are deleted with it.
 
 The relay:
 - A tale opens with three sentences, written by its host.

@@ -20,6 +20,7 @@ Of every mutation, including any that's added later (src/rules.stet):
 - Only the host can reorder the line, remove someone else from it, or stop a relay while someone else is still waiting. A friend can only go to the end of the line, or out of it.
 - People only join by themselves, and never as the 21st friend, after the end, or while they're barred. Whoever is removed is barred until there's a new link.
 - A relay only ends once someone has retold it. It then never starts again, and nobody leaves its line.
+- Nobody who hosts 500 tales begins another, and no version or heap is kept without its tale. That a host with fewer can begin one is only tested.
 
 Of today's mutations:
 - The host can start a gathering tale that has a friend in it.

@@ -3,7 +3,7 @@
 import calls
 import server/backend { User }
 import server/private_rows
-import ../share/writing { Sentence }
+import ../share/writing { Sentence, max_hosted_tales }
 import ./state { Heap, State, Version }
 import ./tale { Tale }
 
@@ -25,6 +25,12 @@ pub fn hosted_tale(db: State, user: User, id: Str) -> Tale {
   found = tale(db, user, id)
   if not is_host(user, found) { fail calls.forbidden("Only the host can do that.") }
   found
+}
+
+pub fn check_may_host_another(db: State, user: User) {
+  if db.tales.count_by(it => it.host, user.id) >= max_hosted_tales {
+    fail calls.invalid("You host {max_hosted_tales} tales. Delete one to make room.")
+  }
 }
 
 // A turn can be put off by the one whose turn it is, or by the host.

@@ -13,6 +13,7 @@ pub data Opening { title: Title, first: Sentence, second: Sentence, third: Sente
 
 // Returns the new tale's id.
 export mutation create(user: User, edit db: State, edit tx: Tx, opening: Opening) -> Text {
+  access.check_may_host_another(db, user)
   (id, code) = (tx.new_id(), tx.new_id())
   db.tales.insert(id, Tale { title: opening.title, host_id: user.id, code, since: tx.now })
   db.versions.insert((id, user.id), Private(user.id, as_version(opening)))
