@@ -55,6 +55,17 @@ test "every version is revealed by the last turn, and not before" with scenarios
   })
 }
 
+test "one writer can't turn the others' sentences backward" with scenarios, test_tabs {
+  play(() => {
+    // A browser draws this as "Owl.", and then draws the rest of the paragraph from right to left.
+    party = started()
+    retell(party.bo, party.id, "*\u{202e}.lwO Owl. Bell. Key.")
+    party.ann.send(Server.endings.end_early(party.id, calls.Seen.of(4)))
+    tab = party.cy.open_tab("{party.address()}?show=versions")
+    expect tab.texts(css(".version .story")) == ["Owl. Bell. Key.", ".lwO Owl. Bell. Key."]
+  })
+}
+
 test "every joint is listed with its strength, strongest first" with scenarios, test_tabs {
   play(() => {
     tab = open_ended_tale()
