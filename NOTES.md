@@ -54,7 +54,8 @@ The relay:
 
 ## Other rules
 - Latecomers join the end of the line, even after the start.
-- Line breaks and extra spaces are tidied out of a sentence.
+- Line breaks, extra spaces and the invisible characters that turn a run of text around are tidied
+  out of a sentence, a title or a name. One that has nothing to see is refused.
 - A turn has no time limit. Its writer or the host can put it off to the end of the line, and the
   same heap passes on. Dragging the line never takes the bones from someone who is writing.
 - Someone who has written can't leave or be removed. Nor can anyone once the relay has ended.

@@ -54,6 +54,7 @@ Putting those lists on the screen is only tested.
 - That the shuffle is fair, and differs from tale to tale.
 - That no email address reaches another person's screen or mail, the app's tables or the log, and that a visitor can't tell whether one has an account.
 - That the other queries and mutations give away no version and no tale.
+- That nobody's sentence, title or name can turn the text after it backward.
 - What an invitation shows, and the mail.
 - Everything that the page draws.
 - Lost replies, crashes, stale screens and people acting at once. test/longest_relay.py plays a full tale of 20 friends on the built server.

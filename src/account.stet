@@ -3,6 +3,7 @@ import calls { Edit }
 import server/backend { Password, Session, User }
 import ./account_mail
 import ./state { database, State }
+import ./typed_text
 
 pub type UserName = state.UserName
 
@@ -13,9 +14,14 @@ export query my_name(user: User, db: State) -> UserName {
 }
 
 export mutation rename(user: User, edit db: State, change: Edit<UserName>) -> UserName {
-  name = change.over(db.names.get(user.id) else panic("joining saves a name"))
+  name = as_name(change.over(db.names.get(user.id) else panic("joining saves a name")), none)
   db.names.put(user.id, name)
   name
+}
+
+fn as_name(typed: Str, field: Str?) -> UserName {
+  UserName.of(typed_text.as_line(typed, field))
+    else fail calls.invalid("Enter a name of up to 40 characters.", field: field)
 }
 
 // The page calls this twice: the first call mails a code, and the second brings it. Without that, a
@@ -31,8 +37,9 @@ export mutation join(
   safe to repeat
 
   account_mail.check_can_send()
+  shown_name = as_name(name, "name")
   backend.sign_up_with_code(edit session, email, password, code, database, (draft, user) => {
-    draft.state.names.insert(user.id, name)
+    draft.state.names.insert(user.id, shown_name)
   })
 }
 

@@ -2,8 +2,8 @@
 // could give away who wrote it, or when.
 import calls
 import random
-import unicode
 import ../share/writing { Sentence }
+import ./typed_text { appearance }
 
 pub fn are_distinct(items: [Text]) -> Bool {
   claim result == every j in 0..items.size {
@@ -21,33 +21,13 @@ pub fn are_distinct(items: [Text]) -> Bool {
 pub fn new_sentence(typed: Str, others: [Sentence], field: Str) -> Sentence {
   claim if succeeds { looks_new(result, others) and not others.has(result) }
 
-  sentence = Sentence.of(tidied(typed))
+  sentence = Sentence.of(typed_text.as_line(typed, field))
     else fail calls.invalid("Write a sentence of up to 200 characters.", field: field)
-  if appearance(sentence).is_empty() {
-    fail calls.invalid("Write something that can be seen.", field: field)
-  }
-
   if not looks_new(sentence, others) {
     fail calls.invalid("The tale already has that sentence. Write another.", field: field)
   }
 
   sentence
-}
-
-// Puts the text on one line with single spaces, as a page would show it.
-fn tidied(typed: Str) -> Text {
-  var line = ""
-  for c in unicode.nfc(typed).chars {
-    line.push_char(if is_gap(c) { ' ' } else { c })
-  }
-
-  line.words().list().join(" ")
-}
-
-const blank_braille = '\u{2800}'
-
-fn is_gap(c: Char) -> Bool {
-  unicode.category(c) is :control or c == blank_braille or unicode.trim("{c}").is_empty()
 }
 
 pub fn looks_new(sentence: Str, others: [Sentence]) -> Bool {
@@ -61,19 +41,6 @@ pub fn has_one_that_looks_new(version: [Sentence], earlier: [Sentence]) -> Bool 
   claim result == any sentence in version { looks_new(sentence, earlier) }
 
   version.any(sentence => looks_new(sentence, earlier))
-}
-
-// What a reader sees of a sentence. It's only for comparing, since some emoji and some scripts need
-// their invisible characters.
-fn appearance(sentence: Str) -> Text {
-  var visible = ""
-  for c in sentence.chars {
-    if not unicode.is_default_ignorable(c) and unicode.category(c) is not :format {
-      visible.push_char(c)
-    }
-  }
-
-  tidied(unicode.nfkc(visible))
 }
 
 // Whether `version` uses every sentence of `earlier` exactly once, and has one more.

@@ -1,3 +1,5 @@
+import unicode
+
 test "a sentence is put on one line, with single spaces" {
   expect new_sentence("  The bell\n\trang\u{a0} twice. ", [], "sentence") == "The bell rang twice."
 }

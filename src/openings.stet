@@ -8,6 +8,7 @@ import ./bones
 import ./heaps
 import ./state { State, Version }
 import ./tale { Tale }
+import ./typed_text
 
 pub data Opening { title: Title, first: Sentence, second: Sentence, third: Sentence }
 
@@ -15,7 +16,7 @@ pub data Opening { title: Title, first: Sentence, second: Sentence, third: Sente
 export mutation create(user: User, edit db: State, edit tx: Tx, opening: Opening) -> Text {
   access.check_may_host_another(db, user)
   (id, code) = (tx.new_id(), tx.new_id())
-  db.tales.insert(id, Tale { title: opening.title, host_id: user.id, code, since: tx.now })
+  db.tales.insert(id, Tale { title: as_title(opening), host_id: user.id, code, since: tx.now })
   db.versions.insert((id, user.id), Private(user.id, as_version(opening)))
   id
 }
@@ -32,7 +33,7 @@ export mutation rewrite(user: User, edit db: State, id: Text, change: Edit<Openi
     [earlier.first, earlier.second, earlier.third],
     version.sentences,
   )
-  db.tales.put(id, Tale { ..access.hosted_tale(db, user, id), title: opening.title })
+  db.tales.put(id, Tale { ..access.hosted_tale(db, user, id), title: as_title(opening) })
   db.versions.put((id, user.id), Private(user.id, version))
   saved_opening(db, user, id)
 }
@@ -43,6 +44,11 @@ fn saved_opening(db: State, user: User, id: Str) -> Opening {
   version = access.own_version(db, user, id) else panic("a tale is saved with its opening")
   [first, second, third] = version.sentences else panic("an opening has three sentences")
   Opening { title: tale.title, first, second, third }
+}
+
+fn as_title(opening: Opening) -> Title {
+  Title.of(typed_text.as_line(opening.title, "title"))
+    else fail calls.invalid("Give it a title of up to 80 characters.", field: "title")
 }
 
 fn as_version(opening: Opening) -> Version {

@@ -1,0 +1,48 @@
+// The names, titles and sentences that people type, as they'll be shown to others.
+import calls
+import unicode
+
+// Tidies what was typed in `field`, and refuses it if there'd be nothing to see.
+pub fn as_line(typed: Str, field: Str?) -> Text {
+  line = tidied(typed)
+  if appearance(line).is_empty() {
+    fail calls.invalid("Write something that can be seen.", field: field)
+  }
+
+  line
+}
+
+// What a reader sees of a text. It's only for comparing, since some emoji and some scripts need
+// their invisible characters.
+pub fn appearance(text: Str) -> Text {
+  var visible = ""
+  for c in text.chars {
+    if not unicode.is_default_ignorable(c) and unicode.category(c) is not :format {
+      visible.push_char(c)
+    }
+  }
+
+  tidied(unicode.nfkc(visible))
+}
+
+// Puts the text on one line with single spaces, as a page would show it.
+fn tidied(typed: Str) -> Text {
+  var line = ""
+  for c in typed.chars {
+    if not sets_direction(c) {
+      line.push_char(if is_gap(c) { ' ' } else { c })
+    }
+  }
+
+  unicode.nfc(line).words().list().join(" ")
+}
+
+const blank_braille = '\u{2800}'
+
+fn is_gap(c: Char) -> Bool {
+  unicode.category(c) is :control or c == blank_braille or unicode.trim("{c}").is_empty()
+}
+
+// Each of these begins or ends a run of text in one direction. A run that's left open goes on to
+// the end of the paragraph, through other people's sentences.
+fn sets_direction(c: Char) -> Bool { c is '\u{202a}'..='\u{202e}' | '\u{2066}'..='\u{2069}' }
