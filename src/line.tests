@@ -156,3 +156,18 @@ test "the host is warned if removing someone will end the relay" with scenarios,
     expect host.is_visible("bo’s retelling")
   })
 }
+
+test "a removal doesn't end the relay if the host wasn't warned" with scenarios, test_tabs {
+  play(() => {
+    party = started()
+    retell(party.bo, party.id, "*Crow. Owl. Bell. Key.")
+    host = party.ann.open_tab(party.address())
+    host.click("Remove cy")
+    party.di.send(Server.line.leave(party.id))
+    wait(5s)
+    expect not host.screen().contains("the relay will end")
+    host.click("Remove")
+    expect line_of(party.ann, party.id) == ["cy*"]
+    expect host.screen().contains("The line has changed, and that would now end the relay.")
+  })
+}
