@@ -1,6 +1,7 @@
 import test_tabs { css }
 import server/scenarios { becomes_true, wait }
-import ./helpers { code_of, gathered, heap_for, id_of, line_of, retell, started }
+import ./account { joined }
+import ./helpers { Party, code_of, gathered, heap_for, id_of, line_of, retell, started }
 import ./invitations
 import ./main { play }
 import ./tales
@@ -169,5 +170,55 @@ test "a removal doesn't end the relay if the host wasn't warned" with scenarios,
     host.click("Remove")
     expect line_of(party.ann, party.id) == ["cy*"]
     expect host.screen().contains("The line has changed, and that would now end the relay.")
+  })
+}
+
+type Meanwhile = nothing_happens | other_leaves | turn_is_taken | turn_is_put_off | eve_joins
+
+// Cy has the bones, and Di is next. `name` is the one who is being taken out of the line.
+fn happen(party: Party, meanwhile: Meanwhile, name: Str) {
+  match meanwhile {
+    :nothing_happens => {}
+    :other_leaves =>
+      (if name == "cy" { party.di } else { party.cy }).send(Server.line.leave(party.id))
+    :turn_is_taken => retell(party.cy, party.id, "*Fog. Crow. Owl. Bell. Key.")
+    :turn_is_put_off => party.cy.send(Server.line.put_off(party.id, id_of(party, "cy")))
+    :eve_joins => _ = joined("eve").send(Server.invitations.accept(code_of(party.ann, party.id)))
+  }
+}
+
+test "taking someone out of the line only ends the relay after a warning"
+    with scenarios, test_tabs {
+  (name, is_by_host) = (each("cy", "di"), each(false, true))
+  (meanwhile, when) = (each(Meanwhile.all), each("before asking", "while asking", "while sending"))
+  play(() => {
+    party = started()
+    retell(party.bo, party.id, "*Crow. Owl. Bell. Key.")
+    if when == "before asking" { happen(party, meanwhile, name) }
+    presser = if is_by_host { party.ann } else if name == "cy" { party.cy } else { party.di }
+    tab = presser.open_tab(party.address())
+    (asking, accepting) = if is_by_host {
+      ("Remove {name}", "Remove")
+    } else {
+      ("Leave this tale", "Leave")
+    }
+
+    if not tab.is_visible(asking) { return }  // They've just written.
+
+    tab.click(asking)
+    was_warned = tab.screen().contains("the relay will end")
+    if when == "while asking" { happen(party, meanwhile, name) }
+    wait(2s)
+    tab.set_network(:late_request(5s))
+    if tab.is_visible(accepting) { tab.click(accepting) }
+    if when == "while sending" { happen(party, meanwhile, name) }
+    wait(1m)
+
+    expect (party.ann.send(Server.tales.one(party.id)).stage is :ended) == was_warned
+
+    // It's only refused if the relay has gone on meanwhile.
+    if when == "before asking" or meanwhile is :nothing_happens | :eve_joins {
+      expect not line_of(party.ann, party.id).any(it => it.starts_with(name))
+    }
   })
 }
