@@ -60,7 +60,8 @@ The relay:
   same heap passes on. Dragging the line never takes the bones from someone who is writing.
 - Someone who has written can't leave or be removed. Nor can anyone once the relay has ended.
 - If the line empties because people leave, the relay ends. If nobody had retold it, it goes back
-  to waiting for the host to start it.
+  to waiting for the host to start it. Whoever would end it by leaving, or by removing someone, is
+  warned first, and is refused if it only came to that after they were asked.
 - The host can end a relay early once one friend has written. Those left in line can still read it.
 - The host can delete a tale at any stage, for everyone.
 - A half-finished turn is kept on the writer's device until they hand it in or sign out.

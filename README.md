@@ -26,6 +26,7 @@ Of today's mutations:
 - The host can start a gathering tale that has a friend in it.
 - Joining only changes the tale that the link is to, and is only refused there for the reasons above. That a good link finds its tale is only tested.
 - On their turn, a friend can hand in the bones in any order, with a new sentence in any place, and that's what is saved. The bones pass to the next in line, and the last turn ends the relay.
+- Leaving, or removing someone, only ends a relay if the request says that it may. That the page only says so after a warning is tested.
 
 Of secrets (src/secrecy.stet):
 - Until a relay ends, what one person wrote in their version makes no difference to what any tale's screen is sent for another, apart from the heap. The heap makes no difference for anyone but the friend whose turn it is.

@@ -1,4 +1,4 @@
-import test_tabs { css }
+import test_tabs { css, role }
 import server/scenarios { becomes_true, wait }
 import ./account { joined }
 import ./helpers { Party, code_of, gathered, heap_for, id_of, line_of, retell, started }
@@ -189,6 +189,7 @@ fn happen(party: Party, meanwhile: Meanwhile, name: Str) {
 
 test "taking someone out of the line only ends the relay after a warning"
     with scenarios, test_tabs {
+  set_time_limit(5m)
   (name, is_by_host) = (each("cy", "di"), each(false, true))
   (meanwhile, when) = (each(Meanwhile.all), each("before asking", "while asking", "while sending"))
   play(() => {
@@ -209,8 +210,13 @@ test "taking someone out of the line only ends the relay after a warning"
     was_warned = tab.screen().contains("the relay will end")
     if when == "while asking" { happen(party, meanwhile, name) }
     wait(2s)
-    tab.set_network(:late_request(5s))
-    if tab.is_visible(accepting) { tab.click(accepting) }
+
+    // The question goes if its button does.
+    if tab.is_visible(role(:button, accepting)) {
+      tab.set_network(:late_request(5s))
+      tab.click(accepting)
+    }
+
     if when == "while sending" { happen(party, meanwhile, name) }
     wait(1m)
 

@@ -31,7 +31,7 @@ test "a tale moves from shelf to shelf as the relay goes on" with scenarios, tes
     expect shelved(tab) == "Your turn: The bones are waiting for you. 2 of 4 have written"
     expect tab.title() == "Your turn!" and tab.count(css(".turns .taken")) == 2
     retell(party.cy, party.id, "*Fog. Crow. Owl. Bell. Key.")
-    party.di.send(Server.line.leave(party.id))
+    party.di.send(Server.line.leave(party.id, may_end_relay: true))
     expect shelved(tab) == "Finished: See the skeleton of its 3 versions. 3 of 3 have written"
     tab.click("The Well")
     expect tab.address() == party.address()

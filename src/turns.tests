@@ -123,7 +123,7 @@ test "a latecomer joins the end of the line, until the relay ends" with scenario
     _ = eve.send(joining)
     expect line_of(eve, party.id) == ["cy*", "di", "eve"]
     for friend in [copy party.cy, copy party.di, copy eve] {
-      friend.send(Server.line.leave(party.id))
+      friend.send(Server.line.leave(party.id, may_end_relay: true))
     }
 
     expect party.ann.send(Server.tales.one(party.id)).stage is :ended

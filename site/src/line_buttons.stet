@@ -29,10 +29,11 @@ pub view RemoveButton(tale: ShownTale, player: Player) {
     class="ghost icon"
     aria-label="Remove {player.name}"
     on.click={
-      detail = "They'll lose their turn, and will need a new link to come back.{if_last(tale)}"
+      is_last = is_last_turn(tale)
+      detail = "They'll lose their turn, and will need a new link to come back.{warning(is_last)}"
       question = "Remove {player.name}?"
       if await dialog.confirm(question, detail: detail, accept: "Remove", is_destructive: true) {
-        await Server.line.remove(tale.id, player.id)
+        await Server.line.remove(tale.id, player.id, may_end_relay: is_last)
       }
     }
   >
@@ -45,10 +46,11 @@ pub view LeaveButton(tale: ShownTale) {
     <button
       class="ghost small"
       on.click={
-        detail = "You'll give up your turn, and won't see how it comes out.{if_last(tale)}"
+        is_last = is_last_turn(tale)
+        detail = "You'll give up your turn, and won't see how it comes out.{warning(is_last)}"
         question = "Leave {tale.title}?"
         if await dialog.confirm(question, detail: detail, accept: "Leave", is_destructive: true) {
-          await Server.line.leave(tale.id)
+          await Server.line.leave(tale.id, may_end_relay: is_last)
           router.replace("/")
         }
       }
@@ -58,7 +60,8 @@ pub view LeaveButton(tale: ShownTale) {
   </div>
 }
 
-fn if_last(tale: ShownTale) -> Str {
-  is_last_turn = tale.waiting.is_empty() and not tale.retellers.is_empty()
-  if is_last_turn { " That was the last turn, so the relay will end." } else { "" }
+fn is_last_turn(tale: ShownTale) -> Bool { tale.waiting.is_empty() and not tale.retellers.is_empty() }
+
+fn warning(is_last: Bool) -> Str {
+  if is_last { " That was the last turn, so the relay will end." } else { "" }
 }
