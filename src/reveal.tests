@@ -7,8 +7,10 @@
 import calls
 import test_tabs { BrowserTab, css }
 import server/scenarios { becomes_true }
+import ./account { joined }
 import ./endings
-import ./helpers { Party, retell, started }
+import ./helpers { Party, code_of, retell, started }
+import ./invitations
 import ./main { play }
 
 fn before_last_turn() -> Party {
@@ -142,6 +144,20 @@ test "the strongest joint and the farthest wanderer are picked out" with scenari
       == ["Key. Crow.", "Joined in 3 of 4 versions. It’s tied with 1 other."]
     expect tab.texts(css(".farthest p"))
       == ["Bell.", "Wandered from toe to head. It’s tied with 2 others."]
+  })
+}
+
+test "bones that swapped places in the chest aren't said to have stayed put"
+    with scenarios, test_tabs {
+  play(() => {
+    (party, eve) = (started(), joined("eve"))
+    _ = eve.send(Server.invitations.accept(code_of(party.ann, party.id)))
+    retell(party.bo, party.id, "Owl. *Crow. Bell. Key.")
+    retell(party.cy, party.id, "Owl. Crow. Bell. *Fog. Key.")
+    retell(party.di, party.id, "Owl. Crow. *Moon. Bell. Fog. Key.")
+    retell(eve, party.id, "Owl. Moon. Crow. Bell. *Toad. Fog. Key.")
+    expect eve.open_tab(party.address()).texts(css(".farthest p"))
+      == ["No bone left its part of the body."]
   })
 }
 
