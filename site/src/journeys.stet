@@ -91,6 +91,10 @@ fn Journey.extremes(self) -> (Region, Region) {
 
 // How many regions apart its extremes are. From head to toe is 4.
 pub fn Journey.reach(self) -> Int {
+  claim (result > 0) == any one in @places {
+    any other in @places { one.region() != other.region() }
+  }
+
   (from, to) = @extremes()
   (Int(from) - Int(to)).abs()
 }
