@@ -16,7 +16,7 @@
 }
 
 main { width: 100%; max-width: 68rem; margin-inline: auto }
-h1 { font-size: clamp(1.9rem, 5vw, 2.6rem); overflow-wrap: anywhere }
+h1 { font-size: clamp(1.9rem, 5vw, 2.6rem) }
 h2, h3 { font-family: var(--font-story); letter-spacing: 0 }
 h2 { font-size: 1.45rem }
 h3 { font-size: 1.25rem }
@@ -28,6 +28,10 @@ h3 { font-size: 1.25rem }
 @media (width >= 56rem) {
   .with-sidebar { grid-template-columns: minmax(0, 1fr) 23rem }
 }
+
+/* What people type can be one long word. A button that shows some of it has the class `wraps`. */
+h1, h2, h3, p, .wraps { overflow-wrap: anywhere }
+.wraps { max-width: 100%; height: auto; white-space: normal; text-align: start }
 
 /* Bones are drawn on this. It goes with the look's class `dark`. */
 .plate {
@@ -49,7 +53,7 @@ h3 { font-size: 1.25rem }
 
 .with-icon { display: flex; gap: 0.4rem; align-items: center; font-size: 0.9rem }
 .with-icon svg { flex: none }
-.story { font: 1.2rem / 1.6 var(--font-story); overflow-wrap: anywhere }
+.story { font: 1.2rem / 1.6 var(--font-story) }
 .story mark { padding-inline: 0.15em; border-radius: 0.2em; background: var(--gold); color: var(--night) }
 
 /* On a phone a table's rows are cards, where a cell with this class gets a line to itself. */

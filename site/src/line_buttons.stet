@@ -10,7 +10,7 @@ pub view PutOffButton(tale: ShownTale, holder: Player) {
 
   <div>
     <button
-      class="small"
+      class="small wraps"
       on.click={
         who = if holder.is_me { "You" } else { copy holder.name }
         detail = "{who} will go to the end of the line, and the bones will pass on as they are."

@@ -1,4 +1,4 @@
-h2 { font-size: 1.8rem; overflow-wrap: anywhere }
+h2 { font-size: 1.8rem }
 .outlook { font-size: 1.1rem }
 .rattle { display: flex; flex-wrap: wrap; gap: 0.5rem }
 .rattle span { display: grid }

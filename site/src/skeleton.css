@@ -13,7 +13,7 @@
 .figure { position: relative; display: flex; flex-direction: column; justify-content: end }
 .caption { display: grid; gap: 0.35rem; align-content: center; padding-block: 0.7rem }
 .caption > p { margin: 0 }
-.bone-sentence { font: 1.2rem / 1.35 var(--font-story); overflow-wrap: anywhere }
+.bone-sentence { font: 1.2rem / 1.35 var(--font-story) }
 
 .byline {
   display: flex;
@@ -21,7 +21,6 @@
   align-items: center;
   color: var(--muted-foreground);
   font-size: 0.85rem;
-  overflow-wrap: anywhere;
 }
 
 /* A wanderer is out of line with the rest of the body. */

@@ -13,7 +13,7 @@ pub view SkeletonExhibit(tellings: [Telling]) {
       <h2>{versions.heading(tellings, @shown)}</h2>
       <div class="row picker" role="group" aria-label="Whose version to draw">
         for at, telling in tellings key at {
-          <button class="small" aria-pressed={at == @shown} on.click={@shown = at}>
+          <button class="small wraps" aria-pressed={at == @shown} on.click={@shown = at}>
             "{at + 1}. {telling.writer}"
           </button>
         }
