@@ -46,7 +46,8 @@ The relay:
   when, and never lie in the order of an earlier version.
 - The bones are thrown once for each version. A relay that's started again has the same heap, and if
   the opening was rewritten meanwhile, each new sentence lies where the one that it replaced did.
-- A version that has been handed in is never changed. The opening can be until the relay starts.
+- A version that has been handed in is never changed. The opening can be while the relay is waiting
+  for the host to start it.
 - The relay ends after the last turn, and then everyone in the tale can read every version.
 - A relay that has ended never starts again.
 - A joint's strength is the number of versions in which its first sentence comes directly before

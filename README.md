@@ -16,7 +16,8 @@ These take Stet's store and sign-in on trust, and say nothing of a call that pan
 Of every mutation, including any that's added later (src/rules.stet):
 - A friend's version has every sentence of the one before it exactly once, and one more. An opening has three.
 - A new sentence is unlike every other in its tale. Working out what a sentence looks like is only tested.
-- A version is only saved in its writer's own name, and a friend's only on their turn. Once the relay has started, no version is changed, or removed without its tale.
+- A version is only saved in its writer's own name, and a friend's only on their turn, which it uses up. Every tale begins with an opening.
+- No version is removed without its tale, and none is changed while its relay is running or after it has ended. A relay that nobody has retold can go back to waiting for its host, who may then rewrite the opening.
 - Only the host can reorder the line, remove someone else from it, or stop a relay while someone else is still waiting. A friend can only go to the end of the line, or out of it.
 - People only join by themselves, and never as the 21st friend, after the end, or while they're barred. Whoever is removed is barred until there's a new link.
 - A relay only ends once someone has retold it. It then never starts again, and nobody leaves its line.
@@ -57,7 +58,7 @@ Putting those lists on the screen is only tested.
 - That the other queries and mutations give away no version and no tale.
 - That nobody's sentence, title or name can turn the text after it backward.
 - What an invitation shows, and the mail.
-- Everything that the page draws.
+- Everything that the page draws, and that each screen fits a phone.
 - Lost replies, crashes, stale screens and people acting at once. test/longest_relay.py plays a full tale of 20 friends on the built server.
 
 Nothing stops a host from joining their own tale with a second account, or friends from telling each other what they wrote.

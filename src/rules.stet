@@ -92,6 +92,20 @@ pub fn versions_are_in_turn(before: State, after: State) -> Bool {
   })
 }
 
+// The ending only shows the versions of those whom the tale lists as writers.
+pub fn versions_are_counted(before: State, after: State) -> Bool {
+  are_listed = after.versions.all_changes(before.versions, ((id, writer_id), _, now) => {
+    now is none
+      or (after.tales.get(id) is some(tale)
+        and (tale.host_id == writer_id or tale.retellers.has(writer_id)))
+  })
+
+  are_listed and after.tales.all_changes(before.tales, (id, was, now) => {
+    (none, some(begun)) = (was, now) else return true
+    after.versions.has((id, begun.host_id))
+  })
+}
+
 pub fn versions_are_kept(before: State, after: State) -> Bool {
   after.versions.all_changes(before.versions, ((id, _), was, now) => {
     was is none

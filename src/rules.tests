@@ -139,6 +139,19 @@ test "a turn only counts once its version is saved" {
     == "a turn only counts once its version is saved"
 }
 
+test "every version counts as its writer's, and a tale begins with one" {
+  rule = "every version counts as its writer's, and a tale begins with one"
+
+  // Bo would still have the bones, or would have left, and the ending wouldn't show his version.
+  expect broken_rule("bo", db => {
+    db.tales.put("well", each(well, Tale { ..well, waiting: ["cy", "di"] }))
+    put_version(edit db, "bo", "a b c x")
+  }) == rule
+
+  unopened = Tale { title: "New", host_id: "ann", code: "new" }
+  expect broken_rule("ann", db => db.tales.put("new", unopened)) == rule
+}
+
 test "a version is fixed once the relay has started" {
   gathering = Tale { ..well, stage: :gathering }
   expect broken_rule("ann", gathering, db => {
@@ -182,7 +195,9 @@ test "a relay ends with a retelling, and keeps its people" {
 // Gives Ann this many more tales.
 fn add_tales(edit db: State, count: Int) {
   for number in 0..count {
-    db.tales.put("tale {number}", Tale { title: "More", host_id: "ann", code: "code {number}" })
+    id: Text = "tale {number}"
+    db.tales.put(id, Tale { title: "More", host_id: "ann", code: id })
+    db.versions.put((id, "ann"), Private("ann", Version { sentences: sentences("a b c") }))
   }
 }
 

@@ -95,6 +95,10 @@ pub State is saved_state.Stored {
     kept_count = tx.keeps_rule("a turn only counts once its version is saved", is_written)
     proved require kept_count
 
+    is_counted = rules.versions_are_counted(before, after)
+    kept_writers = tx.keeps_rule("every version counts as its writer's, and a tale begins with one", is_counted)
+    proved require kept_writers
+
     is_kept = rules.versions_are_kept(before, after)
     kept_versions = tx.keeps_rule("a version is fixed once the relay has started", is_kept)
     proved require kept_versions
