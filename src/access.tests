@@ -47,6 +47,11 @@ test "nobody else can tell how a writer arranged the bones" with scenarios {
     // The heap that both of the others get is compared too.
     _ = party.cy.send(Server.tales.one(party.id))
     party.cy.send(Server.line.put_off(party.id, id_of(party, "cy")))
+
+    // Nor does leaving the line tell them anything.
+    _ = party.di.send(Server.tales.one(party.id))
+    party.di.send(Server.line.leave(party.id))
+    _ = party.di.send(Server.invitations.accept(code_of(party.ann, party.id)))
   }, except: ending_early)
 }
 
