@@ -10,9 +10,13 @@ The brief leaves these open. Each says what the app does today.
   host's order one time in six, so such a shuffle is thrown again. The price is that a writer can
   rule out the order that they were handed.
 - **May someone see the heaps of several turns?** Yes, if they put off their turn, or leave and join
-  again, and others write meanwhile. They can then tell which bones are new, and each heap may rule
-  out another order of the older ones. Stopping that would mean that nobody could give up the bones
-  and get them back.
+  again, and others write meanwhile. They can then tell which bones are new, and so who wrote one
+  if only one friend has. Each heap may also rule out another order of the older ones. Two heaps
+  leave at least four of the opening's six orders, and all twenty leave just one in about 1 tale in
+  400. Stopping that would mean that nobody could give up the bones and get them back.
+- **May one person play with two accounts?** Nothing stops it, so a host or a writer can take another
+  turn, knowing their own version. The host sees who joins, and can remove them. Having the host
+  approve each friend would stop the others, but not the host.
 - **Who is "everyone" who can read the versions?** The people in that tale, and nobody else.
 - **How many tales may one person host?** 500 at a time, ended ones included, since with no limit
   one account could fill the server. Someone with many email addresses still could. Stopping that
@@ -22,6 +26,8 @@ The brief leaves these open. Each says what the app does today.
 - **When are two sentences alike?** When they differ only in extra spaces, in characters that can't
   be seen, or in two forms of one character, such as "…" and "..." or "²" and "2". Capitals and
   accents count. So does a letter from another alphabet, and a Cyrillic "А" can pass for a Latin one.
+  The next writer would then get two bones that look the same, though their joints are counted
+  rightly. Refusing it would take a table of look-alike letters, which Stet doesn't have.
 
 ## Rules that always hold
 Who may see and do what:
@@ -42,8 +48,8 @@ The relay:
 - Nobody has two turns.
 - Each version uses every earlier sentence exactly once, and adds exactly one new one.
 - A sentence is refused if it and another in its tale would be alike.
-- No writer sees an earlier arrangement until the relay ends. The bones don't say who wrote them or
-  when, and never lie in the order of an earlier version.
+- No writer sees an earlier arrangement until the relay ends. A heap doesn't say who wrote its bones
+  or when, and never lies in the order of an earlier version.
 - The bones are thrown once for each version. A relay that's started again has the same heap, and if
   the opening was rewritten meanwhile, each new sentence lies where the one that it replaced did.
 - A version that has been handed in is never changed. The opening can be while the relay is waiting
