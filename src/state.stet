@@ -96,7 +96,8 @@ pub State is saved_state.Stored {
     proved require kept_count
 
     is_counted = rules.versions_are_counted(before, after)
-    kept_writers = tx.keeps_rule("every version counts as its writer's, and a tale begins with one", is_counted)
+    kept_writers =
+      tx.keeps_rule("every version counts as its writer's, and a tale begins with one", is_counted)
     proved require kept_writers
 
     is_kept = rules.versions_are_kept(before, after)

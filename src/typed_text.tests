@@ -2,7 +2,6 @@
 import calls { Edit }
 import unicode
 import server/scenarios
-import ../share/writing { Sentence, Title }
 import ./account { UserName, joined, post_join }
 import ./helpers { code_of, opening, retell, started }
 import ./invitations

@@ -60,7 +60,9 @@ pub view LeaveButton(tale: ShownTale) {
   </div>
 }
 
-fn is_last_turn(tale: ShownTale) -> Bool { tale.waiting.is_empty() and not tale.retellers.is_empty() }
+fn is_last_turn(tale: ShownTale) -> Bool {
+  tale.waiting.is_empty() and not tale.retellers.is_empty()
+}
 
 fn warning(is_last: Bool) -> Str {
   if is_last { " That was the last turn, so the relay will end." } else { "" }
