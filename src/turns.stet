@@ -60,10 +60,12 @@ export mutation retell(
   // The rules judge it by the version before, where this only had its sorted bones.
   proof bones.order_is_ignored(version.sentences, earlier, heaps.latest_version(db, id, tale))
   prove bones.has_one_that_looks_new(version.sentences, heaps.latest_version(db, id, tale))
+  spec handed_in = version.sentences
   db.versions.insert((id, user.id), Private(user.id, version))
   next = tale.after_turn()
   db.heaps.put(id, heaps.next(db, id, next, new_seed(edit tx)))
   hand_on(edit db, edit tx, id, next)
+  prove access.written_by(db, id, user.id) == handed_in
 }
 
 // Saves a change to a tale that may have given someone else the turn, or changed the stage.
