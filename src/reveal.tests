@@ -156,8 +156,45 @@ test "bones that swapped places in the chest aren't said to have stayed put"
     retell(party.cy, party.id, "Owl. Crow. Bell. *Fog. Key.")
     retell(party.di, party.id, "Owl. Crow. *Moon. Bell. Fog. Key.")
     retell(eve, party.id, "Owl. Moon. Crow. Bell. *Toad. Fog. Key.")
-    expect eve.open_tab(party.address()).texts(css(".farthest p"))
-      == ["No bone left its part of the body."]
+    tab = eve.open_tab(party.address())
+    expect tab.texts(css(".farthest p")) == ["No bone went far."]
+    expect tab.texts(css(".journey"))[1..3] == ["Stayed at the chest", "Stayed at the chest"]
+  })
+}
+
+// Bo and Cy each add a bone at the toe, and then Di hands in this version.
+fn open_grown_tale(last_version: Str) -> BrowserTab {
+  party = started()
+  retell(party.bo, party.id, "Owl. Bell. Key. *Crow.")
+  retell(party.cy, party.id, "Owl. Bell. Key. Crow. *Dog.")
+  retell(party.di, party.id, last_version)
+  party.ann.open_tab(party.address())
+}
+
+test "bones that only had others added below them never moved" with scenarios, test_tabs {
+  play(() => {
+    tab = open_grown_tale("Owl. Bell. Key. Crow. Dog. *Elk.")
+    summaries = List.filled(5, Text("Never moved")) + ["The newest bone"]
+    expect tab.texts(css(".journey")) == summaries and tab.count(css(".wanderer")) == 0
+    expect tab.texts(css(".farthest p")) == ["No bone went far."]
+    tab.click("Wanderings")
+    expect tab.texts(css(".words small")) == summaries and tab.count(css(".wanderer")) == 0
+  })
+}
+
+test "a bone that never moved doesn't go farthest, or tie for it" with scenarios, test_tabs {
+  play(() => {
+    tab = open_grown_tale("Bell. Owl. Key. Crow. Dog. *Elk.")
+    expect tab.texts(css(".journey")) == [
+      "Drifted from waist to head",
+      "Drifted from head to chest",
+      "Never moved",
+      "Never moved",
+      "Never moved",
+      "The newest bone",
+    ]
+    expect tab.texts(css(".farthest p")) == ["Bell.", "Drifted from waist to head."]
+    expect tab.count(css(".wanderer")) == 0
   })
 }
 

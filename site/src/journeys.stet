@@ -26,6 +26,9 @@ pub data Journey {
   writer: Text,
   born: Int,            // the index of the first version that has it
   places: List<Place>,  // one for that version, and one for each after it
+
+  // Whether it ever changed sides with another. Its place also shifts as others are added.
+  has_moved: Bool,
 }
 
 // Whether the journey starts at the first version that has its sentence, under that one's writer,
@@ -54,6 +57,10 @@ pub fn all_in(tellings: [Telling]) -> List<Journey> {
   }
 
   claim every journey in result { is_true_to(journey, tellings) }
+  claim every journey in result {
+    journey.has_moved == changed_sides(journey.sentence, tellings)
+  }
+
   claim result.is_sorted_by(journey => journey.born)
 
   var journeys = List<Journey>()
@@ -67,7 +74,8 @@ pub fn all_in(tellings: [Telling]) -> List<Journey> {
 
       if not journeys.any(journey => journey.sentence == sentence) {
         places = tellings[born..].map(later => place_in(later.sentences, sentence))
-        journeys.push(Journey { sentence, writer: telling.writer, born, places })
+        has_moved = changed_sides(sentence, tellings)
+        journeys.push(Journey { sentence, writer: telling.writer, born, places, has_moved })
       }
     }
   }
@@ -80,6 +88,26 @@ fn place_in(version: [Text], sentence: Str) -> Place {
   Place { index, last: version.size - 1 }
 }
 
+// Whether some other sentence is above this one in one version, and below it in another.
+fn changed_sides(sentence: Str, tellings: [Telling]) -> Bool {
+  claim result == any one in tellings {
+    any other in tellings {
+      one.sentences.find(sentence) is some(here)
+        and other.sentences.find(sentence) is some(there)
+        and any above in one.sentences[..here] { other.sentences[there + 1..].has(above) }
+    }
+  }
+
+  var above = Set<Text>(), below = Set<Text>()
+  for telling in tellings {
+    at = telling.sentences.find(sentence) else continue
+    for other in telling.sentences[..at] { above.add(other) }
+    for other in telling.sentences[at + 1..] { below.add(other) }
+  }
+
+  above.any(other => below.has(other))
+}
+
 // The highest and the lowest region that it was in, in the order that it first reached them.
 fn Journey.extremes(self) -> (Region, Region) {
   levels = @places.map(place => Int(place.region()))
@@ -89,20 +117,23 @@ fn Journey.extremes(self) -> (Region, Region) {
   if is_downward { (highest, lowest) } else { (lowest, highest) }
 }
 
-// How many regions apart its extremes are. From head to toe is 4.
+// How many regions apart its extremes are, or 0 if it never moved. From head to toe is 4.
 pub fn Journey.reach(self) -> Int {
-  claim (result > 0) == any one in @places {
-    any other in @places { one.region() != other.region() }
-  }
+  claim (result > 0)
+    == (@has_moved and any one in @places {
+      any other in @places { one.region() != other.region() }
+    })
 
+  if not @has_moved { return 0 }
   (from, to) = @extremes()
   (Int(from) - Int(to)).abs()
 }
 
 pub fn Journey.has_wandered(self) -> Bool {
-  claim result == any high in @places {
-    any low in @places { Int(low.region()) - Int(high.region()) >= 3 }
-  }
+  claim result
+    == (@has_moved and any high in @places {
+      any low in @places { Int(low.region()) - Int(high.region()) >= 3 }
+    })
 
   @reach() >= 3
 }
@@ -110,6 +141,7 @@ pub fn Journey.has_wandered(self) -> Bool {
 pub fn Journey.summary(self) -> Text {
   (from, to) = @extremes()
   if @places.size == 1 { return "The newest bone" }
+  if not @has_moved { return "Never moved" }
   if from == to { return "Stayed at the {from.name}" }
   "{if @has_wandered() { "Wandered" } else { "Drifted" }} from {from.name} to {to.name}"
 }

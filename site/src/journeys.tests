@@ -34,9 +34,24 @@ test "a sentence that comes back has still wandered" {
   expect summaries("abc bcda abcde")[0] == "a: Wandered from head to toe"
 }
 
-test "the last sentence stays at the toe as the tale grows above it" {
-  expect summaries("abc adbc aedbc")[..3]
-    == ["a: Stayed at the head", "b: Drifted from waist to knees", "c: Stayed at the toe"]
+test "a sentence hasn't moved just because the tale grew around it" {
+  expect summaries(each("abc adbc aedbc", "abc abcd abcde abcdef", "abc dabc edabc"))[..3]
+    == ["a: Never moved", "b: Never moved", "c: Never moved"]
+}
+
+test "a sentence has moved if another passed it, even a later one that then went back" {
+  expect summaries("abc abcd abdce abcdef") == [
+    "a: Never moved",
+    "b: Never moved",
+    "c: Wandered from toe to chest",
+    "d: Drifted from toe to waist",
+    "e: Never moved",
+    "f: The newest bone",
+  ]
+}
+
+test "sentences that swap within one part of the body have stayed there" {
+  expect summaries("abc adbc adbec afdbec adfbgec")[5] == "f: Stayed at the chest"
 }
 
 test "the journeys of any relay put its versions back together" (seed: u64, turns: u8) {

@@ -55,7 +55,7 @@ view FarthestWanderer(tellings: [Telling]) {
       <p class="story">{journey.sentence}</p>
       <p class="muted">"{journey.summary()}.{tied_with(ties)}"</p>
     } else {
-      <p class="muted">"No bone left its part of the body."</p>
+      <p class="muted">"No bone went far."</p>
     }
   </section>
 }
