@@ -141,7 +141,7 @@ test "the strongest joint and the farthest wanderer are picked out" with scenari
   play(() => {
     tab = open_ended_tale()
     expect tab.texts(css(".strongest p"))
-      == ["Key. Crow.", "Joined in 3 of 4 versions. It’s tied with 1 other."]
+      == ["Key.", "is joined to", "Crow.", "Joined in 3 of 4 versions. It’s tied with 1 other."]
     expect tab.texts(css(".farthest p"))
       == ["Bell.", "Wandered from toe to head. It’s tied with 2 others."]
   })

@@ -10,3 +10,6 @@
 .held { background: var(--gold) }
 .strayed { background: var(--wanderer) }
 .plain { background: var(--ivory) }
+
+.join { color: var(--muted-foreground) }
+.join::after { content: ""; flex: 1; border-top: 2px solid var(--gold) }

@@ -35,7 +35,9 @@ view StrongestJoint(tellings: [Telling]) {
     <h3 class="eyebrow">"Strongest joint"</h3>
     if @held.first() is some(joint) {
       ties = @held.count(other => other.strength == joint.strength) - 1
-      <p class="story">"{joint.first} {joint.second}"</p>
+      <p class="story">{joint.first}</p>
+      <p class="join with-icon"><span class="swatch held"></span>"is joined to"</p>
+      <p class="story">{joint.second}</p>
       <p class="muted">
         "Joined in {joint.strength} of {tellings.size} versions.{tied_with(ties)}"
       </p>
