@@ -5,6 +5,22 @@ svg { display: block; width: 100%; padding-bottom: 2rem; color: var(--ivory) }
   .plate { position: sticky; top: 4rem }
 }
 
+/* The look's own buttons are lost against the plate. One that can't be pressed is an outline. */
+.plate :global(.zoomable-buttons button) {
+  border: 2px solid var(--ivory);
+  background: var(--ivory);
+  color: var(--night);
+  opacity: 1;
+}
+
+.plate :global(.zoomable-buttons button:hover) { background: var(--gold) }
+
+.plate :global(.zoomable-buttons button:is(:disabled, [aria-disabled=true])) {
+  border-color: var(--muted-foreground);
+  background: var(--night);
+  color: var(--muted-foreground);
+}
+
 .wanderer { color: var(--wanderer) }
 
 text { dominant-baseline: central; fill: currentColor; font-size: 15px; text-anchor: middle }
