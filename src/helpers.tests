@@ -1,8 +1,10 @@
 // What the scenes share: one tale, whose sentences are short enough to follow by eye.
 import calls
-import server/scenarios { TestClient }
+import server/scenarios { TestClient, checkpoint, wait }
+import ../share/time_limits { TimeLimit }
 import ../share/writing { Sentence }
 import ./account { joined }
+import ./clocks
 import ./invitations
 import ./openings { Opening }
 import ./tales
@@ -44,6 +46,28 @@ pub fn started() -> Party {
   party = gathered()
   party.ann.send(Server.turns.start(party.id))
   party
+}
+
+// The same with a time limit. A scene begins just after 09:00.
+pub fn timed(limit: TimeLimit = :one_hour) -> Party {
+  party = gathered()
+  party.ann.send(Server.clocks.set_limit(party.id, limit))
+  party.ann.send(Server.turns.start(party.id))
+  party
+}
+
+// The hour and the minute, as in "09:45".
+pub fn on_the_clock(time: Moment) -> Text { "{time}"[11..16] }
+
+// When this turn runs out, or "never".
+pub fn deadline_of(party: Party) -> Text {
+  party.ann.send(Server.tales.one(party.id)).deadline.map(on_the_clock) else "never"
+}
+
+// Waits until half a minute past this time on the first day, so that what was due then is done.
+pub fn wait_until(hour: Int, minute: Int = 0) {
+  now = Moment.from_ms(checkpoint().at)
+  wait(now.round_down(24h) + 1h * hour + 1m * minute + 30s - now)
 }
 
 // Hands in a version that's written as "Bell. *Crow. Owl. Key.", with a star on the new sentence.

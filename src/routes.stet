@@ -3,6 +3,7 @@ import server/backend
 import server/http
 import ./account
 import ./account_mail
+import ./clocks
 import ./endings
 import ./invitations
 import ./line
@@ -23,6 +24,7 @@ pub fn config() -> http.Config {
 // A file's add_routes serves its queries and mutations.
 pub fn add(edit router: backend.Router) {
   account.add_routes(edit router)
+  clocks.add_routes(edit router)
   endings.add_routes(edit router)
   invitations.add_routes(edit router)
   line.add_routes(edit router)

@@ -22,6 +22,7 @@ pub fn only_host_runs_it(before: State, after: State, user_id: Str) -> Bool {
 fn is_a_friends_change(earlier: Tale, later: Tale, friend_id: Str) -> Bool {
   others = without(earlier.waiting, friend_id)
   (later.title, later.code, later.barred) == (earlier.title, earlier.code, earlier.barred)
+    and later.limit == earlier.limit
     and (later.waiting == others or later.waiting == others + [friend_id])
     and (later.stage == earlier.stage
       or (earlier.waiting == [friend_id] and later.waiting.is_empty()))
@@ -71,8 +72,23 @@ pub fn endings_are_shared(before: State, after: State) -> Bool {
   after.tales.all_changes(before.tales, (_, was, now) => {
     later = now else return true
     if later.stage is not :ended { return true }
-    if was is some(earlier) and earlier.stage is :ended { return later.waiting == earlier.waiting }
+    if was is some(earlier) and earlier.stage is :ended {
+      return later.waiting == earlier.waiting and later.limit == earlier.limit
+    }
+
     not later.retellers.is_empty()
+  })
+}
+
+// ## Time
+
+pub fn clocks_are_true(before: State, after: State, time: Moment) -> Bool {
+  after.tales.all_changes(before.tales, (_, was, now) => {
+    later = now else return true
+    earlier = was else return later.limit is :unlimited
+    is_fresh = later.holder() != earlier.holder() or later.limit != earlier.limit
+    later.stage is not :running
+      or later.clock_started == if is_fresh { time } else { earlier.clock_started }
   })
 }
 

@@ -74,6 +74,7 @@ test "only the host runs a tale and sets its order of play" {
     Tale { ..well, title: "Mine" },
     Tale { ..well, code: "known" },
     Tale { ..well, barred: ["eve"] },
+    Tale { ..well, limit: :one_day },
   ] {
     expect broken_by_tale("ann", changed) == "" and broken_by_tale("di", changed) == rule
   }
@@ -190,6 +191,22 @@ test "a relay ends with a retelling, and keeps its people" {
   expect broken_by_tale("ann", Tale { ..well, stage: :ended }) == rule
   ended = Tale { ..after_bo, stage: :ended }
   expect broken_between("ann", ended, Tale { ..ended, waiting: ["cy"], barred: ["di"] }) == rule
+}
+
+// It's the epoch in all of these tests, so Bo has half an hour left.
+const timed = Tale { ..well, limit: :one_hour, clock_started: Moment.epoch() - 30m }
+
+test "a clock starts with a turn or a new limit, and only then" {
+  rule = "a clock starts with a turn or a new limit, and only then"
+  for (changed, is_fresh) in [
+    (Tale { ..timed, limit: :one_day }, true),
+    (Tale { ..timed, waiting: ["cy", "di", "bo"] }, true),
+    (Tale { ..timed, waiting: ["bo", "di", "cy"] }, false),
+  ] {
+    restarted = Tale { ..changed, clock_started: Moment.epoch() }
+    expect broken_between("ann", timed, restarted) == if is_fresh { "" } else { rule }
+    expect broken_between("ann", timed, changed) == if is_fresh { rule } else { "" }
+  }
 }
 
 // Gives Ann this many more tales.

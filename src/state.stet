@@ -120,6 +120,11 @@ pub State is saved_state.Stored {
     kept_readers = tx.keeps_rule("a relay ends with a retelling, and keeps its people", is_shared)
     proved require kept_readers
 
+    is_on_time = rules.clocks_are_true(before, after, tx.now)
+    kept_clocks =
+      tx.keeps_rule("a clock starts with a turn or a new limit, and only then", is_on_time)
+    proved require kept_clocks
+
     has_room = rules.hosts_have_a_limit(before, after)
     kept_room = tx.keeps_rule("nobody begins more tales than their share", has_room)
     proved require kept_room

@@ -1,6 +1,7 @@
 // What everyone in a tale may know about it, and how its line of writers changes. Nothing here
 // knows who is asking, which is access.stet's job.
 import calls
+import ../share/time_limits { TimeLimit }
 import ../share/writing { Title, max_friends }
 import ./bones
 
@@ -26,6 +27,11 @@ pub data Tale {
 
   // Those whom the host has removed since the link was made.
   barred: List<Text> = [],
+
+  limit: TimeLimit = :unlimited,
+
+  // When the bones last changed hands or the limit was changed, whichever is later.
+  clock_started: Moment = Moment.epoch(),
 }
   // Nobody is in it twice, so nobody can have two turns.
   where bones.are_distinct([host_id] + retellers + waiting)
@@ -178,6 +184,30 @@ pub fn Tale.ended_early(self) -> Tale {
   if @retellers.is_empty() { fail calls.invalid("Nobody has retold it yet.") }
   Tale { ..self, stage: :ended }
 }
+
+// ## The clock
+
+// When this turn runs out, or none if no clock is running.
+pub fn Tale.deadline(self) -> Moment? {
+  // The rules and the code both call this, so only this claim would notice a mistake in it.
+  claim result == match (@stage, @limit) {
+    (:running, :ten_minutes) => some(@clock_started + 10m)
+    (:running, :one_hour) => some(@clock_started + 1h)
+    (:running, :one_day) => some(@clock_started + 24h)
+    (:running, :three_days) => some(@clock_started + 72h)
+    else => none
+  }
+
+  if @stage is :running { @clock_started + try @limit.length } else { none }
+}
+
+pub fn Tale.with_limit(self, limit: TimeLimit, now: Moment) -> Tale {
+  @check_has_not_ended()
+  if limit == @limit { return self }
+  Tale { ..self, limit }.with_fresh_clock(now)
+}
+
+pub fn Tale.with_fresh_clock(self, now: Moment) -> Tale { Tale { ..self, clock_started: now } }
 
 pub fn without(ids: [Text], unwanted: Str) -> List<Text> {
   // The rules call this too, to say that the others stay in line and in order.

@@ -1,5 +1,6 @@
 // What someone is shown of the tales that they're in.
 import server/backend { User }
+import ../share/time_limits { TimeLimit }
 import ./access
 import ./account
 import ./state { State }
@@ -14,6 +15,7 @@ pub data ListedTale {
   stage: Stage,
   since: Moment,
   holder: Player?,
+  deadline: Moment?,
   written: Int,  // how many of its people have written
   people: Int,
 }
@@ -30,6 +32,8 @@ pub data ShownTale {
   retellers: List<Player>,
   holder: Player?,        // whose turn it is
   waiting: List<Player>,  // the rest of those who haven't written
+  limit: TimeLimit,
+  deadline: Moment?,  // This is none unless a clock is running.
   bone_count: Int,
   code: Text?,              // Only the host gets this.
   my_version: List<Text>,   // This is empty until they've written one.
@@ -45,6 +49,7 @@ export query mine(user: User, db: State) -> List<ListedTale> {
     stage: tale.stage,
     since: tale.since,
     holder: tale.holder().map(it => player(db, user, it)),
+    deadline: tale.deadline(),
     written: tale.writers().size,
     people: tale.people().size,
   })
@@ -77,6 +82,8 @@ export query one(user: User, db: State, id: Text) -> ShownTale {
     retellers: tale.retellers.map(it => player(db, user, it)),
     holder: tale.holder().map(it => player(db, user, it)),
     waiting: tale.waiting.filter(it => it != tale.holder()).map(it => player(db, user, it)),
+    limit: tale.limit,
+    deadline: tale.deadline(),
     bone_count: tale.bone_count(),
     code: access.invitation_code(user, tale),
     my_version: access.own_version(db, user, id)?.sentences else [],

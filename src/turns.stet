@@ -72,13 +72,19 @@ export mutation retell(
 pub fn hand_on(edit db: State, edit tx: Tx, id: Str, tale: Tale) {
   claim identical(db, State { ..old db, tales: db.tales })
   claim db.tales.differs_only_at((old db).tales, id)
-  claim db.tales.row(id) is some(saved) and identical(saved, Tale { ..tale, since: saved.since })
+  claim db.tales.row(id) is some(saved)
+    and identical(saved, Tale { ..tale, since: saved.since, clock_started: saved.clock_started })
 
   is_same_turn = db.tales.get(id) is some(earlier)
     and earlier.stage == tale.stage
     and earlier.holder() == tale.holder()
-  saved = Tale { ..tale, since: if is_same_turn { tale.since } else { tx.now } }
-  if not is_same_turn { news.announce(edit tx, id, saved) }
+  if is_same_turn { db.tales.put(id, tale) } else { begin_turn(edit db, edit tx, id, tale) }
+}
+
+// Saves a tale that has just reached a new turn or a new stage.
+fn begin_turn(edit db: State, edit tx: Tx, id: Str, tale: Tale) {
+  saved = Tale { ..tale, since: tx.now }.with_fresh_clock(tx.now)
+  news.announce(edit tx, id, saved)
   db.tales.put(id, saved)
 }
 
