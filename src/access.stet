@@ -57,14 +57,20 @@ pub fn own_version(db: State, user: User, id: Str) -> Version? {
 
 pub fn has_turn(user: User, saved: Tale) -> Bool { saved.holder() == user.id }
 
-pub fn tale_on_turn(db: State, user: User, id: Str) -> Tale {
-  claim succeeds == (db.tales.row(id) is some(saved) and saved.holder() == user.id)
+pub fn tale_on_turn(db: State, user: User, id: Str, now: Moment) -> Tale {
+  claim succeeds
+    == (db.tales.row(id) is some(saved) and saved.holder() == user.id and is_in_time(saved, now))
   claim if succeeds { identical(some(result), db.tales.row(id)) }
 
   found = tale(db, user, id)
   if found.retellers.has(user.id) { fail calls.forbidden("You've already had your turn.") }
   found.check_has_not_ended()
-  if not has_turn(user, found) { fail calls.forbidden("It isn't your turn.") }
+  if not has_turn(user, found) {
+    reason = if found.misses.has(user.id) { "You ran out of time. " } else { "" }
+    fail calls.forbidden("{reason}It isn't your turn.")
+  }
+
+  found.check_is_in_time(now)
   found
 }
 
@@ -102,7 +108,14 @@ pub fn revealed_versions(db: State, user: User, id: Str) -> List<(Text, Version)
 // These share no helper with the code above, so that a slip there can't change a claim to match.
 
 pub spec fn is_member(user: User, saved: Tale) -> Bool {
-  saved.host_id == user.id or saved.retellers.has(user.id) or saved.waiting.has(user.id)
+  saved.host_id == user.id
+    or saved.retellers.has(user.id)
+    or saved.waiting.has(user.id)
+    or saved.readers.has(user.id)
+}
+
+pub spec fn is_in_time(saved: Tale, now: Moment) -> Bool {
+  if saved.deadline() is some(deadline) { now < deadline } else { true }
 }
 
 pub spec fn is_revealed_to(user: User, saved: Tale) -> Bool {

@@ -1,13 +1,16 @@
 import calls
-import server/scenarios { wait }
+import tasks
+import server/scenarios { checkpoint, kill, move_clock, wait }
 import ./account { joined }
 import ./endings
 import ./helpers {
-  code_of, deadline_of, gathered, id_of, line_of, retell, started, timed, wait_until,
+  Party, code_of, deadline_of, gathered, heap_for, id_of, line_of, misses_of, readers_of, retell,
+  retelling, started, timed, wait_until,
 }
 import ./invitations
 import ./line
 import ./main { play }
+import ./tale { Tale }
 import ./tales
 import ./turns
 
@@ -83,5 +86,125 @@ test "a different limit starts the clock afresh, none stops it, and nothing else
     party.ann.send(Server.clocks.set_limit(party.id, :unlimited))
     wait(168h)
     expect line_of(party.ann, party.id) == ["bo*", "di", "cy"] and deadline_of(party) == "never"
+    expect misses_of(party) == [0, 0, 0]
+  })
+}
+
+test "a first miss goes to the end of the line, and a second makes a reader" with scenarios {
+  play(() => {
+    party = timed()
+    heap = heap_for(party.bo, party.id)
+    wait_until(9, 59)
+    expect line_of(party.ann, party.id) == ["bo*", "cy", "di"]
+    wait_until(10)
+    expect retell(party.bo, party.id, "*Toad. Owl. Bell. Key.") fails e
+      and e.message == "You ran out of time. It isn't your turn."
+    expect line_of(party.ann, party.id) == ["cy*", "di", "bo"]
+    expect heap_for(party.cy, party.id) == heap and heap_for(party.bo, party.id).is_empty()
+
+    wait_until(10, 10)
+    retell(party.cy, party.id, "*Crow. Owl. Bell. Key.")
+    wait_until(10, 20)
+    retell(party.di, party.id, "*Fog. Crow. Owl. Bell. Key.")
+    expect heap_for(party.bo, party.id).size == 5 and deadline_of(party) == "11:20"
+
+    wait_until(11, 21)
+    expect readers_of(party) == ["bo"]
+    for member in [copy party.ann, copy party.bo, copy party.cy, copy party.di] {
+      expect member.send(Server.tales.one(party.id)).tellings.map(it => it.sentences.join(" "))
+        == ["Owl. Bell. Key.", "Crow. Owl. Bell. Key.", "Fog. Crow. Owl. Bell. Key."]
+    }
+  })
+}
+
+test "if nobody does anything, the tale goes back to its host unread" with scenarios {
+  play(() => {
+    party = timed()
+    hourly = [10, 11, 12, 13, 14, 15].map(hour => {
+      wait_until(hour)
+      "{line_of(party.ann, party.id).join(" ")}/{readers_of(party).join(" ")}"
+    })
+
+    expect hourly
+      == ["cy* di bo/", "di* bo cy/", "bo* cy di/", "cy* di/bo", "di*/bo cy", "/bo cy di"]
+    for reader in [copy party.bo, copy party.cy, copy party.di] {
+      shown = reader.send(Server.tales.one(party.id))
+      expect shown.stage is :gathering and shown.tellings.is_empty() and shown.heap.is_empty()
+    }
+
+    expect party.ann.send(Server.turns.start(party.id)) fails e and e.kind is :invalid
+  })
+}
+
+test "if the server was down at a deadline, only that turn is missed" with scenarios {
+  play(() => {
+    party = timed()
+    wait_until(9, 30)
+    kill()
+    wait_until(15)
+    scenarios.start([])
+    wait(5s)
+    expect misses_of(party) == [1, 0, 0]
+    expect line_of(party.ann, party.id) == ["cy*", "di", "bo"] and deadline_of(party) == "16:00"
+  })
+}
+
+test "a turn is in time until the very moment of its deadline" {
+  tale = Tale {
+    title: "The Well",
+    host_id: "ann",
+    code: "abc",
+    stage: :running,
+    waiting: ["bo"],
+    limit: :one_hour,
+  }
+
+  expect not tale.is_overdue(Moment.epoch() + 1h - 1ms) and tale.is_overdue(Moment.epoch() + 1h)
+}
+
+type Dodge = hand_in | put_off | skip | leave | remove | lift_limit | end_early
+
+// Cy has the bones, and Di is next.
+fn dodging(party: Party, dodge: Dodge) -> scenarios.Call {
+  (id, cy_id) = (party.id, id_of(party, "cy"))
+  match dodge {
+    :hand_in => party.cy.new_call(retelling(id, "*Fog. Crow. Owl. Bell. Key."))
+    :put_off => party.cy.new_call(Server.line.put_off(id, cy_id))
+    :skip => party.ann.new_call(Server.line.put_off(id, cy_id))
+    :leave => party.cy.new_call(Server.line.leave(id))
+    :remove => party.ann.new_call(Server.line.remove(id, cy_id))
+    :lift_limit => party.ann.new_call(Server.clocks.set_limit(id, :unlimited))
+    :end_early => party.ann.new_call(Server.endings.end_early(id, calls.Seen.of(4)))
+  }
+}
+
+test "nothing dodges a miss between the deadline and the bones passing" with scenarios {
+  dodge = each(Dodge.all)
+  play(() => {
+    party = timed()
+    retell(party.bo, party.id, "*Crow. Owl. Bell. Key.")
+    call = dodging(party, dodge)
+
+    // The server takes a moment to notice this.
+    move_clock(1h)
+    expect call.send().contains("This turn has just run out of time.")
+    wait(5s)
+    expect line_of(party.ann, party.id) == ["di*", "cy"] and misses_of(party) == [0, 1, 0]
+  })
+}
+
+test "a hand-in and a skip that race the deadline settle the turn just once" with scenarios {
+  early = each(0ms, 1ms, 5ms, 20ms, 1s)
+  play(() => {
+    party = timed(:ten_minutes)
+    retell(party.bo, party.id, "*Crow. Owl. Bell. Key.")
+    racing = [dodging(party, :hand_in), dodging(party, :skip)]
+    deadline = party.ann.send(Server.tales.one(party.id)).deadline else panic("there's a limit")
+    wait(deadline - early - Moment.from_ms(checkpoint().at))
+    worked = simulate(only: [], () => tasks.map_index(2, i => racing[i].send().status() == 200))
+    wait(5s)
+    expect worked.count(it => it) + misses_of(party).sum() == 1
+    expect heap_for(party.di, party.id).size == if worked[0] { 5 } else { 4 }
+    if early == 0ms { expect misses_of(party) == [0, 1, 0] }
   })
 }

@@ -64,6 +64,17 @@ pub fn deadline_of(party: Party) -> Text {
   party.ann.send(Server.tales.one(party.id)).deadline.map(on_the_clock) else "never"
 }
 
+// How many turns Bo, Cy and Di have each missed.
+pub fn misses_of(party: Party) -> List<Int> {
+  [copy party.bo, copy party.cy, copy party.di].map(friend => {
+    friend.send(Server.tales.one(party.id)).my_misses
+  })
+}
+
+pub fn readers_of(party: Party) -> List<Text> {
+  party.ann.send(Server.tales.one(party.id)).readers.map(player => player.name)
+}
+
 // Waits until half a minute past this time on the first day, so that what was due then is done.
 pub fn wait_until(hour: Int, minute: Int = 0) {
   now = Moment.from_ms(checkpoint().at)

@@ -8,12 +8,14 @@ import ./tale { Tale, without }
 
 // ## Tales
 
-pub fn only_host_runs_it(before: State, after: State, user_id: Str) -> Bool {
+pub fn only_host_runs_it(before: State, after: State, user_id: Str, time: Moment) -> Bool {
   after.tales.all_changes(before.tales, (_, was, now) => {
     earlier = was else return now?.host_id == user_id
     later = now else return earlier.host_id == user_id
     later.host_id == earlier.host_id
-      and (earlier.host_id == user_id or is_a_friends_change(earlier, later, user_id))
+      and (earlier.host_id == user_id
+        or is_a_friends_change(earlier, later, user_id)
+        or is_a_miss(earlier, later, time))
   })
 }
 
@@ -35,7 +37,7 @@ pub fn only_the_welcome_join(before: State, after: State, user_id: Str) -> Bool 
     earlier = was else return later.waiting.is_empty()
     is_welcome = earlier.stage is not :ended
       and not earlier.barred.has(user_id)
-      and later.retellers.size + later.waiting.size <= max_friends
+      and later.retellers.size + later.waiting.size + later.readers.size <= max_friends
     later.waiting.all(id => earlier.waiting.has(id) or (id == user_id and is_welcome))
   })
 }
@@ -44,12 +46,15 @@ pub fn the_removed_stay_out(before: State, after: State, user_id: Str) -> Bool {
   after.tales.all_changes(before.tales, (_, was, now) => {
     (some(earlier), some(later)) = (was, now) else return true
     are_barred = earlier.waiting.all(id => {
-      id == user_id or later.barred.has(id) or later.waiting.has(id) or later.retellers.has(id)
+      id == user_id or later.barred.has(id) or is_in_play(later, id) or later.retellers.has(id)
     })
 
     are_barred and (later.code != earlier.code or earlier.barred.all(id => later.barred.has(id)))
   })
 }
+
+// Whether they're a friend in the tale who hasn't written.
+fn is_in_play(tale: Tale, id: Str) -> Bool { tale.waiting.has(id) or tale.readers.has(id) }
 
 pub fn turns_are_written(before: State, after: State, user_id: Str) -> Bool {
   after.tales.all_changes(before.tales, (id, was, now) => {
@@ -86,10 +91,70 @@ pub fn clocks_are_true(before: State, after: State, time: Moment) -> Bool {
   after.tales.all_changes(before.tales, (_, was, now) => {
     later = now else return true
     earlier = was else return later.limit is :unlimited
-    is_fresh = later.holder() != earlier.holder() or later.limit != earlier.limit
+    is_fresh = later.holder() != earlier.holder()
+      or later.limit != earlier.limit
+      or has_new_miss(earlier, later)
     later.stage is not :running
       or later.clock_started == if is_fresh { time } else { earlier.clock_started }
   })
+}
+
+pub fn misses_are_fair(before: State, after: State, time: Moment) -> Bool {
+  after.tales.all_changes(before.tales, (_, was, now) => {
+    later = now else return true
+    earlier = was else return later.misses.is_empty()
+    later.misses == earlier.misses or is_a_miss(earlier, later, time)
+  })
+}
+
+pub fn deadlines_are_kept(before: State, after: State, time: Moment) -> Bool {
+  is_missed = after.tales.all_changes(before.tales, (_, was, now) => {
+    (some(earlier), some(later)) = (was, now) else return true
+    not has_run_out(earlier, time)
+      or is_a_miss(earlier, later, time)
+      or (later.holder() == earlier.holder() and later.deadline() == earlier.deadline())
+  })
+
+  is_missed and after.versions.all_changes(before.versions, ((id, _), _, now) => {
+    now is none or not (before.tales.get(id) is some(tale) and has_run_out(tale, time))
+  })
+}
+
+pub fn misses_leave_the_bones(before: State, after: State) -> Bool {
+  after.heaps.all_changes(before.heaps, (id, _, _) => not is_missed_in(before, after, id))
+    and after.versions.all_changes(before.versions, ((id, _), _, _) => {
+      not is_missed_in(before, after, id)
+    })
+}
+
+fn is_missed_in(before: State, after: State, id: Str) -> Bool {
+  before.tales.get(id) is some(earlier)
+    and after.tales.get(id) is some(later)
+    and has_new_miss(earlier, later)
+}
+
+fn has_new_miss(earlier: Tale, later: Tale) -> Bool { later.misses.size > earlier.misses.size }
+
+fn has_run_out(tale: Tale, time: Moment) -> Bool {
+  tale.deadline() is some(deadline) and deadline <= time
+}
+
+// Nobody asks for a miss, so this allows exactly what one does, whoever makes the change.
+fn is_a_miss(earlier: Tale, later: Tale, time: Moment) -> Bool {
+  friend_id = earlier.holder() else return false
+  others = without(earlier.waiting, friend_id)
+  is_moved = if earlier.misses.has(friend_id) {
+    later.waiting == others and later.readers == earlier.readers + [friend_id]
+  } else {
+    later.waiting == others + [friend_id] and later.readers == earlier.readers
+  }
+
+  has_run_out(earlier, time)
+    and is_moved
+    and later.misses == earlier.misses + [friend_id]
+    and (later.stage is :running or later.waiting.is_empty())
+    and (later.title, later.code, later.barred) == (earlier.title, earlier.code, earlier.barred)
+    and (later.limit, later.retellers) == (earlier.limit, earlier.retellers)
 }
 
 // ## Versions

@@ -107,6 +107,7 @@ test "people join by themselves, if they may and there's room" {
     Tale { ..well, barred: ["fay", "eve"] },
     Tale { ..well, waiting: nearly_full.waiting + ["cy"] },
     Tale { ..after_bo, waiting: nearly_full.waiting },
+    Tale { ..nearly_full, misses: ["cy", "cy"], readers: ["cy"] },
     Tale { ..after_bo, stage: :ended },
   ] {
     expect broken_between("eve", closed, with_eve(closed)) == rule
@@ -207,6 +208,55 @@ test "a clock starts with a turn or a new limit, and only then" {
     expect broken_between("ann", timed, restarted) == if is_fresh { "" } else { rule }
     expect broken_between("ann", timed, changed) == if is_fresh { rule } else { "" }
   }
+}
+
+// Bo's deadline is this very moment.
+const overdue = Tale { ..timed, clock_started: Moment.epoch() - 1h }
+
+const missed = Tale {
+  ..timed,
+  clock_started: Moment.epoch(),
+  waiting: ["cy", "di", "bo"],
+  misses: ["bo"],
+}
+
+test "a miss takes a deadline, and isn't forgotten" {
+  rule = "a miss takes a deadline, and isn't forgotten"
+  expect broken_between("", overdue, missed) == ""
+  nearly = Tale { ..overdue, clock_started: overdue.clock_started + 1ms }
+  expect broken_between("ann", nearly, missed) == rule and broken_between("", nearly, missed) != ""
+  expect broken_between(each("ann", "bo"), missed, Tale { ..missed, misses: [] }) == rule
+  for harsh in [
+    Tale { ..missed, misses: ["cy"] },
+    Tale { ..missed, waiting: ["cy", "di"], barred: ["bo"] },
+    Tale { ..missed, waiting: ["cy", "di"], readers: ["bo"], misses: ["bo", "bo"] },
+    Tale { ..missed, stage: :gathering },
+  ] {
+    expect broken_between("ann", overdue, harsh) == rule
+  }
+}
+
+test "from its deadline on, a turn can only be missed" {
+  rule = "from its deadline on, a turn can only be missed"
+  for dodged in [
+    Tale { ..missed, misses: [] },
+    Tale { ..overdue, limit: :unlimited, clock_started: Moment.epoch() },
+  ] {
+    expect broken_between("ann", overdue, dodged) == rule
+  }
+
+  expect broken_rule("bo", overdue, db => {
+    db.tales.put("well", Tale { ..after_bo, limit: :one_hour })
+    put_version(edit db, "bo", "c x a b")
+    put_heap(edit db, "b a x c")
+  }) == rule
+}
+
+test "a miss changes no version and no heap" {
+  expect broken_rule("", overdue, db => {
+    db.tales.put("well", missed)
+    put_heap(edit db, "b a c")
+  }) == "a miss changes no version and no heap"
 }
 
 // Gives Ann this many more tales.

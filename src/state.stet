@@ -18,7 +18,12 @@ pub data Version { sentences: List<Sentence> } where bones.are_distinct(sentence
 // The sentences of a tale's latest version, in the order that they fell.
 pub data Heap { bones: List<Sentence> }
 
-pub data TaleIndexes { person: store.Index<Text>, host: store.Index<Text>, code: store.Index<Text> }
+pub data TaleIndexes {
+  person: store.Index<Text>,
+  host: store.Index<Text>,
+  code: store.Index<Text>,
+  alarm: store.Due,  // when its clock next needs attention
+}
 
 pub TaleIndexes is store.Indexes<Text, Tale> {
   fn add_keys(edit self, _id: Text, tale: Tale) {
@@ -30,6 +35,7 @@ pub TaleIndexes is store.Indexes<Text, Tale> {
 
     @code.add_unique(tale.code)
     @host.add(tale.host_id)
+    @alarm.add(tale.deadline())
     for person in tale.people() { @person.add(person) }
   }
 }
@@ -71,7 +77,7 @@ pub State is saved_state.Stored {
     kept_accounts = tx.keeps_rule("nobody changes someone else's account", is_own_account)
     proved require kept_accounts
 
-    is_hosts = rules.only_host_runs_it(before, after, user_id)
+    is_hosts = rules.only_host_runs_it(before, after, user_id, tx.now)
     kept_hosting = tx.keeps_rule("only the host runs a tale and sets its order of play", is_hosts)
     proved require kept_hosting
 
@@ -124,6 +130,18 @@ pub State is saved_state.Stored {
     kept_clocks =
       tx.keeps_rule("a clock starts with a turn or a new limit, and only then", is_on_time)
     proved require kept_clocks
+
+    is_fair = rules.misses_are_fair(before, after, tx.now)
+    kept_misses = tx.keeps_rule("a miss takes a deadline, and isn't forgotten", is_fair)
+    proved require kept_misses
+
+    is_strict = rules.deadlines_are_kept(before, after, tx.now)
+    kept_deadlines = tx.keeps_rule("from its deadline on, a turn can only be missed", is_strict)
+    proved require kept_deadlines
+
+    is_harmless = rules.misses_leave_the_bones(before, after)
+    kept_writing = tx.keeps_rule("a miss changes no version and no heap", is_harmless)
+    proved require kept_writing
 
     has_room = rules.hosts_have_a_limit(before, after)
     kept_room = tx.keeps_rule("nobody begins more tales than their share", has_room)

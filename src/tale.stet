@@ -32,15 +32,26 @@ pub data Tale {
 
   // When the bones last changed hands or the limit was changed, whichever is later.
   clock_started: Moment = Moment.epoch(),
+
+  // A friend is here once for each turn that they've missed, even if they've left since.
+  misses: List<Text> = [],
+
+  // The friends who ran out of time. They're out of the line, but read the ending.
+  readers: List<Text> = [],
 }
   // Nobody is in it twice, so nobody can have two turns.
-  where bones.are_distinct([host_id] + retellers + waiting)
+  where bones.are_distinct([host_id] + retellers + waiting + readers)
     // The relay is never stuck with nobody to write.
     and (stage is not :running or not waiting.is_empty())
     // Nor can the opening be rewritten under a version that retells it.
     and (stage is not :gathering or retellers.is_empty())
+    // It's a second miss that makes a reader.
+    and waiting.all(id => misses.count(it => it == id) < 2)
+    and readers.all(id => misses.count(it => it == id) >= 2)
 
-pub fn Tale.people(self) -> List<Text> { [@host_id] + @retellers + @waiting }
+pub fn Tale.people(self) -> List<Text> { [@host_id] + @retellers + @waiting + @readers }
+
+pub fn Tale.misses_by(self, friend_id: Str) -> Int { @misses.count(id => id == friend_id) }
 
 // Those who have written a version, in the order that they did.
 pub fn Tale.writers(self) -> List<Text> { [@host_id] + @retellers }
@@ -68,14 +79,14 @@ pub fn Tale.holder(self) -> Text? {
 pub fn Tale.join_refusal(self, person_id: Str) -> Str? {
   if @stage is :ended { return "This relay has already ended." }
   if @barred.has(person_id) { return "The host has taken you out of this tale." }
-  if @retellers.size + @waiting.size >= max_friends { return "This tale is full." }
+  if @retellers.size + @waiting.size + @readers.size >= max_friends { return "This tale is full." }
   none
 }
 
 // Returns the tale with them at the end of its line. Joining twice changes nothing.
 pub fn Tale.joined_by(self, person_id: Str) -> Tale {
   spec is_new = not @people().has(person_id)
-  spec has_room = @retellers.size + @waiting.size < max_friends
+  spec has_room = @retellers.size + @waiting.size + @readers.size < max_friends
   claim fails == (is_new and (@stage is :ended or @barred.has(person_id) or not has_room))
   claim if succeeds {
     result.waiting == if is_new { @waiting + [person_id] } else { @waiting }
@@ -98,6 +109,10 @@ pub fn Tale.left_by(self, friend_id: Str) -> Tale {
     fail calls.invalid("Only someone who is in line can leave it.")
   }
 
+  @out_of_line(friend_id)
+}
+
+fn Tale.out_of_line(self, friend_id: Str) -> Tale {
   waiting = without(@waiting, friend_id)
   if not waiting.is_empty() { return Tale { ..self, waiting } }
 
@@ -201,13 +216,37 @@ pub fn Tale.deadline(self) -> Moment? {
   if @stage is :running { @clock_started + try @limit.length } else { none }
 }
 
+pub fn Tale.is_overdue(self, now: Moment) -> Bool {
+  @deadline() is some(deadline) and now >= deadline
+}
+
+// A turn is missed at its deadline, but that's saved a moment later, or once the server is back.
+// This keeps anything else from settling the turn meanwhile.
+pub fn Tale.check_is_in_time(self, now: Moment) {
+  if @is_overdue(now) { fail calls.invalid("This turn has just run out of time.") }
+}
+
 pub fn Tale.with_limit(self, limit: TimeLimit, now: Moment) -> Tale {
   @check_has_not_ended()
   if limit == @limit { return self }
+  @check_is_in_time(now)
   Tale { ..self, limit }.with_fresh_clock(now)
 }
 
 pub fn Tale.with_fresh_clock(self, now: Moment) -> Tale { Tale { ..self, clock_started: now } }
+
+// The tale once the friend who has the bones has run out of time.
+pub fn Tale.after_miss(self) -> Tale {
+  require @stage is :running
+
+  friend_id = @waiting[0]
+  misses = @misses + [friend_id]
+  if @misses.has(friend_id) {
+    Tale { ..@out_of_line(friend_id), misses, readers: @readers + [friend_id] }
+  } else {
+    Tale { ..self, misses, waiting: without(@waiting, friend_id) + [friend_id] }
+  }
+}
 
 pub fn without(ids: [Text], unwanted: Str) -> List<Text> {
   // The rules call this too, to say that the others stay in line and in order.

@@ -32,6 +32,8 @@ pub data ShownTale {
   retellers: List<Player>,
   holder: Player?,        // whose turn it is
   waiting: List<Player>,  // the rest of those who haven't written
+  readers: List<Player>,  // those who ran out of time
+  my_misses: Int,
   limit: TimeLimit,
   deadline: Moment?,  // This is none unless a clock is running.
   bone_count: Int,
@@ -82,6 +84,8 @@ export query one(user: User, db: State, id: Text) -> ShownTale {
     retellers: tale.retellers.map(it => player(db, user, it)),
     holder: tale.holder().map(it => player(db, user, it)),
     waiting: tale.waiting.filter(it => it != tale.holder()).map(it => player(db, user, it)),
+    readers: tale.readers.map(it => player(db, user, it)),
+    my_misses: tale.misses_by(user.id),
     limit: tale.limit,
     deadline: tale.deadline(),
     bone_count: tale.bone_count(),

@@ -34,11 +34,12 @@ export mutation retell(
   place: Int,
   sentence: Sentence,
 ) {
-  // Only the bones decide whether it's accepted on its writer's turn, and what's saved.
+  // Until its writer's deadline, only the bones decide whether it's accepted, and what's saved.
   spec was = (old db).tales.row(id)
   claim succeeds
     == (was is some(tale)
       and tale.holder() == user.id
+      and access.is_in_time(tale, (old tx).now)
       and bones.retold(heaps.loose_bones(old db, id, tale), order, place, sentence) returns _)
   claim if succeeds and was is some(tale) {
     access.written_by(db, id, user.id)
@@ -53,7 +54,7 @@ export mutation retell(
       and now.stage == if tale.waiting.size == 1 { Stage.ended } else { Stage.running }
   }
 
-  tale = access.tale_on_turn(db, user, id)
+  tale = access.tale_on_turn(db, user, id, tx.now)
   earlier = heaps.loose_bones(db, id, tale)
   version = Version { sentences: bones.retold(earlier, order, place, sentence) }
 
@@ -72,17 +73,22 @@ export mutation retell(
 pub fn hand_on(edit db: State, edit tx: Tx, id: Str, tale: Tale) {
   claim identical(db, State { ..old db, tales: db.tales })
   claim db.tales.differs_only_at((old db).tales, id)
-  claim db.tales.row(id) is some(saved)
-    and identical(saved, Tale { ..tale, since: saved.since, clock_started: saved.clock_started })
+  claim if succeeds {
+    db.tales.row(id) is some(saved)
+      and identical(saved, Tale { ..tale, since: saved.since, clock_started: saved.clock_started })
+  }
 
-  is_same_turn = db.tales.get(id) is some(earlier)
-    and earlier.stage == tale.stage
-    and earlier.holder() == tale.holder()
-  if is_same_turn { db.tales.put(id, tale) } else { begin_turn(edit db, edit tx, id, tale) }
+  earlier = db.tales.get(id) else panic("only a saved tale is handed on")
+  if earlier.stage == tale.stage and earlier.holder() == tale.holder() {
+    db.tales.put(id, tale)
+  } else {
+    earlier.check_is_in_time(tx.now)
+    begin_turn(edit db, edit tx, id, tale)
+  }
 }
 
 // Saves a tale that has just reached a new turn or a new stage.
-fn begin_turn(edit db: State, edit tx: Tx, id: Str, tale: Tale) {
+pub fn begin_turn(edit db: State, edit tx: Tx, id: Str, tale: Tale) {
   saved = Tale { ..tale, since: tx.now }.with_fresh_clock(tx.now)
   news.announce(edit tx, id, saved)
   db.tales.put(id, saved)
