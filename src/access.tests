@@ -1,11 +1,12 @@
 import calls { Edit }
 import server/access_test { Customer }
 import server/request_search
-import server/scenarios { TestClient, anonymous }
+import server/scenarios { TestClient, anonymous, wait }
 import server/two_worlds
 import ./account { joined }
+import ./clocks
 import ./endings
-import ./helpers { begin, code_of, gathered, id_of, opening, retell, retelling, started }
+import ./helpers { begin, code_of, gathered, id_of, opening, retell, retelling, started, timed }
 import ./invitations
 import ./line
 import ./main { play }
@@ -28,10 +29,13 @@ test "no run of requests breaks a rule or crashes" (seed: request_search.Seed) w
   request_search.run(play, seed, set_up_users)
 }
 
-// The versions are meant to be revealed by this.
-const ending_early: [Str] = ["POST /_calls/endings/end_early"]
+// The versions are meant to be revealed if the host ends the relay, or removes everyone in line.
+const ending_early: [Str] = ["POST /_calls/endings/end_early", "POST /_calls/line/remove"]
 
-// The next three play a scene twice, changing only a secret, and fail if any route then sends an
+// Or if the last in line leaves.
+const ending_or_leaving: [Str] = ending_early + ["POST /_calls/line/leave"]
+
+// The next four play a scene twice, changing only a secret, and fail if any route then sends an
 // outsider something different.
 test "nobody else can tell how a writer arranged the bones" with scenarios {
   set_time_limit(5m)
@@ -52,7 +56,40 @@ test "nobody else can tell how a writer arranged the bones" with scenarios {
     _ = party.di.send(Server.tales.one(party.id))
     party.di.send(Server.line.leave(party.id))
     _ = party.di.send(Server.invitations.accept(code_of(party.ann, party.id)))
+
+    // Nor does a removal that's refused, or one that leaves someone in line.
+    (cy_id, di_id) = (id_of(party, "cy"), id_of(party, "di"))
+    expect party.cy.send(Server.line.remove(party.id, di_id)) fails _
+    party.ann.send(Server.line.remove(party.id, di_id))
+    expect party.ann.send(Server.line.remove(party.id, cy_id)) fails _
+    for member in [copy party.ann, copy party.cy] { _ = member.send(Server.tales.one(party.id)) }
+    party.ann.send(Server.invitations.replace_link(party.id))
+    _ = party.di.send(Server.invitations.accept(code_of(party.ann, party.id)))
   }, except: ending_early)
+}
+
+test "missing a turn tells nobody how a writer arranged the bones" with scenarios {
+  set_time_limit(5m)
+  two_worlds.run(play, worlds => {
+    party = timed(:ten_minutes)
+    _ = worlds.secretly_either(
+      owner: party.bo,
+      outsiders: [party.ann, party.cy, party.di],
+      () => party.bo.post_call(retelling(party.id, "*Crow. Owl. Bell. Key.")),
+      () => party.bo.post_call(retelling(party.id, "Key. Bell. *Crow. Owl.")),
+    )
+
+    // Cy is then a reader, and Di is on her last clock.
+    wait(31m)
+    expect party.cy.send(Server.tales.one(party.id)).my_misses == 2
+    party.cy.send(Server.line.leave(party.id))
+    _ = party.cy.send(Server.invitations.accept(code_of(party.ann, party.id)))
+
+    // They change places.
+    party.ann.send(Server.line.put_back(party.id, id_of(party, "cy")))
+    wait(10m)
+    expect party.di.send(Server.tales.one(party.id)).my_misses == 2
+  }, except: ending_or_leaving)
 }
 
 test "only the next writer can tell what the last one wrote" with scenarios {
@@ -90,6 +127,13 @@ fn set_up_users(name: Str) -> Customer {
   (host, signed_out) = (joined(name), joined("old-{name}"))
   expect signed_out.post("/_calls/sign_out", "").status() == 204
   friends = ["first", "second", "third"].map(place => joined("{place}-{name}"))
+
+  // All three run out of time in this one, and one is put back.
+  stalled = tale_for(host, friends)
+  host.send(Server.clocks.set_limit(stalled, :ten_minutes))
+  host.send(Server.turns.start(stalled))
+  wait(61m)
+  host.send(Server.line.put_back(stalled, host.send(Server.tales.one(stalled)).readers[0].id))
 
   gathering = tale_for(host, friends)
   ids = host.send(Server.tales.one(gathering)).waiting.map(player => player.id)

@@ -136,6 +136,84 @@ test "if nobody does anything, the tale goes back to its host unread" with scena
   })
 }
 
+test "a reader who is put back has no misses, and gets the same heap" with scenarios {
+  play(() => {
+    party = timed()
+    heap = heap_for(party.bo, party.id)
+    wait_until(16)
+    party.ann.send(Server.line.put_back(party.id, id_of(party, "bo")))
+    party.ann.send(Server.turns.start(party.id))
+    expect heap_for(party.bo, party.id) == heap and misses_of(party) == [0, 2, 2]
+
+    // Nobody else is in line, so he gets it again.
+    wait_until(17, 1)
+    expect misses_of(party) == [1, 2, 2] and line_of(party.ann, party.id) == ["bo*"]
+    expect heap_for(party.bo, party.id) == heap and deadline_of(party) == "18:00"
+  })
+}
+
+fn leave_and_join(party: Party, friend: scenarios.TestClient) {
+  friend.send(Server.line.leave(party.id))
+  expect friend.send(Server.tales.one(party.id)) fails e and e.kind is :not_found
+  _ = friend.send(Server.invitations.accept(code_of(party.ann, party.id)))
+}
+
+test "leaving and joining again clears no miss, and putting off adds none" with scenarios {
+  play(() => {
+    party = timed()
+    wait_until(10)
+    leave_and_join(party, party.bo)
+    wait_until(10, 10)
+    retell(party.cy, party.id, "*Crow. Owl. Bell. Key.")
+    wait_until(10, 20)
+    party.di.send(Server.line.put_off(party.id, id_of(party, "di")))
+    wait_until(11, 21)
+    expect line_of(party.ann, party.id) == ["di*"] and deadline_of(party) == "12:20"
+    expect misses_of(party) == [2, 0, 0]
+
+    leave_and_join(party, party.bo)
+    expect readers_of(party) == ["bo"] and line_of(party.ann, party.id) == ["di*"]
+    putting_back = Server.line.put_back(party.id, id_of(party, "bo"))
+    for friend in [copy party.bo, copy party.cy] {
+      expect friend.send(putting_back) fails e and e.kind is :forbidden
+      expect friend.send(Server.clocks.set_limit(party.id, :one_day)) fails e
+        and e.kind is :forbidden
+    }
+
+    party.ann.send(putting_back)
+    expect line_of(party.ann, party.id) == ["di*", "bo"] and deadline_of(party) == "12:20"
+  })
+}
+
+test "a reader who is removed needs a new link, and is then still a reader" with scenarios {
+  play(() => {
+    party = timed()
+    wait_until(13)
+    party.ann.send(Server.line.remove(party.id, id_of(party, "bo")))
+    expect party.bo.send(Server.invitations.accept(code_of(party.ann, party.id))) fails e
+      and e.message == "The host has taken you out of this tale."
+    party.ann.send(Server.invitations.replace_link(party.id))
+    _ = party.bo.send(Server.invitations.accept(code_of(party.ann, party.id)))
+    expect readers_of(party) == ["bo"] and line_of(party.ann, party.id) == ["cy*", "di"]
+  })
+}
+
+test "only a reader is put back, and nothing moves one once the relay has ended" with scenarios {
+  play(() => {
+    party = timed()
+    wait_until(13)
+    expect party.ann.send(Server.line.put_back(party.id, id_of(party, "di"))) fails e
+      and e.message.starts_with("The line has changed.")
+    retell(party.cy, party.id, "*Crow. Owl. Bell. Key.")
+    retell(party.di, party.id, "*Fog. Crow. Owl. Bell. Key.")
+
+    (bo_id, ended) = (id_of(party, "bo"), "This relay has ended.")
+    expect party.ann.send(Server.line.put_back(party.id, bo_id)) fails e and e.message == ended
+    expect party.ann.send(Server.line.remove(party.id, bo_id)) fails e and e.message == ended
+    expect party.bo.send(Server.line.leave(party.id)) fails e and e.message == ended
+  })
+}
+
 test "if the server was down at a deadline, only that turn is missed" with scenarios {
   play(() => {
     party = timed()

@@ -78,7 +78,10 @@ pub fn readers_of(party: Party) -> List<Text> {
 // Waits until half a minute past this time on the first day, so that what was due then is done.
 pub fn wait_until(hour: Int, minute: Int = 0) {
   now = Moment.from_ms(checkpoint().at)
-  wait(now.round_down(24h) + 1h * hour + 1m * minute + 30s - now)
+  time = now.round_down(24h) + 1h * hour + 1m * minute + 30s - now
+
+  // A long wait moves the clock in jumps, and each miss would be late by part of one.
+  wait(time, jumps: 1 + time.ms() / 5_000)
 }
 
 // Hands in a version that's written as "Bell. *Crow. Owl. Key.", with a star on the new sentence.
@@ -91,11 +94,12 @@ pub fn retelling(id: Text, version: Str) -> calls.ExportCall<()> {
   Server.turns.retell(id, order, place, sentence)
 }
 
-// The account id of a friend who is still to write.
+// The account id of a friend who hasn't written.
 pub fn id_of(party: Party, name: Str) -> Text {
   tale = party.ann.send(Server.tales.one(party.id))
   if tale.holder is some(holder) and holder.name == name { return holder.id }
-  tale.waiting.first_where(player => player.name == name)?.id else panic("they aren't in line")
+  (tale.waiting + tale.readers).first_where(player => player.name == name)?.id
+    else panic("they aren't in the tale")
 }
 
 pub fn heap_for(member: TestClient, id: Text) -> List<Text> {

@@ -59,3 +59,10 @@ test "the twenty-first friend is turned away" {
   for number in 1..=20 { tale = tale.joined_by("friend {number}") }
   expect tale.joined_by("late") fails e and e.message == "This tale is full."
 }
+
+test "a reader counts among the twenty, and needs room to come back" {
+  waiting = List.filled_by(19, number => "friend {number}")
+  well = Tale { title: "The Well", host_id: "ann", code: "abc", waiting, misses: ["bo", "bo"] }
+  expect well.joined_by("bo").joined_by("late") fails e and e.message == "This tale is full."
+  expect well.joined_by("late").joined_by("bo") fails e and e.message == "This tale is full."
+}

@@ -55,3 +55,8 @@ export mutation put_off(user: User, edit db: State, edit tx: Tx, id: Text, frien
   tale = access.tale_to_put_off(db, user, id, friend_id).with_put_off(friend_id)
   turns.hand_on(edit db, edit tx, id, tale)
 }
+
+// Puts a reader at the end of the line, with no misses.
+export mutation put_back(user: User, edit db: State, id: Text, friend_id: Text) {
+  db.tales.put(id, access.hosted_tale(db, user, id).with_put_back(friend_id))
+}

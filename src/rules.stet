@@ -20,11 +20,12 @@ pub fn only_host_runs_it(before: State, after: State, user_id: Str, time: Moment
 }
 
 // A friend can only take themselves out of the line or to its end. That may leave it empty, which
-// is the one way for them to stop the relay.
+// is the one way for them to stop the relay. A reader can only come or go.
 fn is_a_friends_change(earlier: Tale, later: Tale, friend_id: Str) -> Bool {
   others = without(earlier.waiting, friend_id)
   (later.title, later.code, later.barred) == (earlier.title, earlier.code, earlier.barred)
-    and later.limit == earlier.limit
+    and (later.limit, later.misses) == (earlier.limit, earlier.misses)
+    and without(later.readers, friend_id) == without(earlier.readers, friend_id)
     and (later.waiting == others or later.waiting == others + [friend_id])
     and (later.stage == earlier.stage
       or (earlier.waiting == [friend_id] and later.waiting.is_empty()))
@@ -34,18 +35,18 @@ fn is_a_friends_change(earlier: Tale, later: Tale, friend_id: Str) -> Bool {
 pub fn only_the_welcome_join(before: State, after: State, user_id: Str) -> Bool {
   after.tales.all_changes(before.tales, (_, was, now) => {
     later = now else return true
-    earlier = was else return later.waiting.is_empty()
+    earlier = was else return later.waiting.is_empty() and later.readers.is_empty()
     is_welcome = earlier.stage is not :ended
       and not earlier.barred.has(user_id)
       and later.retellers.size + later.waiting.size + later.readers.size <= max_friends
-    later.waiting.all(id => earlier.waiting.has(id) or (id == user_id and is_welcome))
+    all_in_play(later, id => is_in_play(earlier, id) or (id == user_id and is_welcome))
   })
 }
 
 pub fn the_removed_stay_out(before: State, after: State, user_id: Str) -> Bool {
   after.tales.all_changes(before.tales, (_, was, now) => {
     (some(earlier), some(later)) = (was, now) else return true
-    are_barred = earlier.waiting.all(id => {
+    are_barred = all_in_play(earlier, id => {
       id == user_id or later.barred.has(id) or is_in_play(later, id) or later.retellers.has(id)
     })
 
@@ -55,6 +56,10 @@ pub fn the_removed_stay_out(before: State, after: State, user_id: Str) -> Bool {
 
 // Whether they're a friend in the tale who hasn't written.
 fn is_in_play(tale: Tale, id: Str) -> Bool { tale.waiting.has(id) or tale.readers.has(id) }
+
+fn all_in_play(tale: Tale, holds: fn(Str) -> Bool) -> Bool {
+  tale.waiting.all(id => holds(id)) and tale.readers.all(id => holds(id))
+}
 
 pub fn turns_are_written(before: State, after: State, user_id: Str) -> Bool {
   after.tales.all_changes(before.tales, (id, was, now) => {
@@ -78,7 +83,8 @@ pub fn endings_are_shared(before: State, after: State) -> Bool {
     later = now else return true
     if later.stage is not :ended { return true }
     if was is some(earlier) and earlier.stage is :ended {
-      return later.waiting == earlier.waiting and later.limit == earlier.limit
+      return (later.waiting, later.readers, later.limit)
+        == (earlier.waiting, earlier.readers, earlier.limit)
     }
 
     not later.retellers.is_empty()
@@ -103,8 +109,13 @@ pub fn misses_are_fair(before: State, after: State, time: Moment) -> Bool {
   after.tales.all_changes(before.tales, (_, was, now) => {
     later = now else return true
     earlier = was else return later.misses.is_empty()
-    later.misses == earlier.misses or is_a_miss(earlier, later, time)
+    later.misses == earlier.misses or is_a_miss(earlier, later, time) or is_put_back(earlier, later)
   })
+}
+
+fn is_put_back(earlier: Tale, later: Tale) -> Bool {
+  reader_id = later.waiting.last() else return false
+  earlier.readers.has(reader_id) and later.misses == without(earlier.misses, reader_id)
 }
 
 pub fn deadlines_are_kept(before: State, after: State, time: Moment) -> Bool {

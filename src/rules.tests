@@ -225,7 +225,9 @@ test "a miss takes a deadline, and isn't forgotten" {
   expect broken_between("", overdue, missed) == ""
   nearly = Tale { ..overdue, clock_started: overdue.clock_started + 1ms }
   expect broken_between("ann", nearly, missed) == rule and broken_between("", nearly, missed) != ""
-  expect broken_between(each("ann", "bo"), missed, Tale { ..missed, misses: [] }) == rule
+  forgiven = Tale { ..missed, misses: [] }
+  expect broken_between("ann", missed, forgiven) == rule
+    and broken_between("bo", missed, forgiven) != ""
   for harsh in [
     Tale { ..missed, misses: ["cy"] },
     Tale { ..missed, waiting: ["cy", "di"], barred: ["bo"] },
@@ -250,6 +252,25 @@ test "from its deadline on, a turn can only be missed" {
     put_version(edit db, "bo", "c x a b")
     put_heap(edit db, "b a x c")
   }) == rule
+}
+
+test "a reader is kept as a friend in line is, and only the host puts them back" {
+  reading = Tale { ..well, readers: ["eve"], misses: ["eve", "eve"] }
+  (gone, back) = (Tale { ..reading, readers: [] }, with_eve(well))
+  expect broken_between("eve", reading, gone) == "" and broken_between("eve", gone, reading) == ""
+  expect broken_between("ann", reading, back) == ""
+  for (user_id, changed) in [("eve", back), ("cy", back), ("cy", gone)] {
+    expect broken_between(user_id, reading, changed)
+      == "only the host runs a tale and sets its order of play"
+  }
+
+  expect broken_between("ann", reading, gone)
+    == "someone who is removed is barred until there's a new link"
+  expect broken_between("ann", gone, reading)
+    == "people join by themselves, if they may and there's room"
+  ended = Tale { ..after_bo, stage: :ended, readers: reading.readers, misses: reading.misses }
+  expect broken_between("eve", ended, Tale { ..ended, readers: [] })
+    == "a relay ends with a retelling, and keeps its people"
 }
 
 test "a miss changes no version and no heap" {

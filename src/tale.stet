@@ -83,28 +83,37 @@ pub fn Tale.join_refusal(self, person_id: Str) -> Str? {
   none
 }
 
-// Returns the tale with them at the end of its line. Joining twice changes nothing.
+// Returns the tale with them at the end of its line, or among its readers if they left as one.
+// Joining twice changes nothing.
 pub fn Tale.joined_by(self, person_id: Str) -> Tale {
   spec is_new = not @people().has(person_id)
   spec has_room = @retellers.size + @waiting.size + @readers.size < max_friends
   claim fails == (is_new and (@stage is :ended or @barred.has(person_id) or not has_room))
   claim if succeeds {
-    result.waiting == if is_new { @waiting + [person_id] } else { @waiting }
+    is_reader = @misses_by(person_id) >= 2
+    result.waiting == (if is_new and not is_reader { @waiting + [person_id] } else { @waiting })
+      and result.readers == if is_new and is_reader { @readers + [person_id] } else { @readers }
   }
 
   if @people().has(person_id) { return self }
   if @join_refusal(person_id) is some(reason) { fail calls.invalid(reason) }
+  if @misses_by(person_id) >= 2 { return Tale { ..self, readers: @readers + [person_id] } }
   Tale { ..self, waiting: @waiting + [person_id] }
 }
 
 pub fn Tale.left_by(self, friend_id: Str) -> Tale {
-  claim succeeds == (@stage is not :ended and @waiting.has(friend_id))
+  claim succeeds == (@stage is not :ended and (@waiting.has(friend_id) or @readers.has(friend_id)))
   claim if succeeds { result.waiting == without(@waiting, friend_id) }
+  claim if succeeds { result.readers == without(@readers, friend_id) }
 
   // Leaving reveals nothing while someone else has a turn to take.
   claim if succeeds and @waiting.any(id => id != friend_id) { result.stage == @stage }
 
   @check_has_not_ended()
+  if @readers.has(friend_id) {
+    return Tale { ..self, readers: without(@readers, friend_id) }
+  }
+
   if not @waiting.has(friend_id) {
     fail calls.invalid("Only someone who is in line can leave it.")
   }
@@ -121,7 +130,7 @@ fn Tale.out_of_line(self, friend_id: Str) -> Tale {
 }
 
 pub fn Tale.with_removed(self, friend_id: Str) -> Tale {
-  if not @waiting.has(friend_id) { fail line_has_changed() }
+  if not @waiting.has(friend_id) and not @readers.has(friend_id) { fail line_has_changed() }
   Tale { ..@left_by(friend_id), barred: @barred + [friend_id] }
 }
 
@@ -160,6 +169,22 @@ pub fn Tale.with_put_off(self, friend_id: Str) -> Tale {
   }
 
   Tale { ..self, waiting: without(@waiting, friend_id) + [friend_id] }
+}
+
+pub fn Tale.with_put_back(self, reader_id: Str) -> Tale {
+  claim succeeds == (@stage is not :ended and @readers.has(reader_id))
+  claim if succeeds {
+    result.waiting == @waiting + [reader_id] and result.misses_by(reader_id) == 0
+  }
+
+  @check_has_not_ended()
+  if not @readers.has(reader_id) { fail line_has_changed() }
+  Tale {
+    ..self,
+    waiting: @waiting + [reader_id],
+    readers: without(@readers, reader_id),
+    misses: without(@misses, reader_id),
+  }
 }
 
 // ## The relay
