@@ -3,7 +3,9 @@ import server/backend { Tx, User }
 import server/jobs
 import ../share/time_limits { TimeLimit }
 import ./access
+import ./news
 import ./state { State, database }
+import ./tale { Tale }
 import ./turns
 
 export mutation set_limit(user: User, edit db: State, edit tx: Tx, id: Text, limit: TimeLimit) {
@@ -19,5 +21,12 @@ pub fn keep_time() {
 
 fn ring(edit db: State, edit tx: Tx, id: Str) {
   tale = db.tales.get(id) else panic("a row that's due is there")
-  if tale.is_overdue(tx.now) { turns.begin_turn(edit db, edit tx, id, tale.after_miss()) }
+  if tale.is_overdue(tx.now) {
+    next = tale.after_miss()
+    news.announce_miss(edit tx, id, tale.waiting[0], next)
+    turns.begin_turn(edit db, edit tx, id, next)
+  } else if tale.reminder_time() is some(time) and tx.now >= time {
+    news.remind(edit tx, id, tale)
+    db.tales.put(id, Tale { ..tale, is_reminded: true })
+  }
 }

@@ -75,7 +75,7 @@ pub fn readers_of(party: Party) -> List<Text> {
   party.ann.send(Server.tales.one(party.id)).readers.map(player => player.name)
 }
 
-// Waits until half a minute past this time on the first day, so that what was due then is done.
+// Waits until half a minute past this time today, so that what was due then is done.
 pub fn wait_until(hour: Int, minute: Int = 0) {
   now = Moment.from_ms(checkpoint().at)
   time = now.round_down(24h) + 1h * hour + 1m * minute + 30s - now

@@ -1,6 +1,8 @@
 import test_tabs
-import server/scenarios { Checkpoint, checkpoint, kill, start, wait }
-import ./helpers { gathered, id_of, retell, started }
+import server/scenarios { Checkpoint, checkpoint, kill, set_peer, start, wait }
+import ../share/time_limits { TimeLimit }
+import ./clocks
+import ./helpers { gathered, id_of, on_the_clock, retell, started, timed, wait_until }
 import ./line
 import ./main { play }
 import ./turns
@@ -52,5 +54,153 @@ test "the others hear of the end, unless they've asked not to" with scenarios, t
       == ["ann: The skeleton is ready: The Well", "cy: The skeleton is ready: The Well"]
     tab.reload()
     expect not tab.is_checked("Email me when it's my turn, and when a relay ends")
+  })
+}
+
+// When someone was mailed, and the subject up to the title. A call's `at` counts from 09:00.
+fn inbox(since: Checkpoint, name: Str) -> List<Text> {
+  since.outgoing_calls("MAIL {name}@")
+    .filter(sent => sent.header("subject").ends_with(": The Well"))
+    .map(sent => "{on_the_clock(Moment.from_ms(sent.at) + 9h)} {sent.header("subject").cut(':').0}")
+}
+
+fn last_mail_has(since: Checkpoint, name: Str, words: Str) -> Bool {
+  since.outgoing_calls("MAIL {name}@").last() is some(sent) and sent.contains(words)
+}
+
+test "the mail for a turn says how long it may take" with scenarios {
+  (limit, words) = each(
+    (TimeLimit.unlimited, "This turn has no time limit."),
+    (TimeLimit.ten_minutes, "may take 10 minutes, and ends at 09:10 UTC on 2027-03-01."),
+    (TimeLimit.three_days, "may take 3 days, and ends at 09:00 UTC on 2027-03-04."),
+  )
+  play(() => {
+    since = checkpoint()
+    _ = timed(limit)
+    wait(3m)
+    expect last_mail_has(since, "bo", words)
+  })
+}
+
+test "a writer is reminded once for each clock, and told of each miss" with scenarios {
+  play(() => {
+    since = checkpoint()
+    party = timed()
+    wait_until(10, 10)
+    expect last_mail_has(since, "bo", "you went to the end of the line")
+    retell(party.cy, party.id, "*Crow. Owl. Bell. Key.")
+    wait_until(10, 20)
+    retell(party.di, party.id, "*Fog. Crow. Owl. Bell. Key.")
+    wait_until(11, 21)
+    expect last_mail_has(since, "bo", "became a reader")
+    wait_until(14)
+    ending: Text = "11:22 The skeleton is ready"
+    expect inbox(since, "bo") == [
+      "09:02 It's your turn",
+      "09:45 Your turn is running out",
+      "10:00 You ran out of time",
+      "10:22 It's your turn",
+      "11:05 Your turn is running out",
+      "11:20 You ran out of time",
+      ending,
+    ]
+    expect inbox(since, "ann") == [ending]
+    expect inbox(since, "cy") == ["10:02 It's your turn", ending]
+    expect inbox(since, "di") == ["10:12 It's your turn", ending]
+  })
+}
+
+test "ten minutes has no reminder, and the host hears that the tale is back" with scenarios {
+  play(() => {
+    since = checkpoint()
+    party = timed(:ten_minutes)
+    for friend in [copy party.cy, copy party.di] { friend.send(Server.line.leave(party.id)) }
+    wait_until(9, 10)
+    expect last_mail_has(since, "bo", "you got the bones again")
+    wait_until(10)
+    expect inbox(since, "bo") == [
+      "09:02 It's your turn",
+      "09:10 You ran out of time",
+      "09:12 It's your turn",
+      "09:20 You ran out of time",
+    ]
+    expect inbox(since, "ann") == ["09:22 Your tale is waiting for you"]
+  })
+}
+
+test "a new limit has a reminder of its own, and the same one again has none" with scenarios {
+  play(() => {
+    party = timed()
+    wait_until(9, 30)
+    since = checkpoint()
+    for (minute, limit) in [(50, TimeLimit.one_hour), (55, TimeLimit.one_day)] {
+      wait_until(9, minute)
+      party.ann.send(Server.clocks.set_limit(party.id, limit))
+    }
+
+    wait(23h, jumps: 23 * 60)
+    expect inbox(since, "bo")
+      == ["09:45 Your turn is running out", "03:55 Your turn is running out"]
+  })
+}
+
+test "a clock that was stopped has no reminder" with scenarios {
+  play(() => {
+    since = checkpoint()
+    party = timed()
+    wait_until(9, 40)
+    party.ann.send(Server.clocks.set_limit(party.id, :ten_minutes))
+    wait_until(9, 44)
+    party.ann.send(Server.clocks.set_limit(party.id, :unlimited))
+    wait(168h)
+    expect inbox(since, "bo") == ["09:02 It's your turn"]
+  })
+}
+
+test "a reminder that's held up isn't sent once its clock has stopped" with scenarios {
+  meanwhile = each("nothing", "no limit", "new limit", "hand-in", "deadline")
+  play(() => {
+    party = timed()
+    wait_until(9, 44)
+    set_peer("smtp", :down)
+    wait_until(9, 46)
+    match meanwhile {
+      "no limit" => party.ann.send(Server.clocks.set_limit(party.id, :unlimited))
+      "new limit" => party.ann.send(Server.clocks.set_limit(party.id, :three_days))
+      "hand-in" => retell(party.bo, party.id, "*Crow. Owl. Bell. Key.")
+      "deadline" => wait_until(10)
+      else => {}
+    }
+
+    since = checkpoint()
+    set_peer("smtp", :ok)
+    wait(12m)
+    reminders = inbox(since, "bo").count(it => it.ends_with("running out"))
+    expect reminders == if meanwhile == "nothing" { 1 } else { 0 }
+  })
+}
+
+test "a turn that ran out while the server was down is only mailed as missed" with scenarios {
+  minute = each(0, 30)
+  play(() => {
+    _ = timed()
+    wait_until(9, minute)
+    kill()
+    since = checkpoint()
+    wait_until(15)
+    start([])
+    wait_until(15, 30)
+    expect inbox(since, "bo") == ["15:00 You ran out of time"]
+    expect inbox(since, "cy") == ["15:02 It's your turn"]
+  })
+}
+
+test "someone who has switched mail off hears nothing of the clock" with scenarios {
+  play(() => {
+    since = checkpoint()
+    party = timed()
+    for member in [copy party.ann, copy party.bo] { member.send(Server.news.set_wanted(false)) }
+    wait_until(16)
+    expect inbox(since, "ann") == [] and inbox(since, "bo") == [] and inbox(since, "cy").size == 6
   })
 }

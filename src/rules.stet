@@ -26,7 +26,9 @@ fn is_a_friends_change(earlier: Tale, later: Tale, friend_id: Str) -> Bool {
   (later.title, later.code, later.barred) == (earlier.title, earlier.code, earlier.barred)
     and (later.limit, later.misses) == (earlier.limit, earlier.misses)
     and without(later.readers, friend_id) == without(earlier.readers, friend_id)
-    and (later.waiting == others or later.waiting == others + [friend_id])
+    and (later.waiting == earlier.waiting
+      or later.waiting == others
+      or later.waiting == others + [friend_id])
     and (later.stage == earlier.stage
       or (earlier.waiting == [friend_id] and later.waiting.is_empty()))
 }

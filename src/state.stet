@@ -35,7 +35,7 @@ pub TaleIndexes is store.Indexes<Text, Tale> {
 
     @code.add_unique(tale.code)
     @host.add(tale.host_id)
-    @alarm.add(tale.deadline())
+    @alarm.add(if tale.reminder_time() is some(time) { time } else { tale.deadline() })
     for person in tale.people() { @person.add(person) }
   }
 }

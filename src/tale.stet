@@ -32,6 +32,7 @@ pub data Tale {
 
   // When the bones last changed hands or the limit was changed, whichever is later.
   clock_started: Moment = Moment.epoch(),
+  is_reminded: Bool = false,  // on this clock
 
   // A friend is here once for each turn that they've missed, even if they've left since.
   misses: List<Text> = [],
@@ -241,6 +242,16 @@ pub fn Tale.deadline(self) -> Moment? {
   if @stage is :running { @clock_started + try @limit.length } else { none }
 }
 
+// When this clock's reminder is due, or none if it has no more to give.
+pub fn Tale.reminder_time(self) -> Moment? {
+  claim (result is not none) == (@stage is :running and not @is_reminded and @limit is :one_hour | :one_day | :three_days)
+  claim if result is some(time) and @deadline() is some(deadline) { time <= deadline }
+
+  length = try @limit.length
+  if @is_reminded or length < 1h { return none }
+  (try @deadline()) - length / 4
+}
+
 pub fn Tale.is_overdue(self, now: Moment) -> Bool {
   @deadline() is some(deadline) and now >= deadline
 }
@@ -258,7 +269,7 @@ pub fn Tale.with_limit(self, limit: TimeLimit, now: Moment) -> Tale {
   Tale { ..self, limit }.with_fresh_clock(now)
 }
 
-pub fn Tale.with_fresh_clock(self, now: Moment) -> Tale { Tale { ..self, clock_started: now } }
+pub fn Tale.with_fresh_clock(self, now: Moment) -> Tale { Tale { ..self, clock_started: now, is_reminded: false } }
 
 // The tale once the friend who has the bones has run out of time.
 pub fn Tale.after_miss(self) -> Tale {

@@ -34,6 +34,7 @@ view AccountScreen() at "/account" in Shell {
       />
       "Email me when it's my turn, and when a relay ends"
     </label>
+    <small class="muted">"This also covers reminders, and news of a missed turn."</small>
   </div>
   <PasswordForm/>
 }
