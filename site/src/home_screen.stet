@@ -3,6 +3,7 @@ import icons { Icon }
 import widgets/relative_time { RelativeTime }
 import ../../src/tales { ListedTale }
 import ./layout { Shell }
+import ./time_limit { TimeLeft }
 
 table Shelf | heading: Str {
   your_turn | "Your turn"
@@ -49,6 +50,7 @@ view TaleCard(tale: ListedTale) {
   <li class={if shelf_for(tale) is :your_turn { "tale-card plate dark" } else { "tale-card card" }}>
     <h3><a href="/tales/{tale.id}">{tale.title}</a></h3>
     <p class="standing">{standing(tale)}</p>
+    if tale.deadline is some(deadline) { <TimeLeft deadline={deadline}/> }
     <div class="turns" role="img" aria-label="{tale.written} of {tale.people} have written">
       for at in 0..tale.people {
         <span class.taken={at < tale.written}><Icon name={icons.bone}/></span>

@@ -3,6 +3,7 @@ import icons { Icon }
 import widgets/relative_time { RelativeTime }
 import ../../src/tales { Player, ShownTale }
 import ../../src/turns
+import ./time_limit { TimeLeft }
 
 pub view Progress(tale: ShownTale) {
   <section class="plate dark stack">
@@ -47,6 +48,7 @@ view Running(tale: ShownTale, holder: Player) {
     }
   </div>
   <p class="outlook">{outlook(tale)}</p>
+  if tale.deadline is some(deadline) { <TimeLeft deadline={deadline}/> }
   <p class="muted">"This turn began " <RelativeTime at={tale.since} is_past={true}/> "."</p>
 }
 

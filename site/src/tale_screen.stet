@@ -7,6 +7,7 @@ import ./layout { Shell }
 import ./order_of_play { OrderOfPlay }
 import ./progress { Progress }
 import ./reveal { Exhibit, Reveal }
+import ./time_limit { LimitCard }
 import ./workbench { Workbench }
 
 view TaleScreen(id: Text, edit show: Exhibit = :skeleton) at "/tales/{id}" in Shell {
@@ -37,7 +38,10 @@ view Relay(tale: ShownTale) {
       if tale.code is some(code) { <InvitationLink tale_id={tale.id} code={code}/> }
       if not tale.my_version.is_empty() { <OwnVersion tale={tale}/> }
     </div>
-    <OrderOfPlay tale={tale}/>
+    <div class="stack">
+      <OrderOfPlay tale={tale}/>
+      <LimitCard tale={tale}/>
+    </div>
   </div>
 }
 

@@ -7,6 +7,7 @@ import ../../share/writing { Sentence, max_sentence_length }
 import ../../src/tales { ShownTale }
 import ../../src/turns
 import ./attempt { Attempt, new_bone }
+import ./time_limit { TimeLeft }
 
 pub view Workbench(tale: ShownTale) {
   live saved = storage.slot(attempt_key(tale), Attempt {})
@@ -39,6 +40,7 @@ pub view Workbench(tale: ShownTale) {
         "Drag these {tale.heap.size} bones into the order that seems right, and add one of your own."
       </p>
     </hgroup>
+    if tale.deadline is some(deadline) { <TimeLeft deadline={deadline}/> }
     <div class="body">
       <p class="eyebrow with-icon"><Icon name={icons.skull}/>"Head"</p>
       <Sortable

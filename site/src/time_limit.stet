@@ -1,0 +1,55 @@
+// How long a turn may take, and how much of this one is left.
+import icons { Icon }
+import locale
+import ../../share/time_limits { TimeLimit }
+import ../../src/clocks
+import ../../src/tales { ShownTale }
+
+pub view LimitCard(tale: ShownTale) {
+  <section class="card stack">
+    <h2>"Time limit"</h2>
+    <p class="limit">
+      if tale.limit is :unlimited {
+        "Turns have no time limit."
+      } else {
+        "Each turn may take {tale.limit.label}. Miss one, and you go to the end of the line. Miss two, and you only read the ending."
+      }
+    </p>
+    if tale.host.is_me {
+      // These aren't a select, since each limit that the arrow keys passed would restart the clock.
+      <div class="row limits" role="group" aria-label="Time limit">
+        for limit in TimeLimit.all key limit {
+          <button
+            class="small"
+            aria-pressed={limit == tale.limit}
+            on.click={await Server.clocks.set_limit(tale.id, limit)}
+          >
+            {limit.label}
+          </button>
+        }
+      </div>
+      if tale.stage is :running {
+        <small class="muted">"A different limit starts this turn's clock afresh."</small>
+      }
+    }
+  </section>
+}
+
+pub view TimeLeft(deadline: Moment) {
+  var now = Clock.now()
+  live seconds = (deadline - @now).ms().ceil_div(1000)
+
+  task tick {
+    restart on deadline
+
+    loop {
+      @now = Clock.now()
+      await sleep(1s)
+    }
+  }
+
+  <p class="time-left with-icon" role="timer">
+    <Icon name={icons.hourglass}/>
+    if @seconds > 0 { "{locale.duration(1s * @seconds)} left" } else { "Time is up" }
+  </p>
+}
