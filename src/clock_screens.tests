@@ -1,7 +1,8 @@
 // The time limit, as it's seen on the page.
 import test_tabs { BrowserTab, css }
 import server/scenarios { wait }
-import ./helpers { deadline_of, started, timed, wait_until }
+import ./helpers { deadline_of, line_of, readers_of, retell, started, timed, wait_until }
+import ./line
 import ./main { play }
 
 // From an hour up this has the hours and minutes, and below that just the minutes.
@@ -46,5 +47,94 @@ test "a screen that's cut off still says when the time is up" with scenarios, te
     tab.set_network(:offline)
     wait(1m)
     expect tab.texts(css(".time-left")) == ["Time is up"]
+  })
+}
+
+test "a writer is told of a miss, and finds their sentence when the bones come back"
+    with scenarios, test_tabs {
+  play(() => {
+    party = timed()
+    wait_until(9, 59)
+    tab = party.bo.open_tab(party.address())
+    tab.type("Your sentence", "Toad.")
+    expect tab.count(css(".missed")) == 0
+    wait_until(10)
+    expect tab.is_visible("cy has the bones") and not tab.is_visible("Hand in my version")
+    expect tab.texts(css(".missed")) == [
+      "You ran out of time on a turn, and are back in line. If you miss another, you'll become a reader.",
+    ]
+
+    tab.close()
+    wait_until(10, 10)
+    retell(party.cy, party.id, "*Crow. Owl. Bell. Key.")
+    wait_until(10, 20)
+    retell(party.di, party.id, "*Fog. Crow. Owl. Bell. Key.")
+    wait(30s)
+    again = party.bo.open_tab(party.address())
+    expect again.count(css(".bone-text:not(.new-bone)")) == 5 and time_left(again) == ["59m left"]
+    expect again.value("Your sentence") == "Toad."
+      and again.screen().contains("have the bones again")
+
+    again.close()
+    wait_until(11, 21)
+    ending = party.bo.open_tab("{party.address()}?show=versions")
+    expect ending.texts(css(".missed")) == ["You ran out of time twice, so you're a reader."]
+    expect ending.count(css(".version")) == 3
+  })
+}
+
+test "a writer who is alone in line keeps typing through a miss" with scenarios, test_tabs {
+  play(() => {
+    party = timed(:ten_minutes)
+    retell(party.bo, party.id, "*Crow. Owl. Bell. Key.")
+    party.di.send(Server.line.leave(party.id))
+    wait_until(9, 9)
+    tab = party.cy.open_tab(party.address())
+    tab.type("Your sentence", "Toad.")
+    wait_until(9, 10)
+    expect tab.screen().contains("have the bones again") and time_left(tab) == ["9m left"]
+    expect tab.value("Your sentence") == "Toad." and tab.is_focused("Your sentence")
+    tab.click("Hand in my version")
+    tab.click("Hand it in")
+    expect tab.is_visible("cy’s retelling") and tab.count(css(".missed")) == 0
+  })
+}
+
+test "readers are listed, and the host puts one back and starts again" with scenarios, test_tabs {
+  play(() => {
+    party = timed(:ten_minutes)
+    wait_until(10, 1)
+    (host, reader) = (party.ann.open_tab(party.address()), party.bo.open_tab(party.address()))
+    for tab in [host, reader] {
+      expect tab.texts(css(".readers .player-name")) == ["bo", "cy", "di"]
+      expect tab.texts(css(".readers .player-note")) == List.filled(3, Text("Ran out of time"))
+      expect tab.screen().contains("Nobody is in line.")
+    }
+
+    expect host.is_disabled("Start the relay") and not reader.is_visible("Put back bo")
+    expect reader.screen().contains("so you're a reader")
+      and not reader.received_text().contains("Owl.")
+    expect party.cy.open_tab("/").texts(css(".standing")) == ["Not started, with 0 friends in line"]
+
+    host.click("Put back bo")
+    wait(1s)
+    host.click("Start the relay")
+    wait(2s)
+    expect reader.is_visible("Your turn") and reader.count(css(".missed")) == 0
+    expect reader.texts(css(".readers .player-name")) == ["cy", "di"]
+  })
+}
+
+test "a reader's going isn't said to end the relay, and doesn't" with scenarios, test_tabs {
+  is_by_host = each(false, true)
+  play(() => {
+    party = timed(:ten_minutes)
+    retell(party.bo, party.id, "*Crow. Owl. Bell. Key.")
+    wait_until(9, 31)
+    tab = (if is_by_host { party.ann } else { party.cy }).open_tab(party.address())
+    tab.click(if is_by_host { "Remove cy" } else { "Leave this tale" })
+    expect not tab.screen().contains("the relay will end")
+    tab.click(if is_by_host { "Remove" } else { "Leave" })
+    expect readers_of(party) == [] and line_of(party.ann, party.id) == ["di*"]
   })
 }

@@ -1,12 +1,15 @@
 // The screens on a phone, in a real browser.
 import calls { Edit }
 import test_tabs { BrowserTab, css }
-import server/scenarios { anonymous, wait }
+import server/scenarios { anonymous, move_clock, wait }
 import ./account { joined }
+import ./clocks
 import ./helpers { code_of, retell, started }
 import ./invitations
+import ./line
 import ./main { play }
 import ./openings { Opening }
+import ./tales
 import ./turns
 
 test "a long name doesn't push the host's screen off the side of a phone"
@@ -66,6 +69,21 @@ test "every screen fits a phone, with the widest words that are allowed" with sc
     var found = too_wide(visitor, "invited", ["/join/{code}"])
     found += too_wide(host, "gathering", screens + ["/tales/{id}/opening", "/account"])
     found += too_wide(writer, "waiting", screens)
+
+    // Both run out of time, and are put back.
+    ann.send(Server.clocks.set_limit(id, :ten_minutes))
+    ann.send(Server.turns.start(id))
+    for _ in 0..4 {
+      move_clock(10m)
+      wait(3s)
+    }
+
+    found += too_wide(host, "stalled", screens, buttons: ["Remove {name}"])
+    found += too_wide(writer, "reading", screens)
+    readers = ann.send(Server.tales.one(id)).readers
+    expect readers.size == 2
+    for reader in readers { ann.send(Server.line.put_back(id, reader.id)) }
+
     ann.send(Server.turns.start(id))
     found += too_wide(host, "watching", screens, buttons: ["Skip {name} for now", "Remove {name}"])
     found += too_wide(writer, "writing", screens, buttons: ["Leave this tale"])

@@ -17,6 +17,7 @@ pub data ListedTale {
   holder: Player?,
   deadline: Moment?,
   written: Int,  // how many of its people have written
+  readers: Int,  // how many of them ran out of time
   people: Int,
 }
 
@@ -53,6 +54,7 @@ export query mine(user: User, db: State) -> List<ListedTale> {
     holder: tale.holder().map(it => player(db, user, it)),
     deadline: tale.deadline(),
     written: tale.writers().size,
+    readers: tale.readers.size,
     people: tale.people().size,
   })
 }

@@ -73,5 +73,5 @@ fn standing(tale: ListedTale) -> Text {
 
   if tale.stage is :ended { return "See the skeleton of its {tale.written} versions" }
   if tale.people == 1 { return "Waiting for friends to join" }
-  "Not started, with {(tale.people - 1).with_noun("friend", "friends")} in line"
+  "Not started, with {(tale.people - 1 - tale.readers).with_noun("friend", "friends")} in line"
 }

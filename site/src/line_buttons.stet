@@ -29,8 +29,10 @@ pub view RemoveButton(tale: ShownTale, player: Player) {
     class="ghost icon"
     aria-label="Remove {player.name}"
     on.click={
-      is_last = is_last_turn(tale)
-      detail = "They'll lose their turn, and will need a new link to come back.{warning(is_last)}"
+      is_reader = tale.readers.has(player)
+      is_last = not is_reader and is_last_turn(tale)
+      loss = if is_reader { "They won't read the ending" } else { "They'll lose their turn" }
+      detail = "{loss}, and will need a new link to come back.{warning(is_last)}"
       question = "Remove {player.name}?"
       if await dialog.confirm(question, detail: detail, accept: "Remove", is_destructive: true) {
         await Server.line.remove(tale.id, player.id, may_end_relay: is_last)
@@ -46,8 +48,10 @@ pub view LeaveButton(tale: ShownTale) {
     <button
       class="ghost small"
       on.click={
-        is_last = is_last_turn(tale)
-        detail = "You'll give up your turn, and won't see how it comes out.{warning(is_last)}"
+        is_reader = tale.readers.any(player => player.is_me)
+        is_last = not is_reader and is_last_turn(tale)
+        loss = if is_reader { "You" } else { "You'll give up your turn, and" }
+        detail = "{loss} won't see how it comes out.{warning(is_last)}"
         question = "Leave {tale.title}?"
         if await dialog.confirm(question, detail: detail, accept: "Leave", is_destructive: true) {
           await Server.line.leave(tale.id, may_end_relay: is_last)

@@ -4,6 +4,8 @@
 .player-name { font-weight: 600 }
 .player-note { display: block; color: var(--muted-foreground) }
 .hint { font-size: 0.9rem }
+.readers { padding-top: 0.75rem; border-top: 1px solid var(--border) }
+.readers > li { display: flex; gap: 0.25rem; align-items: center; min-width: 0 }
 
 .holder {
   display: flex;

@@ -39,10 +39,31 @@ pub view OrderOfPlay(tale: ShownTale) {
         }
       </ul>
     }
-    if tale.holder?.is_me == true or tale.waiting.any(player => player.is_me) {
+    if not tale.readers.is_empty() { <Readers tale={tale}/> }
+    if tale.holder?.is_me == true or (tale.waiting + tale.readers).any(player => player.is_me) {
       <LeaveButton tale={tale}/>
     }
   </section>
+}
+
+view Readers(tale: ShownTale) {
+  <ul class="players readers" aria-label="Readers">
+    for player in tale.readers {
+      <li>
+        <PlayerRow player={player} note="Ran out of time"/>
+        if tale.host.is_me {
+          <button
+            class="small"
+            aria-label="Put back {player.name}"
+            on.click={await Server.line.put_back(tale.id, player.id)}
+          >
+            "Put back"
+          </button>
+          <RemoveButton tale={tale} player={player}/>
+        }
+      </li>
+    }
+  </ul>
 }
 
 fn place_in_line(at: Int) -> Text { "{words.ordinal(at + 1)} in line" }

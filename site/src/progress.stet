@@ -23,6 +23,8 @@ view ReadyToStart(tale: ShownTale) {
   <p class="outlook">
     if tale.waiting.first() is some(first) {
       "{first.name} will get them first. Latecomers can still join the end of the line."
+    } else if not tale.readers.is_empty() {
+      "Nobody is in line. Put back someone who ran out of time, or send the link below to more friends."
     } else {
       "Send the link below to your friends. You can start once one of them has joined."
     }
@@ -54,6 +56,7 @@ view Running(tale: ShownTale, holder: Player) {
 
 // What the viewer has to look forward to.
 fn outlook(tale: ShownTale) -> Text {
+  if tale.holder is none and tale.waiting.is_empty() { return "Nobody is in line." }
   writing_now = if tale.holder is none { 0 } else { 1 }
   my_place = tale.waiting.find_where(player => player.is_me)
     else return "{(tale.waiting.size + writing_now).with_noun("turn", "turns")} to go."

@@ -35,6 +35,22 @@ pub view LimitCard(tale: ShownTale) {
   </section>
 }
 
+// Tells someone who has missed a turn what became of it.
+pub view MissNotice(tale: ShownTale) {
+  if news_of_miss(tale) is some(news) { <p class="alert warning missed" role="status">{news}</p> }
+}
+
+fn news_of_miss(tale: ShownTale) -> Text? {
+  if tale.readers.any(player => player.is_me) {
+    next = if tale.stage is :ended { "" } else { " You'll still read the ending, and the host can put you back in line." }
+    return "You ran out of time twice, so you're a reader.{next}"
+  }
+
+  if tale.my_misses == 0 or tale.stage is :ended or not tale.my_version.is_empty() { return none }
+  place = if tale.holder?.is_me == true { "have the bones again" } else { "are back in line" }
+  "You ran out of time on a turn, and {place}. If you miss another, you'll become a reader."
+}
+
 pub view TimeLeft(deadline: Moment) {
   var now = Clock.now()
   live seconds = (deadline - @now).ms().ceil_div(1000)
