@@ -1,5 +1,5 @@
 // The time limit, as it's seen on the page.
-import test_tabs { BrowserTab, css }
+import test_tabs { BrowserTab, css, role }
 import server/scenarios { wait }
 import ./helpers { deadline_of, line_of, readers_of, retell, started, timed, wait_until }
 import ./line
@@ -136,5 +136,22 @@ test "a reader's going isn't said to end the relay, and doesn't" with scenarios,
     expect not tab.screen().contains("the relay will end")
     tab.click(if is_by_host { "Remove" } else { "Leave" })
     expect readers_of(party) == [] and line_of(party.ann, party.id) == ["di*"]
+  })
+}
+
+test "a question that's open through a miss isn't answered for the next writer"
+    with scenarios, test_tabs {
+  (asking, accepting) = each(("Skip bo for now", "Pass the bones on"), ("Remove bo", "Remove"))
+  play(() => {
+    party = timed(:ten_minutes)
+    wait_until(9, 9)
+    host = party.ann.open_tab(party.address())
+    host.click(asking)
+    wait_until(9, 10)
+
+    // The question goes if its button does.
+    if host.is_visible(role(:button, accepting)) { host.click(accepting) }
+    wait(2s)
+    expect line_of(party.ann, party.id)[..2] == ["cy*", "di"]
   })
 }

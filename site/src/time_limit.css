@@ -8,3 +8,5 @@
   font-variant-numeric: tabular-nums;
   font-weight: 600;
 }
+
+.missed { max-width: none }
