@@ -74,7 +74,8 @@ Known limits, which the owner has accepted:
 - A turn's writer or the host can put it off to the end of the line, and the same heap passes on.
   That isn't a miss. Dragging the line never takes the bones from someone who is writing.
 - The time limit is none, 10 minutes, 1 hour, 1 day or 3 days. A tale begins with none, and the host
-  may change it until the relay ends. The time left also shows in the list of tales.
+  may change it until the relay ends. The time left also shows in the list of tales, and goes by the
+  server's clock.
 - At their first miss in a tale, a friend goes to the end of the line, and the same heap passes on.
   If nobody else is in line, they get it again, with a fresh clock. At their second, they leave the
   line and become a reader. Their own screen says so each time.

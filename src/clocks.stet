@@ -1,5 +1,5 @@
 // The time limit on a turn, and what happens when it runs out.
-import server/backend { Tx, User }
+import server/backend { Now, Tx, User }
 import server/jobs
 import ../share/time_limits { TimeLimit }
 import ./access
@@ -14,6 +14,8 @@ export mutation set_limit(user: User, edit db: State, edit tx: Tx, id: Text, lim
   db.tales.put(id, access.hosted_tale(db, user, id).with_limit(limit, tx.now))
 }
 
+export query time(_user: User, now: Now) -> Moment { now }
+
 // Acts on each tale's clock as its time comes, until the server stops.
 pub fn keep_time() {
   jobs.when_due(database, db => db.tales.times(it => it.alarm), ring)
@@ -25,7 +27,7 @@ fn ring(edit db: State, edit tx: Tx, id: Str) {
     next = tale.after_miss()
     news.announce_miss(edit tx, id, tale.waiting[0], next)
     turns.begin_turn(edit db, edit tx, id, next)
-  } else if tale.reminder_time() is some(time) and tx.now >= time {
+  } else if tale.reminder_time() is some(due) and tx.now >= due {
     news.remind(edit tx, id, tale)
     db.tales.put(id, Tale { ..tale, is_reminded: true })
   }

@@ -244,7 +244,8 @@ pub fn Tale.deadline(self) -> Moment? {
 
 // When this clock's reminder is due, or none if it has no more to give.
 pub fn Tale.reminder_time(self) -> Moment? {
-  claim (result is not none) == (@stage is :running and not @is_reminded and @limit is :one_hour | :one_day | :three_days)
+  claim (result is not none)
+    == (@stage is :running and not @is_reminded and @limit is :one_hour | :one_day | :three_days)
   claim if result is some(time) and @deadline() is some(deadline) { time <= deadline }
 
   length = try @limit.length
@@ -269,7 +270,9 @@ pub fn Tale.with_limit(self, limit: TimeLimit, now: Moment) -> Tale {
   Tale { ..self, limit }.with_fresh_clock(now)
 }
 
-pub fn Tale.with_fresh_clock(self, now: Moment) -> Tale { Tale { ..self, clock_started: now, is_reminded: false } }
+pub fn Tale.with_fresh_clock(self, now: Moment) -> Tale {
+  Tale { ..self, clock_started: now, is_reminded: false }
+}
 
 // The tale once the friend who has the bones has run out of time.
 pub fn Tale.after_miss(self) -> Tale {

@@ -74,8 +74,12 @@ pub fn hand_on(edit db: State, edit tx: Tx, id: Str, tale: Tale) {
   claim identical(db, State { ..old db, tales: db.tales })
   claim db.tales.differs_only_at((old db).tales, id)
   claim if succeeds {
-    db.tales.row(id) is some(saved)
-      and identical(saved, Tale { ..tale, since: saved.since, clock_started: saved.clock_started, is_reminded: saved.is_reminded })
+    db.tales.row(id) is some(saved) and identical(saved, Tale {
+      ..tale,
+      since: saved.since,
+      clock_started: saved.clock_started,
+      is_reminded: saved.is_reminded,
+    })
   }
 
   earlier = db.tales.get(id) else panic("only a saved tale is handed on")

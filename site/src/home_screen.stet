@@ -3,7 +3,7 @@ import icons { Icon }
 import widgets/relative_time { RelativeTime }
 import ../../src/tales { ListedTale }
 import ./layout { Shell }
-import ./time_limit { TimeLeft }
+import ./time_limit { ClockCheck, TimeLeft }
 
 table Shelf | heading: Str {
   your_turn | "Your turn"
@@ -20,6 +20,7 @@ view Home() at "/" in Shell {
   live mine = await Server.tales.mine()
 
   if @mine.any(tale => shelf_for(tale) is :your_turn) { <title>"Your turn!"</title> }
+  if @mine.any(tale => tale.deadline is not none) { <ClockCheck/> }
   <header>
     <h1>"Your tales"</h1>
     <a class="button primary" href="/new"><Icon name={icons.feather}/>"Begin a tale"</a>

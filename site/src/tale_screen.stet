@@ -7,7 +7,7 @@ import ./layout { Shell }
 import ./order_of_play { OrderOfPlay }
 import ./progress { Progress }
 import ./reveal { Exhibit, Reveal }
-import ./time_limit { LimitCard, MissNotice }
+import ./time_limit { ClockCheck, LimitCard, MissNotice }
 import ./workbench { Workbench }
 
 view TaleScreen(id: Text, edit show: Exhibit = :skeleton) at "/tales/{id}" in Shell {
@@ -24,6 +24,7 @@ view TaleScreen(id: Text, edit show: Exhibit = :skeleton) at "/tales/{id}" in Sh
     </hgroup>
     if @tale.host.is_me { <HostMenu tale={@tale}/> }
   </header>
+  if @tale.deadline is not none { <ClockCheck/> }
   <MissNotice tale={@tale}/>
   if @tale.stage is :ended {
     <Reveal title={@tale.title} tellings={@tale.tellings} show={edit @show}/>

@@ -42,7 +42,12 @@ pub view MissNotice(tale: ShownTale) {
 
 fn news_of_miss(tale: ShownTale) -> Text? {
   if tale.readers.any(player => player.is_me) {
-    next = if tale.stage is :ended { "" } else { " You'll still read the ending, and the host can put you back in line." }
+    next = if tale.stage is :ended {
+      ""
+    } else {
+      " You'll still read the ending, and the host can put you back in line."
+    }
+
     return "You ran out of time twice, so you're a reader.{next}"
   }
 
@@ -51,9 +56,23 @@ fn news_of_miss(tale: ShownTale) -> Text? {
   "You ran out of time on a turn, and {place}. If you miss another, you'll become a reader."
 }
 
+// How far the server's clock is ahead of this device's. It's the server's that sets a deadline.
+var lead = 0s
+
+// A screen draws this once while it shows any TimeLeft.
+pub view ClockCheck() {
+  task compare {
+    loop {
+      // If the server is out of reach, the last answer stands.
+      _ = { @lead = (await Server.clocks.time()) - Clock.now() } catch _ {}
+      await sleep(1m)
+    }
+  }
+}
+
 pub view TimeLeft(deadline: Moment) {
   var now = Clock.now()
-  live seconds = (deadline - @now).ms().ceil_div(1000)
+  live seconds = (deadline - @now - @lead).ms().ceil_div(1000)
 
   task tick {
     restart on deadline
