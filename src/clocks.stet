@@ -22,6 +22,26 @@ pub fn keep_time() {
 }
 
 fn ring(edit db: State, edit tx: Tx, id: Str) {
+  spec was = (old db).tales.row(id)
+  spec time = (old tx).now
+
+  // A relay can't stall. Each deadline uses up a clock, and the next is as long and starts now.
+  claim if was is some(earlier) and not access.is_in_time(earlier, time) {
+    db.tales.row(id) is some(later)
+      and later.clocks_left() == earlier.clocks_left() - 1
+      and (later.limit, later.clock_started, later.is_reminded) == (earlier.limit, time, false)
+  }
+
+  // An earlier alarm is the reminder. It changes nothing else, and the next is the deadline.
+  claim if was is some(earlier)
+      and access.is_in_time(earlier, time)
+      and earlier.alarm() is some(alarm)
+      and alarm <= time {
+    db.tales.row(id) is some(later)
+      and later == Tale { ..earlier, is_reminded: true }
+      and later.alarm() == earlier.deadline()
+  }
+
   tale = db.tales.get(id) else panic("a row that's due is there")
   if tale.is_overdue(tx.now) {
     next = tale.after_miss()

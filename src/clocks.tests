@@ -1,6 +1,6 @@
 import calls
 import tasks
-import server/scenarios { checkpoint, kill, move_clock, wait }
+import server/scenarios { checkpoint, kill, move_clock, power_loss, wait }
 import ./account { joined }
 import ./endings
 import ./helpers {
@@ -224,6 +224,41 @@ test "if the server was down at a deadline, only that turn is missed" with scena
     wait(5s)
     expect misses_of(party) == [1, 0, 0]
     expect line_of(party.ann, party.id) == ["cy*", "di", "bo"] and deadline_of(party) == "16:00"
+  })
+}
+
+test "whatever fails at a deadline, the turn is missed just once" with scenarios {
+  play(() => {
+    // A stalled mail can hold this up for ten minutes, in which Cy mustn't run out of time too.
+    party = timed(:one_day)
+    heap = heap_for(party.bo, party.id)
+    move_clock(24h - 5s)
+    simulate(() => wait(10s))
+    power_loss()
+    scenarios.start([])
+    wait(5s)
+    expect misses_of(party) == [1, 0, 0] and heap_for(party.cy, party.id) == heap
+  })
+}
+
+test "a full line that does nothing goes back to its host after forty clocks" with scenarios {
+  set_time_limit(2m)
+  play(() => {
+    party = timed(:three_days)
+    code = code_of(party.ann, party.id)
+    for number in 4..=20 {
+      _ = joined("friend{number}").send(Server.invitations.accept(code))
+    }
+
+    party.ann.send(Server.clocks.set_limit(party.id, :ten_minutes))
+    for _ in 0..40 {
+      expect party.ann.send(Server.tales.one(party.id)).stage is :running
+      move_clock(10m)
+      wait(3s)
+    }
+
+    expect party.ann.send(Server.tales.one(party.id)).stage is :gathering
+    expect readers_of(party).size == 20
   })
 }
 

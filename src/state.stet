@@ -33,9 +33,11 @@ pub TaleIndexes is store.Indexes<Text, Tale> {
 
     claim every id: Text { @host.has(id) == ((old @host).has(id) or id == tale.host_id) }
 
+    claim if tale.alarm() is some(time) { @alarm.index.has(time) }
+
     @code.add_unique(tale.code)
     @host.add(tale.host_id)
-    @alarm.add(if tale.reminder_time() is some(time) { time } else { tale.deadline() })
+    @alarm.add(tale.alarm())
     for person in tale.people() { @person.add(person) }
   }
 }

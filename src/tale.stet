@@ -246,11 +246,26 @@ pub fn Tale.deadline(self) -> Moment? {
 pub fn Tale.reminder_time(self) -> Moment? {
   claim (result is not none)
     == (@stage is :running and not @is_reminded and @limit is :one_hour | :one_day | :three_days)
-  claim if result is some(time) and @deadline() is some(deadline) { time <= deadline }
+  claim if result is some(time)
+      and @deadline() is some(deadline)
+      and @limit.length is some(length) {
+    time == deadline - length / 4
+  }
 
   length = try @limit.length
   if @is_reminded or length < 1h { return none }
   (try @deadline()) - length / 4
+}
+
+// When the clock next needs attention.
+pub fn Tale.alarm(self) -> Moment? {
+  claim if @deadline() is some(deadline) {
+    result is some(time) and time <= deadline
+  } else {
+    result is none
+  }
+
+  if @reminder_time() is some(time) { time } else { @deadline() }
 }
 
 pub fn Tale.is_overdue(self, now: Moment) -> Bool {
@@ -278,13 +293,41 @@ pub fn Tale.with_fresh_clock(self, now: Moment) -> Tale {
 pub fn Tale.after_miss(self) -> Tale {
   require @stage is :running
 
+  // It uses up a clock, and keeps everyone in the tale.
+  claim result.clocks_left() == @clocks_left() - 1
+  claim every id: Text { result.people().has(id) == @people().has(id) }
+
+  // It only reveals the versions if nobody is left to write, and someone has.
+  spec is_last = @waiting.size == 1 and @misses.has(@waiting[0])
+  claim result.stage
+    == if not is_last {
+      Stage.running
+    } else if @retellers.is_empty() {
+      Stage.gathering
+    } else {
+      Stage.ended
+    }
+
   friend_id = @waiting[0]
   misses = @misses + [friend_id]
+
+  // The others keep their places, and as many clocks as they had.
+  prove without(@waiting, friend_id) == @waiting[1..] and @waiting == [friend_id] + @waiting[1..]
+  proof count_same(@waiting[1..], id => not @misses.has(id), id => not misses.has(id))
+  proof count_join([friend_id], @waiting[1..], id => not @misses.has(id))
+  proof count_join(@waiting[1..], [friend_id], id => not misses.has(id))
   if @misses.has(friend_id) {
     Tale { ..@out_of_line(friend_id), misses, readers: @readers + [friend_id] }
   } else {
     Tale { ..self, misses, waiting: without(@waiting, friend_id) + [friend_id] }
   }
+}
+
+// How many more deadlines can pass, if nobody does anything, before the relay stops.
+pub spec fn Tale.clocks_left(self) -> Int {
+  claim @waiting.size <= result <= 2 * @waiting.size
+
+  @waiting.size + @waiting.count(id => not @misses.has(id))
 }
 
 pub fn without(ids: [Text], unwanted: Str) -> List<Text> {

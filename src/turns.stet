@@ -54,18 +54,36 @@ export mutation retell(
       and now.stage == if tale.waiting.size == 1 { Stage.ended } else { Stage.running }
   }
 
+  // The next clock starts now, and nothing else about the tale changes.
+  spec time = (old tx).now
+  claim if succeeds and was is some(tale) and tale.stage is :running {
+    db.tales.row(id)
+      == Tale { ..tale.after_turn(), since: time, clock_started: time, is_reminded: false }
+  }
+
+  claim if fails { identical(db, old db) }
+
+  // The rules judge it by the version before.
+  claim if succeeds and was is some(tale) {
+    db.versions.differs_only_at((old db).versions, (id, user.id))
+      and access.written_by(db, id, user.id) is some(saved)
+      and access.written_by(old db, id, tale.latest_writer()) is some(previous)
+      and bones.is_retelling(saved, previous)
+      and bones.has_one_that_looks_new(saved, previous)
+  }
+
   tale = access.tale_on_turn(db, user, id, tx.now)
   earlier = heaps.loose_bones(db, id, tale)
   version = Version { sentences: bones.retold(earlier, order, place, sentence) }
 
-  // The rules judge it by the version before, where this only had its sorted bones.
+  // This only had the sorted bones of the version before.
   proof bones.order_is_ignored(version.sentences, earlier, heaps.latest_version(db, id, tale))
   prove bones.has_one_that_looks_new(version.sentences, heaps.latest_version(db, id, tale))
   spec handed_in = version.sentences
   db.versions.insert((id, user.id), Private(user.id, version))
   next = tale.after_turn()
   db.heaps.put(id, heaps.next(db, id, next, new_seed(edit tx)))
-  hand_on(edit db, edit tx, id, next)
+  begin_turn(edit db, edit tx, id, next)
   prove access.written_by(db, id, user.id) == handed_in
 }
 
@@ -73,6 +91,7 @@ export mutation retell(
 pub fn hand_on(edit db: State, edit tx: Tx, id: Str, tale: Tale) {
   claim identical(db, State { ..old db, tales: db.tales })
   claim db.tales.differs_only_at((old db).tales, id)
+  claim if (old db).tales.row(id) is some(was) and access.is_in_time(was, (old tx).now) { succeeds }
   claim if succeeds {
     db.tales.row(id) is some(saved) and identical(saved, Tale {
       ..tale,
@@ -93,6 +112,12 @@ pub fn hand_on(edit db: State, edit tx: Tx, id: Str, tale: Tale) {
 
 // Saves a tale that has just reached a new turn or a new stage.
 pub fn begin_turn(edit db: State, edit tx: Tx, id: Str, tale: Tale) {
+  spec now = (old tx).now
+  claim identical(db, State { ..old db, tales: db.tales })
+  claim db.tales.differs_only_at((old db).tales, id)
+  claim db.tales.row(id) is some(saved)
+    and identical(saved, Tale { ..tale, since: now, clock_started: now, is_reminded: false })
+
   saved = Tale { ..tale, since: tx.now }.with_fresh_clock(tx.now)
   news.announce(edit tx, id, saved)
   db.tales.put(id, saved)

@@ -88,24 +88,30 @@ fn place_in(version: [Text], sentence: Str) -> Place {
   Place { index, last: version.size - 1 }
 }
 
-// Whether some other sentence is above this one in one version, and below it in another.
+// Whether some other sentence is above this one in one version, and below it in another. The last
+// version has them all.
 fn changed_sides(sentence: Str, tellings: [Telling]) -> Bool {
-  claim result == any one in tellings {
-    any other in tellings {
-      one.sentences.find(sentence) is some(here)
-        and other.sentences.find(sentence) is some(there)
-        and any above in one.sentences[..here] { other.sentences[there + 1..].has(above) }
-    }
-  }
+  claim result
+    == (tellings.last() is some(last) and any other in last.sentences {
+      (any one in tellings { (gap(one.sentences, other, sentence) else 0) > 0 })
+        and any another in tellings { (gap(another.sentences, other, sentence) else 0) < 0 }
+    })
 
-  var above = Set<Text>(), below = Set<Text>()
-  for telling in tellings {
-    at = telling.sentences.find(sentence) else continue
-    for other in telling.sentences[..at] { above.add(other) }
-    for other in telling.sentences[at + 1..] { below.add(other) }
-  }
+  last = tellings.last() else return false
+  last.sentences.any(
+    other => is_ever_above(other, sentence, tellings) and is_ever_above(sentence, other, tellings)
+  )
+}
 
-  above.any(other => below.has(other))
+fn is_ever_above(upper: Str, lower: Str, tellings: [Telling]) -> Bool {
+  tellings.any(
+    telling => telling.sentences.find(lower) is some(at) and telling.sentences[..at].has(upper)
+  )
+}
+
+// How far down from one sentence another is, or none unless the version has both.
+spec fn gap(version: [Text], from: Str, to: Str) -> Int? {
+  (try version.find(to)) - (try version.find(from))
 }
 
 // The highest and the lowest region that it was in, in the order that it first reached them.
