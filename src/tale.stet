@@ -314,7 +314,6 @@ pub fn Tale.after_miss(self) -> Tale {
   // The others keep their places, and as many clocks as they had.
   prove without(@waiting, friend_id) == @waiting[1..] and @waiting == [friend_id] + @waiting[1..]
   proof count_same(@waiting[1..], id => not @misses.has(id), id => not misses.has(id))
-  proof count_join([friend_id], @waiting[1..], id => not @misses.has(id))
   proof count_join(@waiting[1..], [friend_id], id => not misses.has(id))
   if @misses.has(friend_id) {
     Tale { ..@out_of_line(friend_id), misses, readers: @readers + [friend_id] }
