@@ -76,12 +76,13 @@ def play(host, friends):
     for friend in friends:
         friend.call("invitations/accept", code=code)
 
+    host.call("clocks/set_limit", id=tale, limit="one_hour")
     host.call("turns/start", id=tale)
     chance = random.Random(1)
     for friend in friends:
         shown = friend.call("tales/one", id=tale)
         assert sorted(shown["heap"]) == sorted(versions[-1]) and shown["heap"] != versions[-1]
-        assert shown["tellings"] == []
+        assert shown["tellings"] == [] and shown["deadline"] > shown["since"]
         order = chance.sample(sorted(shown["heap"]), len(shown["heap"]))
         place, sentence = chance.randint(0, len(order)), longest_sentence(len(order))
         friend.call("turns/retell", id=tale, order=order, place=place, sentence=sentence)
