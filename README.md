@@ -1,6 +1,6 @@
 # The Jumbled Skeleton
 
-A relay story for friends. The host writes three sentences, sends a link and sets the order of play. Each friend gets every sentence so far as a heap of loose bones, drags them into order and adds one. After the last turn everyone can read each version, and the app draws any of them as a skeleton: gold joints where sentences stayed together, and green bones where they wandered. There's a finished one at /example.
+A relay story for friends. The host writes three sentences, sends a link and sets the order of play. Each friend gets every sentence so far as a heap of loose bones, drags them into order and adds one. The host can give turns a time limit, so that the relay runs itself. After the last turn everyone can read each version, and the app draws any of them as a skeleton: gold joints where sentences stayed together, and green bones where they wandered. There's a finished one at /example.
 
     stet run --watch    # serves it at http://127.0.0.1:8081, and prints the codes that it would mail
     stet test           # runs the tests. With --scripts, it also tries the built server
@@ -8,26 +8,34 @@ A relay story for friends. The host writes three sentences, sends a link and set
 
 It needs Node 22.15 or later, and one script needs Python 3. `stet run` needs no settings and no data. A release starts without them too, but nobody can sign up until it has the mail settings below, or SMTP=log to print its mail. To play alone, sign up twice, in two browsers.
 
-NOTES.md has the rules. The server is in src/: start at tale.stet, bones.stet and heaps.stet for the game, rules.stet for what every change has to keep to, and access.stet for who sees what. The page is in site/src/, and starts at app.stet.
+NOTES.md has the rules. The server is in src/: start at tale.stet, bones.stet and heaps.stet for the game, clocks.stet for the time limit, rules.stet for what every change has to keep to, and access.stet for who sees what. The page is in site/src/, and starts at app.stet.
 
 ## What's proved
 These take Stet's store and sign-in on trust, and say nothing of a call that panics, or of how long one takes.
 
-Of every mutation, including any that's added later (src/rules.stet):
+Of every change, whether a person or a clock makes it, including any that's added later (src/rules.stet):
 - A friend's version has every sentence of the one before it exactly once, and one more. An opening has three.
 - A new sentence is unlike every other in its tale. Working out what a sentence looks like is only tested.
 - A version is only saved in its writer's own name, and a friend's only on their turn, which it uses up. Every tale begins with an opening.
 - No version is removed without its tale, and none is changed while its relay is running or after it has ended. A relay that nobody has retold can go back to waiting for its host, who may then rewrite the opening.
-- Only the host can reorder the line, remove someone else from it, or stop a relay while someone else is still waiting. A friend can only go to the end of the line, or out of it.
-- People only join by themselves, and never as the 21st friend, after the end, or while they're barred. Whoever is removed is barred until there's a new link.
-- A relay only ends once someone has retold it. It then never starts again, and nobody leaves its line.
+- Only the host can reorder the line, choose the time limit, put a reader back, remove someone else, or stop a relay while someone else is still waiting. A friend can only go to the end of the line, or out of it.
+- People only join by themselves, and never as the 21st friend, counting readers, after the end, or while they're barred. Whoever is removed is barred until there's a new link.
+- A relay only ends once someone has retold it. It then never starts again, and nobody leaves its line or its readers.
+- A turn's clock starts when someone gets the bones or the limit changes, and at no other time.
+- Nobody misses a turn before its deadline. From then on no version is accepted, and nothing but the miss, or deleting the tale, ends that turn or restarts its clock.
+- A first miss sends its writer to the end of the line, and a second makes them a reader. It changes no version and no heap, takes nobody out of the tale, and only ends the relay if it empties the line.
+- Misses are only cleared when the host puts a reader back, and nobody who has two is in line.
 - Nobody who hosts 500 tales begins another, and no version or heap is kept without its tale. That a host with fewer can begin one is only tested.
 
 Of today's mutations:
 - The host can start a gathering tale that has a friend in it.
 - Joining only changes the tale that the link is to, and is only refused there for the reasons above. That a good link finds its tale is only tested.
-- On their turn, a friend can hand in the bones in any order, with a new sentence in any place, and that's what is saved. The bones pass to the next in line, and the last turn ends the relay.
+- On their turn and before its deadline, a friend can hand in the bones in any order, with a new sentence in any place, and that's what is saved. The bones pass to the next in line, and the last turn ends the relay.
 - Leaving, or removing someone, only ends a relay if the request says that it may. That the page only says so after a warning is tested.
+
+Of the clock (src/clocks.stet):
+- A relay with a limit can't stall. It always has an alarm set for its deadline or sooner, each deadline uses up one of at most two clocks for each friend in line, and the next clock starts when the miss is saved. That the server wakes for each alarm is only tested.
+- A clock of an hour or more has its reminder due when a quarter of it is left, and a shorter one has none. A reminder counts as stale once its clock has stopped or restarted. That one is then mailed, and a stale one isn't, is only tested.
 
 Of secrets (src/secrecy.stet):
 - Until a relay ends, what one person wrote in their version makes no difference to what any tale's screen is sent for another, apart from the heap. The heap makes no difference for anyone but the friend whose turn it is.
@@ -38,7 +46,7 @@ Of secrets (src/secrecy.stet):
 Of the ending:
 - Once a relay has ended, each of its people is sent every version as it was saved, in the order written and with its writer's name. Nobody else gets them, and nobody gets them sooner.
 - A joint's strength is worked out as the number of versions in which its first sentence comes directly before its second. The list of joints has each one that any version has, once, strongest first, and no others.
-- Each sentence has one journey, with its writer and its true place in every version from its first to the last. It has "wandered" just if two of those places are three or more regions apart. Where the chest, waist and knees begin is only tested.
+- Each sentence has one journey, with its writer and its true place in every version from its first to the last. It has moved just if some bone of the last version is above it in one version and below it in another. It has "wandered" just if it has moved, and two of its places are three or more regions apart. Where the chest, waist and knees begin is only tested.
 
 Putting those lists on the screen is only tested.
 
@@ -47,7 +55,7 @@ Putting those lists on the screen is only tested.
 - Only src/news.stet can look up a member's email address (package.stet).
 
 ## What's checked on every save
-- Nobody is in a tale twice, so nobody has two turns.
+- Nobody is in a tale twice, so nobody writes twice.
 - No version has the very same sentence twice.
 - While a relay runs, its saved heap has just the latest version's sentences, and spells out no version.
 - The bones are only thrown again for a new version, so starting a relay again tells nobody more about its opening.
@@ -59,12 +67,14 @@ Putting those lists on the screen is only tested.
 - That nobody's sentence, title or name can turn the text after it backward.
 - What an invitation shows, and the mail.
 - Everything that the page draws, and that each screen fits a phone.
-- Lost replies, crashes, stale screens and people acting at once. test/longest_relay.py plays a full tale of 20 friends on the built server.
+- Lost replies, crashes, a server that's down at a deadline, stale screens and people acting at once. test/longest_relay.py plays a full tale of 20 friends on the built server.
+
+No test covers the brightness of the zoom buttons, or the time left on a device whose clock is wrong. Those were tried by hand.
 
 Nothing stops a host from joining their own tale with a second account, or friends from telling each other what they wrote.
 
 ## Stet's parts
-The page uses the starter's look, extra/sortable, extra/data_table, extra/zoomable, avatars, icons, dialogs, menus, tabs and toasts. It leaves out extra/diff_view, which compares two texts by their words, where this app follows whole sentences through many. It has no tooltips, since what they'd say is printed beside each bone, and no combobox, since friends join by a link and aren't picked.
+The page uses the starter's look, extra/sortable, extra/data_table, extra/zoomable, avatars, icons, dialogs, menus, tabs and toasts. It leaves out extra/diff_view, which compares two texts by their words, where this app follows whole sentences through many. It has no tooltips, since what they'd say is printed beside each bone, and no combobox, since friends join by a link and aren't picked. The time left isn't a widgets/relative_time, which would call 47 hours a day and the last minute "now".
 
 ## Putting it online
 Stet's pages are experimental.
@@ -75,4 +85,4 @@ For a hosting service, run `stet release --verify --target x86_64-linux-gnu` and
 - DATA is the folder that it saves in, which has to be on a disk that lasts. After the first start, set DATA_THERE=1, so that it won't start empty if that disk is missing. Back it up with `out/backup --from FOLDER --to NEW_FOLDER`, and never with cp.
 - SMTP is the mail relay's HOST:PORT, and SMTP_LOGIN is user:password@HOST if it needs a login. MAIL_FROM is the sender's address, and SITE_URL is where a mail's links lead.
 
-Anyone who can reach the site can make an account, and there's no admin to remove one. After changing a saved type, run `stet accept` and commit what it writes.
+Anyone who can reach the site can make an account, and there's no admin to remove one. A release from before time limits won't start on data that this one has played on, so take a backup before you upgrade. After changing a saved type, run `stet accept` and commit what it writes.
