@@ -24,7 +24,7 @@ Of every change, whether a person or a clock makes it, including any that's adde
 - A turn's clock starts when someone gets the bones or the limit changes, and at no other time.
 - Nobody misses a turn before its deadline. From then on no version is accepted, and nothing but the miss, or deleting the tale, ends that turn or restarts its clock.
 - A first miss sends its writer to the end of the line, and a second makes them a reader. It changes no version and no heap, takes nobody out of the tale, and only ends the relay if it empties the line.
-- Misses are only cleared when the host puts a reader back, and nobody who has two is in line.
+- Misses are only cleared when the host puts a reader back.
 - Nobody who hosts 500 tales begins another, and no version or heap is kept without its tale. That a host with fewer can begin one is only tested.
 
 Of today's mutations:
@@ -56,6 +56,7 @@ Putting those lists on the screen is only tested.
 
 ## What's checked on every save
 - Nobody is in a tale twice, so nobody writes twice.
+- Nobody with two misses is in line, and nobody with fewer is a reader.
 - No version has the very same sentence twice.
 - While a relay runs, its saved heap has just the latest version's sentences, and spells out no version.
 - The bones are only thrown again for a new version, so starting a relay again tells nobody more about its opening.
