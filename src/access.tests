@@ -1,7 +1,7 @@
 import calls { Edit }
 import server/access_test { Customer }
 import server/request_search
-import server/scenarios { TestClient, anonymous, wait }
+import server/scenarios { TestClient, anonymous, move_clock, wait }
 import server/two_worlds
 import ./account { joined }
 import ./clocks
@@ -132,7 +132,11 @@ fn set_up_users(name: Str) -> Customer {
   stalled = tale_for(host, friends)
   host.send(Server.clocks.set_limit(stalled, :ten_minutes))
   host.send(Server.turns.start(stalled))
-  wait(61m)
+  for _ in 0..6 {
+    move_clock(10m)
+    wait(3s)
+  }
+
   host.send(Server.line.put_back(stalled, host.send(Server.tales.one(stalled)).readers[0].id))
 
   gathering = tale_for(host, friends)
