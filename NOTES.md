@@ -1,15 +1,17 @@
 # Notes
 
 ## Open questions
-- **Should the writer be mailed when the host changes the limit during their turn?** They aren't,
-  since that's not among the mails that were asked for. So someone who was told "3 days" can miss a
-  turn that was cut to 10 minutes, which has no reminder.
+- **May friends see an untitled tale's first sentence before the relay ends?** The ticket has it show
+  wherever a title would. But that tells every writer which bone the opening begins with, and no
+  writer may see an earlier arrangement. So until the end only the host sees it, and the others see
+  "Untitled tale". So does anyone who only has the link, even after the end. A friend who is in two
+  such tales of one host's sees the same name for both.
 
 ## Rules that always hold
 Who may see and do what:
 - Anyone may make an account and host a tale. Nobody is in charge of the whole site.
-- Whoever has a tale's invitation link sees its title and its host's name, and may join it until it
-  ends. Without the link, a stranger can't tell that the tale exists.
+- Whoever has a tale's invitation link sees its title, if it has one, and its host's name, and may
+  join it until it ends. Without the link, a stranger can't tell that the tale exists.
 - Everyone in a tale sees who is in it, the order of play, whose turn it is, the time limit and the
   time that's left.
 - Only the host sets the order of play and the time limit, starts the relay, removes someone, puts a
@@ -20,6 +22,10 @@ Who may see and do what:
 - Nobody sees another person's email address.
 - Nobody who hosts 500 tales, ended ones included, begins another. A tale's versions and heap are
   deleted with it.
+
+Names:
+- No tale is ever shown with a blank name, or one of more than 80 characters.
+- A title that the host typed is never replaced, except by the host.
 
 The relay:
 - A tale opens with three sentences, written by its host, who takes no turn.
@@ -64,13 +70,23 @@ Known limits, which the owner has accepted:
   next writer then gets two bones that look the same, though their joints are counted rightly.
 
 ## Other rules
+- A title is optional, and has up to 80 characters. The host can give one or clear it whenever they
+  can edit the opening. One with nothing to see counts as empty, however long it is, and so does any
+  such that an early release saved.
+- A tale without a title goes by the first sentence of its opening as that now stands, on screens, in
+  mail and in the download. That's for its host, and once the relay has ended, for everyone in it.
+  For anyone else it goes by "Untitled tale".
+- As a name, a sentence of up to 60 characters is used whole. A longer one is cut after the last word
+  that ends within its first 60, and "…" is added. A word ends at a space. If that leaves nothing to
+  see, the tale goes by "Untitled tale".
 - Latecomers join the end of the line, even after the start.
 - A sentence is one line of up to 200 characters. The app doesn't judge its grammar, so someone can
   put two short ones on a bone.
 - Two sentences are alike if they differ only in extra spaces, in characters that can't be seen, or
   in two forms of one character, such as "…" and "..." or "²" and "2". Capitals and accents count.
 - Line breaks, extra spaces and the invisible characters that turn a run of text around are tidied
-  out of a sentence, a title or a name. One that has nothing to see is refused.
+  out of a sentence, a title or a name. A sentence or a person's name that has nothing to see is
+  refused.
 - A turn's writer or the host can put it off to the end of the line, and the same heap passes on.
   That isn't a miss. Dragging the line never takes the bones from someone who is writing.
 - The time limit is none, 10 minutes, 1 hour, 1 day or 3 days. A tale begins with none, and the host
@@ -98,6 +114,9 @@ Known limits, which the owner has accepted:
 - People are mailed when it's their turn and when a relay ends, unless they did it themselves, and
   the host is mailed if a miss sends the tale back to waiting. That mail waits two minutes, and isn't
   sent if it's no longer true by then. The mail for a turn says how long it may take.
+- When the host chooses a different limit during a turn, none included, its writer gets that turn's
+  mail again. It takes the place of any that hasn't gone yet, so quick changes send one mail, two
+  minutes after the last.
 - With a limit of an hour or more, the writer is mailed one reminder for each clock, when a quarter
   of it is left, and never after it has stopped. Whoever misses is mailed what became of their turn,
   unless they're out of the tale by the time that it can be sent. Neither of these waits.
