@@ -55,6 +55,14 @@ pub fn own_version(db: State, user: User, id: Str) -> Version? {
   stored.read(private_rows.read_as(user.id))
 }
 
+// Returns none unless they're its host, or are in a tale whose relay has ended.
+pub fn readable_opening(db: State, person_id: Str, id: Str, saved: Tale) -> Version? {
+  is_revealed = saved.stage is :ended and saved.people().has(person_id)
+  if person_id != saved.host_id and not is_revealed { return none }
+  stored = try db.versions.get((id, saved.host_id))
+  stored.read(private_rows.read_as(saved.host_id))
+}
+
 pub fn has_turn(user: User, saved: Tale) -> Bool { saved.holder() == user.id }
 
 pub fn tale_on_turn(db: State, user: User, id: Str, now: Moment) -> Tale {

@@ -107,10 +107,13 @@ test "only the next writer can tell what the last one wrote" with scenarios {
 
 test "a friend in line can't tell how the host arranged the opening" with scenarios {
   set_time_limit(5m)
+  title = each("The Well", "")
   two_worlds.run(play, worlds => {
     party = gathered()
+    kept = Opening { ..opening, title }
+    turned = Opening { ..kept, first: kept.third, third: kept.first }
     rewriting = Server.openings.rewrite(party.id, Edit.of(opening, turned))
-    keeping = Server.openings.rewrite(party.id, Edit.of(opening, opening))
+    keeping = Server.openings.rewrite(party.id, Edit.of(opening, kept))
     _ = worlds.secretly_either(
       owner: party.ann,
       outsiders: [party.bo, anonymous()],
@@ -119,8 +122,6 @@ test "a friend in line can't tell how the host arranged the opening" with scenar
     )
   })
 }
-
-const turned = Opening { ..opening, first: opening.third, third: opening.first }
 
 // This is called for each of two users, on one server. It leaves them a tale in each stage.
 fn set_up_users(name: Str) -> Customer {

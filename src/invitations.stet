@@ -4,6 +4,7 @@ import ./access
 import ./account
 import ./state { State }
 import ./tale { Tale }
+import ./titles
 
 pub type Welcome = sign_in_first | may_join | already_in(tale_id: Text) | refused(reason: Text)
 
@@ -12,7 +13,7 @@ pub data Invitation { title: Text, host: Text, welcome: Welcome }
 export query look(user: User?, db: State, code: Text) -> Invitation by anyone {
   (id, tale) = access.invited_tale(db, code)
   Invitation {
-    title: tale.title,
+    title: titles.shown_to(db, user?.id, id, tale),
     host: account.name_of(db, tale.host_id),
     welcome: if user is some(known) { welcome(known, id, tale) } else { :sign_in_first },
   }

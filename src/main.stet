@@ -24,6 +24,7 @@ import ./turns
 // to their callers.
 claim never uses private_rows.read_as except [
   access.own_version,
+  access.readable_opening,
   access.heap,
   access.revealed_versions,
   state.State.rules,

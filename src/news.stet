@@ -1,4 +1,5 @@
-// The mail about someone's turn, or about a relay that has stopped. It never has a sentence in it.
+// The mail about someone's turn, or about a relay that has stopped. It has no sentence in it, but
+// for the one that an untitled tale goes by.
 import json { Json }
 import smtp
 import time
@@ -8,6 +9,7 @@ import server/mail
 import ./mail_settings { Mailer }
 import ./state { State, database }
 import ./tale { Stage, Tale }
+import ./titles
 
 // Friends who are playing together often take their turn sooner than this, and then get no mail.
 const grace = 2m
@@ -97,10 +99,11 @@ fn letter_for(notice: Notice, mailer: Mailer, site_url: Href) -> smtp.Mail? {
   member = try database.members().get(notice.person_id)
   address = try smtp.Address.parse_international(member.name)
   (link, settings): (Href, Href) = ("{site_url}/tales/{notice.tale_id}", "{site_url}/account")
+  name = titles.shown_to(db, notice.person_id, notice.tale_id, tale)
   smtp.Mail {
     sender: smtp.Mailbox { name: "The Jumbled Skeleton", address: mailer.sender },
     to: [smtp.Mailbox { name: "", address }],
-    subject: "{subject(notice.topic, tale.stage)}: {tale.title.words().list().join(" ")}",
+    subject: "{subject(notice.topic, tale.stage)}: {name.words().list().join(" ")}",
     text: "{message(notice.topic, tale)}:\n{link}\n\nTo stop these emails, go to {settings}\n",
   }
 }

@@ -10,7 +10,8 @@ import ./state { State, Version }
 import ./tale { Tale }
 import ./typed_text
 
-pub data Opening { title: Title, first: Sentence, second: Sentence, third: Sentence }
+// The title is empty if the tale has none.
+pub data Opening { title: Text, first: Sentence, second: Sentence, third: Sentence }
 
 // Returns the new tale's id.
 export mutation create(user: User, edit db: State, edit tx: Tx, opening: Opening) -> Text {
@@ -43,12 +44,15 @@ fn saved_opening(db: State, user: User, id: Str) -> Opening {
   tale.check_is_gathering()
   version = access.own_version(db, user, id) else panic("a tale is saved with its opening")
   [first, second, third] = version.sentences else panic("an opening has three sentences")
-  Opening { title: tale.title, first, second, third }
+  Opening { title: tale.title else "", first, second, third }
 }
 
-fn as_title(opening: Opening) -> Title {
-  Title.of(typed_text.as_line(opening.title, "title"))
-    else fail calls.invalid("Give it a title of up to 80 characters.", field: "title")
+// A title has to fit both as it was typed and once it's tidied.
+fn as_title(opening: Opening) -> Title? {
+  if not typed_text.can_be_seen(opening.title) { return none }
+  too_long = calls.invalid("Give it a title of up to 80 characters.", field: "title")
+  typed = Title.of(opening.title) else fail too_long
+  Title.of(typed_text.as_line(typed, "title")) else fail too_long
 }
 
 fn as_version(opening: Opening) -> Version {

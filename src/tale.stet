@@ -8,7 +8,9 @@ import ./bones
 pub type Stage = gathering | running | ended
 
 pub data Tale {
-  title: Title,
+  // This is only ever what the host typed. titles.stet says what the tale is called.
+  title: Title?,
+
   host_id: Text,
 
   // This is in the invitation link, and only the host is shown it.

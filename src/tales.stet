@@ -5,6 +5,7 @@ import ./access
 import ./account
 import ./state { State }
 import ./tale { Stage }
+import ./titles
 
 pub data Player { key id: Text, name: Text, is_me: Bool }
 
@@ -47,7 +48,7 @@ pub data ShownTale {
 export query mine(user: User, db: State) -> List<ListedTale> {
   access.my_tales(db, user).map(((id, tale)) => ListedTale {
     id,
-    title: tale.title,
+    title: titles.shown_to(db, user.id, id, tale),
     host: account.name_of(db, tale.host_id),
     stage: tale.stage,
     since: tale.since,
@@ -79,7 +80,7 @@ export query one(user: User, db: State, id: Text) -> ShownTale {
   tale = access.tale(db, user, id)
   ShownTale {
     id,
-    title: tale.title,
+    title: titles.shown_to(db, user.id, id, tale),
     stage: tale.stage,
     since: tale.since,
     host: player(db, user, tale.host_id),

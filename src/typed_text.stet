@@ -5,12 +5,14 @@ import unicode
 // Tidies what was typed in `field`, and refuses it if there'd be nothing to see.
 pub fn as_line(typed: Str, field: Str?) -> Text {
   line = tidied(typed)
-  if appearance(line).is_empty() {
+  if not can_be_seen(line) {
     fail calls.invalid("Write something that can be seen.", field: field)
   }
 
   line
 }
+
+pub fn can_be_seen(text: Str) -> Bool { not appearance(text).is_empty() }
 
 // What a reader sees of a text. It's only for comparing, since some emoji and some scripts need
 // their invisible characters.

@@ -55,7 +55,8 @@ test "nothing that someone types can set the direction of the text after it" wit
   })
 }
 
-test "no name, title or sentence is accepted if none of it can be seen" with scenarios {
+test "a name or a sentence with nothing to see is refused, and such a title is empty"
+    with scenarios {
   set_time_limit(2m)
   play(() => {
     party = started()
@@ -65,11 +66,17 @@ test "no name, title or sentence is accepted if none of it can be seen" with sce
       expect post_join("eve", none, shown_as: "{c}").contains(unseen)
       expect party.bo.send(Server.account.rename(Edit.of("bo", "{c}"))) fails e
         and e.message == unseen
-      for blank in [Opening { ..opening, title: "{c}" }, Opening { ..opening, second: "{c}" }] {
-        expect party.ann.send(Server.openings.create(blank)) fails e and e.message == unseen
-        expect party.ann.send(Server.openings.rewrite(id, Edit.of(opening, blank))) fails e
-          and e.message == unseen
-      }
+      blank = Opening { ..opening, second: "{c}" }
+      expect party.ann.send(Server.openings.create(blank)) fails e and e.message == unseen
+      expect party.ann.send(Server.openings.rewrite(id, Edit.of(opening, blank))) fails e
+        and e.message == unseen
+
+      untitled = Opening { ..opening, title: "{c}" }
+      begun = party.ann.send(Server.openings.create(untitled))
+      expect party.ann.send(Server.openings.mine(begun)).title == ""
+      cleared = party.ann.send(Server.openings.rewrite(id, Edit.of(opening, untitled)))
+      expect cleared.title == ""
+      _ = party.ann.send(Server.openings.rewrite(id, Edit.of(cleared, opening)))
 
       expect party.bo.send(
         Server.turns.retell(party.id, ["Owl.", "Bell.", "Key."], 0, "{c}")

@@ -50,7 +50,18 @@ view OpeningEditor(id: Text) at "/tales/{id}/opening" in Shell {
 }
 
 view OpeningFields(edit draft: Draft<Opening>) {
-  <Field label="Title" value={edit @draft.title} required autocomplete="off" autofocus/>
+  <div>
+    <Field
+      label="Title"
+      value={edit @draft.title}
+      aria-describedby="title-hint"
+      autocomplete="off"
+      autofocus
+    />
+    <small id="title-hint" class="muted">
+      "Optional. Without one, the tale goes by its first sentence. Your friends see “Untitled tale” until the relay ends."
+    </small>
+  </div>
   <SentenceField
     label="First sentence"
     value={edit @draft.first}
