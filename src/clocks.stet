@@ -11,7 +11,12 @@ import ./turns
 export mutation set_limit(user: User, edit db: State, edit tx: Tx, id: Text, limit: TimeLimit) {
   claim if succeeds { db.tales.row(id)?.limit == limit }
 
-  db.tales.put(id, access.hosted_tale(db, user, id).with_limit(limit, tx.now))
+  earlier = access.hosted_tale(db, user, id)
+  tale = earlier.with_limit(limit, tx.now)
+
+  // Each clock has one notice, even if the limit is changed twice in the same instant.
+  if tale.clock_started != earlier.clock_started { news.announce(edit tx, id, tale) }
+  db.tales.put(id, tale)
 }
 
 export query time(_user: User, now: Now) -> Moment { now }

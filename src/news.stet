@@ -24,8 +24,19 @@ type Topic =
 
 Topic is Json
 
-// `since` tells which turn it's about, or for a reminder, which clock.
-data Notice { tale_id: Text, person_id: Text, since: Moment, topic: Topic = :turn_or_ending }
+data Notice {
+  tale_id: Text,
+  person_id: Text,
+
+  // Which turn it's about, or for a reminder, which clock.
+  since: Moment,
+
+  topic: Topic = :turn_or_ending,
+
+  // Which of that turn's clocks it tells of. An earlier release's notices don't say.
+  clock: Moment? = none,
+}
+
 Notice is Json { is_saved = true }
 
 data Notices {}
@@ -41,11 +52,16 @@ export mutation set_wanted(user: User, edit db: State, is_wanted: Bool) {
   if is_wanted { db.muted.remove(user.id) } else { db.muted.put(user.id, true) }
 }
 
-// Call this in the change that begins a turn or ends a relay.
+// Call this in the change that begins a turn, restarts its clock or ends a relay.
 pub fn announce(edit tx: Tx, id: Str, tale: Tale) {
   for person_id in tale.people() {
     if person_id != tx.user_id and (tale.stage is :ended or tale.holder() == person_id) {
-      queue(edit tx, Notice { tale_id: id, person_id, since: tale.since })
+      queue(edit tx, Notice {
+        tale_id: id,
+        person_id,
+        since: tale.since,
+        clock: tale.clock_started,
+      })
     }
   }
 }
@@ -114,6 +130,9 @@ fn is_current(notice: Notice, tale: Tale, now: Moment) -> Bool {
   claim if result and notice.topic is :reminder {
     tale.clock_started == notice.since and tale.deadline() is some(deadline) and now < deadline
   }
+
+  // A new limit brings a notice of its own, in this one's place.
+  if notice.clock is some(clock) and clock != tale.clock_started { return false }
 
   is_writing = tale.holder() == notice.person_id and not tale.is_overdue(now)
   match notice.topic {

@@ -1,3 +1,4 @@
+import tasks
 import test_tabs
 import server/scenarios { Checkpoint, checkpoint, kill, set_peer, start, wait }
 import ../share/time_limits { TimeLimit }
@@ -5,6 +6,7 @@ import ./clocks
 import ./helpers { gathered, id_of, on_the_clock, retell, started, timed, wait_until }
 import ./line
 import ./main { play }
+import ./tales
 import ./turns
 
 // Who has been mailed what, once the mail has had time to go.
@@ -139,8 +141,11 @@ test "a new limit has a reminder of its own, and the same one again has none" wi
     }
 
     wait(23h, jumps: 23 * 60)
-    expect inbox(since, "bo")
-      == ["09:45 Your turn is running out", "03:55 Your turn is running out"]
+    expect inbox(since, "bo") == [
+      "09:45 Your turn is running out",
+      "09:57 It's your turn",
+      "03:55 Your turn is running out",
+    ]
   })
 }
 
@@ -152,9 +157,100 @@ test "a clock that was stopped has no reminder" with scenarios {
     party.ann.send(Server.clocks.set_limit(party.id, :ten_minutes))
     wait_until(9, 44)
     party.ann.send(Server.clocks.set_limit(party.id, :unlimited))
+    wait_until(9, 50)
     wait(168h)
-    expect inbox(since, "bo") == ["09:02 It's your turn"]
+    expect inbox(since, "bo")
+      == ["09:02 It's your turn", "09:42 It's your turn", "09:46 It's your turn"]
   })
+}
+
+test "quick changes of the limit send the writer one mail, with the last" with scenarios {
+  play(() => {
+    since = checkpoint()
+    party = timed(:three_days)
+    for (minute, limit) in [(30, TimeLimit.one_hour), (31, TimeLimit.ten_minutes)] {
+      wait_until(9, minute)
+      party.ann.send(Server.clocks.set_limit(party.id, limit))
+    }
+
+    wait_until(9, 40)
+    expect inbox(since, "bo") == ["09:02 It's your turn", "09:33 It's your turn"]
+    expect last_mail_has(since, "bo", "may take 10 minutes, and ends at 09:41 UTC")
+    for name in ["ann", "cy", "di"] { expect inbox(since, name) == [] }
+  })
+}
+
+test "the same limit sends nothing, and lifting it sends a mail if that's still wanted"
+    with scenarios {
+  meanwhile = each("nothing", "hand-in", "mail off", "restart")
+  play(() => {
+    party = timed(:three_days)
+    wait_until(9, 30)
+    since = checkpoint()
+    party.ann.send(Server.clocks.set_limit(party.id, :three_days))
+    wait_until(9, 40)
+    expect since.outgoing_calls("MAIL").is_empty()
+    party.ann.send(Server.clocks.set_limit(party.id, :unlimited))
+    wait_until(9, 41)
+    match meanwhile {
+      "hand-in" => retell(party.bo, party.id, "*Crow. Owl. Bell. Key.")
+      "mail off" => party.bo.send(Server.news.set_wanted(false))
+      "restart" => {
+        kill()
+        start([])
+      }
+      else => {}
+    }
+
+    wait_until(10)
+    is_mailed = meanwhile is "nothing" | "restart"
+    expect inbox(since, "bo").size == if is_mailed { 1 } else { 0 }
+    expect last_mail_has(since, "bo", "This turn has no time limit.") == is_mailed
+  })
+}
+
+test "a limit that's changed before the turn's mail has gone sends just one" with scenarios {
+  is_changed_back = each(false, true)
+  play(() => {
+    since = checkpoint()
+    party = timed(:one_day)
+    wait_until(9, 1)
+    party.ann.send(Server.clocks.set_limit(party.id, :one_hour))
+    if is_changed_back { party.ann.send(Server.clocks.set_limit(party.id, :one_day)) }
+    wait_until(9, 30)
+    expect inbox(since, "bo") == ["09:03 It's your turn"]
+    length = if is_changed_back { "1 day" } else { "1 hour" }
+    expect last_mail_has(since, "bo", "may take {length},")
+  })
+}
+
+test "limits that are chosen at once send one mail, with the one that stood" with scenarios {
+  play(() => {
+    party = started()
+    wait_until(9, 30)
+    since = checkpoint()
+    limits: List<TimeLimit> = [:one_hour, :one_day, :three_days]
+    _ = tasks.map_index(3, i => party.ann.send(Server.clocks.set_limit(party.id, limits[i])))
+    expect mailed(since) == ["bo: It's your turn: The Well"]
+    chosen = party.bo.send(Server.tales.one(party.id)).limit
+    expect last_mail_has(since, "bo", "may take {chosen.label},")
+  })
+}
+
+test "a limit that's chosen before the start mails nobody" with scenarios {
+  play(() => {
+    party = gathered()
+    since = checkpoint()
+    party.ann.send(Server.clocks.set_limit(party.id, :one_hour))
+    expect mailed(since) == []
+  })
+}
+
+test "a turn's notice that an earlier release queued still goes" {
+  tale = Tale { title: "The Well", host_id: "ann", code: "abc", stage: :running, waiting: ["bo"] }
+  notice = Notice { tale_id: "well", person_id: "bo", since: tale.since }
+  now = tale.since + 1m
+  expect is_current(notice, tale.with_limit(:one_hour, now), now)
 }
 
 test "a reminder that's held up isn't sent once its clock has stopped" with scenarios {
