@@ -6,7 +6,9 @@ import server/two_worlds
 import ./account { joined }
 import ./clocks
 import ./endings
-import ./helpers { begin, code_of, gathered, id_of, opening, retell, retelling, started, timed }
+import ./helpers {
+  Party, begin, code_of, gathered, id_of, opening, retell, retelling, started, timed,
+}
 import ./invitations
 import ./line
 import ./main { play }
@@ -29,11 +31,18 @@ test "no run of requests breaks a rule or crashes" (seed: request_search.Seed) w
   request_search.run(play, seed, set_up_users)
 }
 
-// The versions are meant to be revealed if the host ends the relay, or removes everyone in line.
-const ending_early: [Str] = ["POST /_calls/endings/end_early", "POST /_calls/line/remove"]
+// The versions are meant to be revealed if the host ends the relay.
+const ending_early: [Str] = ["POST /_calls/endings/end_early"]
 
 // Or if the last in line leaves.
 const ending_or_leaving: [Str] = ending_early + ["POST /_calls/line/leave"]
+
+// A made-up removal copies one from the scene, and changes one input. After this, each either names
+// Eve, who is gone, or says that it mustn't end the relay. So none can end it.
+fn remove_a_latecomer(party: Party) {
+  _ = joined("eve").send(Server.invitations.accept(code_of(party.ann, party.id)))
+  party.ann.send(Server.line.remove(party.id, id_of(party, "eve"), may_end_relay: false))
+}
 
 // The next four play a scene twice, changing only a secret, and fail if any route then sends an
 // outsider something different.
@@ -65,6 +74,7 @@ test "nobody else can tell how a writer arranged the bones" with scenarios {
     for member in [copy party.ann, copy party.cy] { _ = member.send(Server.tales.one(party.id)) }
     party.ann.send(Server.invitations.replace_link(party.id))
     _ = party.di.send(Server.invitations.accept(code_of(party.ann, party.id)))
+    remove_a_latecomer(party)
   }, except: ending_early)
 }
 
@@ -89,6 +99,7 @@ test "missing a turn tells nobody how a writer arranged the bones" with scenario
     party.ann.send(Server.line.put_back(party.id, id_of(party, "cy")))
     wait(10m)
     expect party.di.send(Server.tales.one(party.id)).my_misses == 2
+    remove_a_latecomer(party)
   }, except: ending_or_leaving)
 }
 
