@@ -57,6 +57,9 @@ pub fn own_version(db: State, user: User, id: Str) -> Version? {
 
 // Returns none unless they're its host, or are in a tale whose relay has ended.
 pub fn readable_opening(db: State, person_id: Str, id: Str, saved: Tale) -> Version? {
+  claim result?.sentences
+    == if may_read_opening(person_id, saved) { written_by(db, id, saved.host_id) } else { none }
+
   is_revealed = saved.stage is :ended and saved.people().has(person_id)
   if person_id != saved.host_id and not is_revealed { return none }
   stored = try db.versions.get((id, saved.host_id))
@@ -128,6 +131,12 @@ pub spec fn is_in_time(saved: Tale, now: Moment) -> Bool {
 
 pub spec fn is_revealed_to(user: User, saved: Tale) -> Bool {
   saved.stage is :ended and is_member(user, saved)
+}
+
+pub spec fn may_read_opening(person_id: Str, saved: Tale) -> Bool {
+  is_friend =
+    saved.retellers.has(person_id) or saved.waiting.has(person_id) or saved.readers.has(person_id)
+  person_id == saved.host_id or (saved.stage is :ended and is_friend)
 }
 
 // Who wrote the version at this index. The opening's is 0.

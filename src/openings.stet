@@ -49,6 +49,10 @@ fn saved_opening(db: State, user: User, id: Str) -> Opening {
 
 // A title has to fit both as it was typed and once it's tidied.
 fn as_title(opening: Opening) -> Title? {
+  claim if succeeds {
+    (result is none) == not typed_text.can_be_seen(opening.title)
+  }
+
   if not typed_text.can_be_seen(opening.title) { return none }
   too_long = calls.invalid("Give it a title of up to 80 characters.", field: "title")
   typed = Title.of(opening.title) else fail too_long

@@ -165,6 +165,9 @@ pub fn Tale.with_moved(self, friend_id: Str, before: Text?) -> Tale {
 pub fn Tale.with_put_off(self, friend_id: Str) -> Tale {
   claim succeeds == (@holder() == friend_id and @waiting.size > 1)
   claim if succeeds { result.waiting == @waiting[1..] + [@waiting[0]] }
+  claim if succeeds {
+    every id in @waiting { result.waiting.has(id) }
+  }
 
   if @holder() != friend_id { fail line_has_changed() }
   if @waiting.size == 1 {

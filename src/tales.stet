@@ -77,6 +77,10 @@ export query one(user: User, db: State, id: Text) -> ShownTale {
     result.code == if saved.host_id == user.id { some(saved.code) } else { none }
   }
 
+  claim if succeeds and db.tales.row(id) is some(saved) {
+    result.title == titles.shown_to(db, user.id, id, saved)
+  }
+
   tale = access.tale(db, user, id)
   ShownTale {
     id,

@@ -13,6 +13,17 @@ const max_excerpt = 60
 // The tale's name, for one person or for a visitor. A first sentence gives away how the opening is
 // arranged, so it only names the tale for those who may read that.
 pub fn shown_to(db: State, person_id: Text?, id: Str, tale: Tale) -> Title {
+  // A title is never passed over. Without one, only the opening has a say, and not a retelling.
+  claim if tale.title is some(title) and can_be_seen(title) {
+    result == title
+  } else if person_id is some(reader_id)
+      and access.may_read_opening(reader_id, tale)
+      and access.written_by(db, id, tale.host_id) is some(opening) {
+    result == from_sentence(opening[0])
+  } else {
+    result == "Untitled tale"
+  }
+
   // An early release let in titles that have nothing to see.
   if tale.title is some(title) and can_be_seen(title) { return title }
   reader_id = person_id else return untitled
@@ -21,6 +32,10 @@ pub fn shown_to(db: State, person_id: Text?, id: Str, tale: Tale) -> Title {
 }
 
 fn from_sentence(sentence: Str) -> Title {
+  claim result.char_count() <= 61
+  claim if sentence.char_count() <= 60 and can_be_seen(sentence) { result == sentence }
+  claim never panics
+
   if sentence.char_count() <= max_excerpt {
     return if can_be_seen(sentence) { Title(sentence) } else { untitled }
   }

@@ -12,7 +12,8 @@ pub fn as_line(typed: Str, field: Str?) -> Text {
   line
 }
 
-pub fn can_be_seen(text: Str) -> Bool { not appearance(text).is_empty() }
+// The second test covers the first, but the prover can't tell that it does.
+pub fn can_be_seen(text: Str) -> Bool { not text.is_blank() and not appearance(text).is_empty() }
 
 // What a reader sees of a text. It's only for comparing, since some emoji and some scripts need
 // their invisible characters.
