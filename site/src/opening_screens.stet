@@ -59,7 +59,7 @@ view OpeningFields(edit draft: Draft<Opening>) {
       autofocus
     />
     <small id="title-hint" class="muted">
-      "Optional. Without one, the tale goes by its first sentence. Your friends see “Untitled tale” until the relay ends."
+      "Optional. Without one, the tale goes by its first sentence, but your friends see “Untitled tale” until the relay ends."
     </small>
   </div>
   <SentenceField
