@@ -64,13 +64,13 @@ class Person:
 
 
 def longest_sentence(number):
-    return f"{number:02}" + "🦴" * 198
+    return f"{number:02}" + "🦴" * 58 + " " + "🦴" * 139
 
 
-def play(host, friends):
+def play(host, friends, title):
     """Returns the tale's id, and the versions as their writers sent them."""
     versions = [[longest_sentence(number) for number in range(3)]]
-    opening = dict(zip(["first", "second", "third"], versions[0]), title="💀" * 80)
+    opening = dict(zip(["first", "second", "third"], versions[0]), title=title)
     tale = host.call("openings/create", opening=opening)
     code = host.call("tales/one", id=tale)["code"]
     for friend in friends:
@@ -82,6 +82,7 @@ def play(host, friends):
     for friend in friends:
         shown = friend.call("tales/one", id=tale)
         assert sorted(shown["heap"]) == sorted(versions[-1]) and shown["heap"] != versions[-1]
+        assert shown["title"] == (title or "Untitled tale")
         assert shown["tellings"] == [] and shown["deadline"] > shown["since"]
         order = chance.sample(sorted(shown["heap"]), len(shown["heap"]))
         place, sentence = chance.randint(0, len(order)), longest_sentence(len(order))
@@ -96,13 +97,16 @@ def main():
     try:
         wait_for(is_up)
         host, *friends = [Person(f"writer{number:02}") for number in range(FRIENDS + 1)]
-        tale, versions = play(host, friends)
+        names = {"💀" * 80: "💀" * 80, "": longest_sentence(0)[:60] + "…"}
+        played = {title: play(host, friends, title) for title in names}
         server.kill()
         server.wait()
         server = start_server()
         wait_for(is_up)
-        tellings = friends[0].call("tales/one", id=tale)["tellings"]
-        assert [telling["sentences"] for telling in tellings] == versions
+        for title, (tale, versions) in played.items():
+            shown = friends[0].call("tales/one", id=tale)
+            assert [telling["sentences"] for telling in shown["tellings"]] == versions
+            assert shown["title"] == names[title]
     finally:
         server.kill()
         server.wait()
