@@ -1,6 +1,6 @@
 # The Jumbled Skeleton
 
-A relay story for friends. The host writes three sentences, sends a link and sets the order of play. Each friend gets every sentence so far as a heap of loose bones, drags them into order and adds one. The host can give turns a time limit, so that the relay runs itself. After the last turn everyone can read each version, and the app draws any of them as a skeleton: gold joints where sentences stayed together, and green bones where they wandered. There's a finished one at /example.
+A relay story for friends. The host writes three sentences, with or without a title, sends a link and sets the order of play. Each friend gets every sentence so far as a heap of loose bones, drags them into order and adds one. The host can give turns a time limit, so that the relay runs itself. After the last turn everyone can read each version, and the app draws any of them as a skeleton: gold joints where sentences stayed together, and green bones where they wandered. There's a finished one at /example.
 
     stet run --watch    # serves it at http://127.0.0.1:8081, and prints the codes that it would mail
     stet test           # runs the tests. With --scripts, it also tries the built server
@@ -8,7 +8,7 @@ A relay story for friends. The host writes three sentences, sends a link and set
 
 It needs Node 22.15 or later, and one script needs Python 3. `stet run` needs no settings and no data. A release starts without them too, but nobody can sign up until it has the mail settings below, or SMTP=log to print its mail. To play alone, sign up twice, in two browsers.
 
-NOTES.md has the rules. The server is in src/: start at tale.stet, bones.stet and heaps.stet for the game, clocks.stet for the time limit, rules.stet for what every change has to keep to, and access.stet for who sees what. The page is in site/src/, and starts at app.stet.
+NOTES.md has the rules. The server is in src/: start at tale.stet, bones.stet and heaps.stet for the game, clocks.stet for the time limit, titles.stet for what a tale is called, rules.stet for what every change has to keep to, and access.stet for who sees what. The page is in site/src/, and starts at app.stet.
 
 ## What's proved
 These take Stet's store and sign-in on trust, and say nothing of a call that panics, or of how long one takes.
@@ -18,7 +18,7 @@ Of every change, whether a person or a clock makes it, including any that's adde
 - A new sentence is unlike every other in its tale. Working out what a sentence looks like is only tested.
 - A version is only saved in its writer's own name, and a friend's only on their turn, which it uses up. Every tale begins with an opening.
 - No version is removed without its tale, and none is changed while its relay is running or after it has ended. A relay that nobody has retold can go back to waiting for its host, who may then rewrite the opening.
-- Only the host can reorder the line, choose the time limit, put a reader back, remove someone else, or stop a relay while someone else is still waiting. A friend can only go to the end of the line, or out of it.
+- Only the host can change a tale's title, reorder the line, choose the time limit, put a reader back, remove someone else, or stop a relay while someone else is still waiting. A friend can only go to the end of the line, or out of it.
 - People only join by themselves, and never as the 21st friend, counting readers, after the end, or while they're barred. Whoever is removed is barred until there's a new link.
 - A relay only ends once someone has retold it. It then never starts again, and nobody leaves its line or its readers.
 - A turn's clock starts when someone gets the bones or the limit changes, and at no other time.
@@ -36,6 +36,12 @@ Of today's mutations:
 Of the clock (src/clocks.stet):
 - A relay with a limit can't stall. It always has an alarm set for its deadline or sooner, each deadline uses up one of at most two clocks for each friend in line, and the next clock starts when the miss is saved. That the server wakes for each alarm is only tested.
 - A clock of an hour or more has its reminder due when a quarter of it is left, and a shorter one has none. A reminder counts as stale once its clock has stopped or restarted. That one is then mailed, and a stale one isn't, is only tested.
+
+Of a tale's name (src/titles.stet):
+- It's never blank, and never over 80 characters. That it isn't made of other characters that can't be seen, such as soft hyphens, is only tested.
+- A tale whose title can be seen goes by that, for everyone. Otherwise its name is made from the opening's first sentence for its host, and for its people once the relay has ended, and is "Untitled tale" for anyone else. No retelling has a say.
+- A sentence of up to 60 characters is used whole, if it can be seen. Where a longer one is cut is only tested.
+- That's the name that a tale's screen is sent. That the list, the invitation and the mail use it too, and that a title is saved as it was typed, is only tested.
 
 Of secrets (src/secrecy.stet):
 - Until a relay ends, what one person wrote in their version makes no difference to what any tale's screen is sent for another, apart from the heap. The heap makes no difference for anyone but the friend whose turn it is.
@@ -66,9 +72,9 @@ Putting those lists on the screen is only tested.
 - That no email address reaches another person's screen or mail, the app's tables or the log, and that a visitor can't tell whether one has an account.
 - That the other queries and mutations give away no version and no tale.
 - That nobody's sentence, title or name can turn the text after it backward.
-- What an invitation shows, and the mail.
+- What an invitation shows, and the mail, including that quick changes of the limit send just one.
 - Everything that the page draws, and that each screen fits a phone.
-- Lost replies, crashes, a server that's down at a deadline, stale screens and people acting at once. test/longest_relay.py plays a full tale of 20 friends on the built server.
+- Lost replies, crashes, a server that's down at a deadline, stale screens and people acting at once. test/longest_relay.py plays a full tale of 20 friends, with a title and without, on the built server.
 
 No test covers the brightness of the zoom buttons, or the time left on a device whose clock is wrong. Those were tried by hand.
 
@@ -86,4 +92,4 @@ For a hosting service, run `stet release --verify --target x86_64-linux-gnu` and
 - DATA is the folder that it saves in, which has to be on a disk that lasts. After the first start, set DATA_THERE=1, so that it won't start empty if that disk is missing. Back it up with `out/backup --from FOLDER --to NEW_FOLDER`, and never with cp.
 - SMTP is the mail relay's HOST:PORT, and SMTP_LOGIN is user:password@HOST if it needs a login. MAIL_FROM is the sender's address, and SITE_URL is where a mail's links lead.
 
-Anyone who can reach the site can make an account, and there's no admin to remove one. A release from before time limits won't start on data that this one has played on, so take a backup before you upgrade. After changing a saved type, run `stet accept` and commit what it writes.
+Anyone who can reach the site can make an account, and there's no admin to remove one. An earlier release won't start on data that has an untitled tale, nor one from before time limits on any that this one has played on, so take a backup before you upgrade. After changing a saved type, run `stet accept` and commit what it writes.
