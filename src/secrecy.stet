@@ -58,8 +58,12 @@ pub fn hides_heap(
 
   if db.tales.get(id) is some(tale) and tale.holder() == user.id { return proof_only(true) }
   before = ask(db, user, asked_id)
+  heap = access.heap(db, user, asked_id)
   db.heaps.put(id, other)
-  proof_only(identical(before, ask(db, user, asked_id)))
+  after = ask(db, user, asked_id)
+  heap_after = access.heap(db, user, asked_id)
+  prove heap == heap_after
+  proof_only(identical(before, after))
 }
 
 // Someone who isn't in a tale gets the same answer as they would if it didn't exist.
