@@ -11,11 +11,13 @@ It needs Node 22.15 or later, and one script needs Python 3. `stet run` needs no
 NOTES.md has the rules. The server is in src/: start at tale.stet, bones.stet and heaps.stet for the game, clocks.stet for the time limit, titles.stet for what a tale is called, rules.stet for what every change has to keep to, and access.stet for who sees what. The page is in site/src/, and starts at app.stet.
 
 ## What's proved
-These take Stet's store and sign-in on trust, and say nothing of a call that panics, or of how long one takes.
+These take Stet's store and sign-in on trust. They say nothing of how long a call takes, or of one that panics or is stopped by the checks under "What's checked on every save".
+
+Several of them depend on the handling of typed text, which is only tested. That covers telling whether a text can be seen, whether two sentences look alike, and that a good sentence or title is accepted and saved as it was typed, once tidied.
 
 Of every change, whether a person or a clock makes it, including any that's added later (src/rules.stet):
 - A friend's version has every sentence of the one before it exactly once, and one more. An opening has three.
-- A new sentence is unlike every other in its tale. Working out what a sentence looks like is only tested.
+- A new sentence is unlike every other in its tale.
 - A version is only saved in its writer's own name, and a friend's only on their turn, which it uses up. Every tale begins with an opening.
 - No version is removed without its tale, and none is changed while its relay is running or after it has ended. A relay that nobody has retold can go back to waiting for its host, who may then rewrite the opening.
 - Only the host can change a tale's title, reorder the line, choose the time limit, put a reader back, remove someone else, or stop a relay while someone else is still waiting. A friend can only go to the end of the line, or out of it.
@@ -28,31 +30,31 @@ Of every change, whether a person or a clock makes it, including any that's adde
 - Nobody who hosts 500 tales begins another, and no version or heap is kept without its tale. That a host with fewer can begin one is only tested.
 
 Of today's mutations:
-- The host can start a gathering tale that has a friend in it.
-- Joining only changes the tale that the link is to, and is only refused there for the reasons above. That a good link finds its tale is only tested.
-- On their turn and before its deadline, a friend can hand in the bones in any order, with a new sentence in any place, and that's what is saved. The bones pass to the next in line, and the last turn ends the relay.
+- The host can start a tale that's waiting for them, if it has a friend in line.
+- Joining only changes the tale that the link is to. That a good link does let someone in is only tested.
+- On their turn and before its deadline, a friend can hand in the bones in any order, with a new sentence in any place, and that order is what's saved. The bones pass to the next in line, and the last turn ends the relay.
 - Leaving, or removing someone, only ends a relay if the request says that it may. That the page only says so after a warning is tested.
 
 Of the clock (src/clocks.stet):
-- A relay with a limit can't stall. It always has an alarm set for its deadline or sooner, each deadline uses up one of at most two clocks for each friend in line, and the next clock starts when the miss is saved. That the server wakes for each alarm is only tested.
-- A clock of an hour or more has its reminder due when a quarter of it is left, and a shorter one has none. A reminder counts as stale once its clock has stopped or restarted. That one is then mailed, and a stale one isn't, is only tested.
+- If nobody does anything, a relay with a limit stops after at most two misses for each friend in line. It always has an alarm set for its deadline or sooner, and the next clock starts when a miss is saved. That the server wakes for each alarm is only tested. Friends who keep putting off their turns can make it last as long as they like.
+- A clock of an hour or more has its reminder due when a quarter of it is left, and a shorter one has none. A reminder is out of date once its clock has stopped or restarted. Mailing it when it's due, and dropping one that's out of date, is only tested.
 
 Of a tale's name (src/titles.stet):
-- It's never blank, and never over 80 characters. That it isn't made of other characters that can't be seen, such as soft hyphens, is only tested.
+- It's never empty, all spaces or over 80 characters. That doesn't rule out a name made of other characters that can't be seen.
 - A tale whose title can be seen goes by that, for everyone. Otherwise its name is made from the opening's first sentence for its host, and for its people once the relay has ended, and is "Untitled tale" for anyone else. No retelling has a say.
 - A sentence of up to 60 characters is used whole, if it can be seen. Where a longer one is cut is only tested.
-- That's the name that a tale's screen is sent. That the list, the invitation and the mail use it too, and that a title is saved as it was typed, is only tested.
+- A tale's own screen is sent that name. That the list, the invitation and the mail use it too is only tested.
 
 Of secrets (src/secrecy.stet):
-- Until a relay ends, what one person wrote in their version makes no difference to what any tale's screen is sent for another, apart from the heap. The heap makes no difference for anyone but the friend whose turn it is.
-- The shuffle keeps every sentence and spells out no version. The arrangements have no other say in how a heap falls: with the same luck, they'd give the same heap unless one ruled it out. That's about one heap. NOTES.md says what someone can learn from several.
-- The arrangements make no difference to how starting a relay or taking a turn is refused, or to the tale and the version that it saves. That leaves out the mail that it queues, and a refusal by one of the checks in the next section.
+- Until a relay ends, a tale's screen is sent nothing that depends on someone else's version, apart from the heap. Only the friend whose turn it is gets that. The list of tales, the invitation and the mail can carry an opening's first sentence, and who gets it there is only tested.
+- The shuffle keeps every sentence, and never leaves an earlier version lying in order. Apart from that, the earlier arrangements have no say in how the bones fall. That each turn's heap comes from this shuffle is only tested. NOTES.md says what someone can learn by seeing several heaps.
+- Starting a relay or taking a turn gives no earlier arrangement away, either in how it's refused or in the tale and the version that it saves.
 - A tale's screen answers a stranger just as it would if there were no such tale, and gives its invitation code to the host alone.
 
 Of the ending:
-- Once a relay has ended, each of its people is sent every version as it was saved, in the order written and with its writer's name. Nobody else gets them, and nobody gets them sooner.
+- Once a relay has ended, the tale's screen is sent every version as it was saved, in the order written and with its writer's name. That's for each of its people, for nobody else, and no sooner.
 - A joint's strength is worked out as the number of versions in which its first sentence comes directly before its second. The list of joints has each one that any version has, once, strongest first, and no others.
-- Each sentence has one journey, with its writer and its true place in every version from its first to the last. It has moved just if some bone of the last version is above it in one version and below it in another. It has "wandered" just if it has moved, and two of its places are three or more regions apart. Where the chest, waist and knees begin is only tested.
+- Each sentence is traced once, with its writer and its true place in every version since it was added. It has moved if another bone is above it in one version and below it in another, and only then. To have "wandered" means that it has moved, and has been in two parts of the body that are three or more steps apart. The parts are the head, chest, waist, knees and toe, and where the middle three begin is only tested.
 
 Putting those lists on the screen is only tested.
 
