@@ -52,3 +52,58 @@ I saw each of these. NOTES.md allows them, or doesn't say.
   that look like headers, 3,000 changes of the limit, a restart while mail waited, and a real miss.
 
 I didn't try upgrading from an earlier release, or any browser but Chromium.
+
+## 2027-01-09, again, at ca23267
+I looked where the review above didn't: upgrades, accounts, the turn that's kept on a device, and
+touch and keys. Two more bugs, both small. The code hasn't changed, so the two above still stand.
+
+### Bugs
+**1. Resetting a forgotten password erases a half-finished turn.**
+- Input: on his turn Bo writes "My draft.", and then his session ends (I deleted its cookie). In the
+  same browser he follows "Forgot your password?" and the mailed link, sets a password, presses
+  "Sign in with it", signs in and opens the tale.
+- Right answer: his sentence is still there, as it is if he signs in without a reset. NOTES.md says
+  that a half-finished turn is kept until its writer hands it in or signs out. He did neither.
+- What happened: the field was empty, with no warning. The turn was on the device until he pressed
+  "Sign in with it".
+- It's also lost if he's still signed in when he opens the link. "Set password" then shows only
+  "Your session has ended." and a sign-in form. Once he has signed in, he's told that the password
+  is set and is offered "Sign in with it", which signs him out and erases the turn.
+
+**2. A sentence that an early release saved still turns the others backward.**
+- Input: on a build of 2e41d29, Ann opens with "Owl. Bell. Key.", and Bo adds "Hello there." with
+  U+202E before "there". Start today's server on that data. Cy hands in Bo's sentence, the opening,
+  and "The goat came home." Look at Versions.
+- Right answer: Ann's and Cy's sentences read forward. README.md says that nobody's sentence can
+  turn the text after it backward, and makes no exception for older tales.
+- What happened: Cy's retelling reads "Hello .emoh emac taog ehT .yeK .lleB .lwO .ereht". Such a
+  character also gets into an untitled tale's name, and the subject of its mail. This only affects
+  a site that ran a release from before 9cc60d8.
+
+### For the owner to decide
+I saw each of these. NOTES.md allows them, or doesn't clearly say.
+- **An ending doesn't show who can read it.** Zed is still in line when Ann ends the relay early. He
+  gets every version, but none of her screens names him any more, and he can't leave. NOTES.md says
+  that everyone in a tale sees who is in it.
+- **A relay can stop without its host being told.** If the only friend leaves on the first turn, the
+  tale goes back to waiting and nobody is mailed. When a miss does the same, the host is.
+- **A finished tale's names can be changed.** After the end Bo renames himself "Ann", and his version
+  becomes "Ann’s retelling", beside the real Ann's opening.
+- **An order is only kept once a bone has been dragged.** Bo likes the heap as it lies, writes his
+  sentence and puts off his turn. After Cy's turn he has his sentence, but the bones are in a new order.
+
+### What I tried that held
+- Upgrades from 2e41d29, aea4feb and 226fda1, after a clean stop and after a kill, with tales at each
+  stage, mail waiting, and old pages left open in the middle of a turn. Going back is refused where
+  README.md says, and loses nothing.
+- A release on plain HTTP under a local network's name, with a mail relay. A second server on the
+  same data is refused, and so is a journal that's cut short or has a bit changed.
+- In Chromium: joining with a wrong code or a taken address, changing a name or a password, and
+  ordering 23 bones by touch, taps and keys on a phone's screen. Also Japanese input, full storage, a
+  slow network, Back between tales and with a question open, nine tabs at once, dragging the line
+  while it changed, and a list of 500 running clocks.
+- Text that looks like markup or code, such as `</script>`, `%SCRIPTS%` and `__proto__`, on the
+  screens, in the search of joints and in the download.
+
+I couldn't try `stet deploy docker` or out/backup, since this toolchain lacks their tools, and
+`stet release --verify` passed without verifying for the same reason. I used no browser but Chromium.
