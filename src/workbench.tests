@@ -5,13 +5,13 @@ import ./helpers { Party, heap_for, line_of, retell, started }
 import ./main { play }
 
 // Carries a bone to the head with the keys.
-fn move_to_head(tab: BrowserTab, bone: Str) {
+pub fn move_to_head(tab: BrowserTab, bone: Str) {
   tab.press_in("Move {bone}", "enter")
   for _ in 0..tab.count(css(".bone-text")) { tab.press("arrowup") }
   tab.press("enter")
 }
 
-fn hand_in(tab: BrowserTab) {
+pub fn hand_in(tab: BrowserTab) {
   tab.click("Hand in my version")
   tab.click("Hand it in")
 }
