@@ -1,12 +1,13 @@
 // A half-finished turn, in a browser that people sign in to and out of.
 import test_tabs { BrowserTab, css }
-import server/scenarios { TestClient, checkpoint }
+import server/scenarios { TestClient, anonymous, as_user, checkpoint, wait }
 import ./account { mailed_code, sign_in_by_form }
-import ./helpers { Party, heap_for, id_of, started }
+import ./helpers { Party, heap_for, id_of, line_of, started }
 import ./line
 import ./main { play }
 import ./reset
 import ./workbench { hand_in, move_to_head }
+import ./tales
 
 const bos_order: List<Text> = ["Key.", "My draft.", "Owl.", "Bell."]
 
@@ -21,16 +22,16 @@ fn half_finish(party: Party) -> BrowserTab {
 // The server forgets the session, and the browser isn't told.
 fn end_session(member: TestClient) { _ = member.post("/_calls/sign_out", "\{}") }
 
-fn reset_and_sign_in(tab: BrowserTab, name: Str) {
+fn reset_and_sign_in(tab: BrowserTab, name: Str, password: Str = "another-password") {
   since = checkpoint()
   tab.visit("/forgot-password")
   tab.type("Email", "{name}@example.com")
   tab.click("Send a link")
   tab.visit("/reset#{mailed_code(name, since)}")
-  tab.type("Password", "another-password")
+  tab.type("Password", password)
   tab.click("Set password")
   tab.click("Sign in with it")
-  sign_in_by_form(tab, name, "another-password")
+  sign_in_by_form(tab, name, password)
 }
 
 test "a half-finished turn outlasts a reset of its writer's password" with scenarios, test_tabs {
@@ -72,5 +73,72 @@ test "signing out erases it" with scenarios, test_tabs {
     sign_in_by_form(tab, "bo", "a-password")
     tab.click("The Well")
     expect tab.value("Your sentence") == "" and tab.texts(css(".bone-text"))[..3] == heap
+  })
+}
+
+// ## Any comings and goings
+
+type Friend = bo | cy
+type Entrance = by_password | by_reset
+type Exit = signs_out | stays_signed_in | is_signed_out_elsewhere
+
+// A friend comes to the browser, adds a word to their sentence, and goes.
+data Sitting { friend: Friend, entrance: Entrance, exit: Exit }
+type Sittings = List<Sitting> where 1 <= it.size <= 5
+
+// A change of password ends every other session.
+fn end_sessions(name: Str) {
+  login = anonymous().post_call(Server.account.sign_in("{name}@example.com", "a-password"))
+  as_user(name).with_login(login).send(Server.account.change_password("a-password", "a-password"))
+}
+
+fn give_turn_to(party: Party, name: Str) {
+  while line_of(party.ann, party.id)[0] != "{name}*" {
+    holder = party.ann.send(Server.tales.one(party.id)).holder else panic("it's running")
+    party.ann.send(Server.line.put_off(party.id, holder.id))
+  }
+}
+
+test "whoever comes and goes, each writer finds their own turn until they sign out" (
+  sittings: Sittings,
+) with scenarios, test_tabs {
+  set_time_limit(3m)
+  play(() => {
+    (party, tab) = (started(), anonymous().open_tab("/"))
+    var kept = Map<Text, Text>(), is_taken = false
+
+    // Each comes back at the end, to see what's left.
+    last = Friend.all.map(friend => Sitting { friend, entrance: :by_password, exit: :signs_out })
+    for Sitting { friend, entrance, exit } in sittings + last {
+      name = friend.name
+
+      // A browser that's signed in offers no other way in.
+      if entrance is :by_reset or is_taken {
+        wait(10m)
+        reset_and_sign_in(tab, name, password: "a-password")
+      } else {
+        sign_in_by_form(tab, name, "a-password")
+      }
+
+      give_turn_to(party, name)
+      tab.visit(party.address())
+      edit sentence = kept.get_or_insert(name, "")
+      expect tab.texts(css(".me .wide-only")) == [name] and tab.value("Your sentence") == sentence
+      sentence.add(name)
+      tab.type("Your sentence", sentence)
+
+      is_taken = exit is :stays_signed_in
+      match exit {
+        :signs_out => {
+          tab.click("Sign out")
+          sentence.clear()
+        }
+        :stays_signed_in => {}
+        :is_signed_out_elsewhere => {
+          end_sessions(name)
+          tab.visit("/")
+        }
+      }
+    }
   })
 }
