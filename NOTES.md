@@ -31,6 +31,9 @@ The relay:
 - A tale opens with three sentences, written by its host, who takes no turn.
 - Only the friend whose turn it is gets the bones, and only they can hand in a version.
 - Nobody writes twice.
+- A half-finished turn is kept on its device until its writer hands it in or presses "Sign out", and
+  is shown to nobody else. It outlasts a miss, a session's end, a password reset and someone else's
+  use of that browser.
 - Each version uses every earlier sentence exactly once, and adds exactly one new one.
 - A sentence is refused if it and another in its tale would be alike.
 - No writer sees an earlier arrangement until the relay ends, though they may reread their own. A
@@ -109,8 +112,6 @@ Known limits, which the owner has accepted:
   removing someone, is warned first, and is refused if it only came to that after they were asked.
 - The host can end a relay early once one friend has written. Those left in line can still read it.
 - The host can delete a tale at any stage, for everyone.
-- A half-finished turn is kept on the writer's device, even through a miss, until they hand it in or
-  sign out.
 - People are mailed when it's their turn and when a relay ends, unless they did it themselves, and
   the host is mailed if a miss sends the tale back to waiting. That mail waits two minutes, and isn't
   sent if it's no longer true by then. The mail for a turn says how long it may take.

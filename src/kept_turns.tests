@@ -1,13 +1,13 @@
 // A half-finished turn, in a browser that people sign in to and out of.
 import test_tabs { BrowserTab, css }
-import server/scenarios { TestClient, anonymous, as_user, checkpoint, wait }
+import server/scenarios { TestClient, anonymous, as_user, checkpoint, move_clock }
 import ./account { mailed_code, sign_in_by_form }
 import ./helpers { Party, heap_for, id_of, line_of, started }
 import ./line
 import ./main { play }
-import ./reset
 import ./workbench { hand_in, move_to_head }
 import ./tales
+import ./news
 
 const bos_order: List<Text> = ["Key.", "My draft.", "Owl.", "Bell."]
 
@@ -76,6 +76,28 @@ test "signing out erases it" with scenarios, test_tabs {
   })
 }
 
+test "a turn that an earlier release kept is still there, until a sign-out"
+    with scenarios, test_tabs {
+  resets = each(false, true)
+  play(() => {
+    party = started()
+    tab = party.bo.open_tab("/")
+    kept = `{"order":["Key.","","Owl.","Bell."],"sentence":"My draft."}`
+    tab.store(:local, "attempt {party.id}", kept)
+    if resets {
+      end_session(party.bo)
+      reset_and_sign_in(tab, "bo", password: "a-password")
+    }
+
+    tab.visit(party.address())
+    expect tab.texts(css(".bone-text")) == bos_order
+    tab.click("Sign out")
+    sign_in_by_form(tab, "bo", "a-password")
+    tab.click("The Well")
+    expect tab.value("Your sentence") == ""
+  })
+}
+
 // ## Any comings and goings
 
 type Friend = bo | cy
@@ -84,7 +106,6 @@ type Exit = signs_out | stays_signed_in | is_signed_out_elsewhere
 
 // A friend comes to the browser, adds a word to their sentence, and goes.
 data Sitting { friend: Friend, entrance: Entrance, exit: Exit }
-type Sittings = List<Sitting> where 1 <= it.size <= 5
 
 // A change of password ends every other session.
 fn end_sessions(name: Str) {
@@ -99,22 +120,27 @@ fn give_turn_to(party: Party, name: Str) {
   }
 }
 
-test "whoever comes and goes, each writer finds their own turn until they sign out" (
-  sittings: Sittings,
-) with scenarios, test_tabs {
-  set_time_limit(3m)
+test "whoever comes and goes, each writer finds their own turn until they sign out"
+    with scenarios, test_tabs {
+  set_time_limit(2m)
+
+  // Each friend comes back at the end, to see what's left.
+  sittings = [
+    Sitting { friend: :bo, entrance: :by_password, exit: each(Exit.all) },
+    Sitting { friend: each(Friend.all), entrance: each(Entrance.all), exit: each(Exit.all) },
+    Sitting { friend: :bo, entrance: :by_password, exit: :signs_out },
+    Sitting { friend: :cy, entrance: :by_password, exit: :signs_out },
+  ]
   play(() => {
     (party, tab) = (started(), anonymous().open_tab("/"))
+    for member in [copy party.bo, copy party.cy] { member.send(Server.news.set_wanted(false)) }
     var kept = Map<Text, Text>(), is_taken = false
-
-    // Each comes back at the end, to see what's left.
-    last = Friend.all.map(friend => Sitting { friend, entrance: :by_password, exit: :signs_out })
-    for Sitting { friend, entrance, exit } in sittings + last {
+    for Sitting { friend, entrance, exit } in sittings {
       name = friend.name
 
       // A browser that's signed in offers no other way in.
       if entrance is :by_reset or is_taken {
-        wait(10m)
+        move_clock(10m)  // Links are mailed no more often.
         reset_and_sign_in(tab, name, password: "a-password")
       } else {
         sign_in_by_form(tab, name, "a-password")

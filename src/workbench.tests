@@ -45,11 +45,11 @@ test "a half-finished version is still there after a reload" with scenarios, tes
     tab.type("Your sentence", "Crow.")
     for bone in ["Owl.", "Bell.", "Key.", "your sentence"] { move_to_head(tab, bone) }
     tab.reload()
-    expect tab.stored_keys(:local).any(key => key.contains(party.id))
+    expect tab.stored_keys(:unsent).any(key => key.contains(party.id))
     expect tab.texts(css(".bone-text")) == ["Crow.", "Key.", "Bell.", "Owl."]
     hand_in(tab)
     expect tab.texts(css(".own-version")) == ["Crow. Key. Bell. Owl."]
-    expect not tab.stored_keys(:local).any(key => key.contains(party.id))
+    expect not tab.stored_keys(:unsent).any(key => key.contains(party.id))
   })
 }
 

@@ -4,6 +4,7 @@ import icons { Icon }
 import widgets/dialog
 import widgets/toasts
 import ../../src/account
+import ./attempt
 import ./sign_in { SignInAgain }
 
 // Goes around every screen.
@@ -26,6 +27,11 @@ pub view Shell(children: view()) in Layout {
 
   task live { await Server.follow_changes() }
 
+  fn sign_out() {
+    attempt.erase_all()
+    Server.sign_out("/")
+  }
+
   <div class="shell">
     <header>
       <Brand/>
@@ -34,7 +40,7 @@ pub view Shell(children: view()) in Layout {
           <Avatar name={@name}/>
           <span class="wide-only">{@name}</span>
         </a>
-        <button class="ghost small" on.click={Server.sign_out("/")}>"Sign out"</button>
+        <button class="ghost small" on.click={sign_out()}>"Sign out"</button>
       </div>
     </header>
     <main class="flow">children()</main>

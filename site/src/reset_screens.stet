@@ -1,5 +1,6 @@
 // A form that asks for a link by email, and the form that the link opens.
 import router
+import ../../src/account
 import ../../src/reset
 import ./layout { Doorway, Field }
 
@@ -27,28 +28,42 @@ view ForgotPassword() at "/forgot-password" in Doorway {
   </form>
 }
 
-// The mailed link is /reset#CODE. Opening a second one in the same tab changes only the code.
+// The mailed link is /reset#CODE.
 view ChoosePassword() at "/reset" in Doorway {
-  var is_set = false
+  <title>"Choose a password"</title>
+  <h1>"Choose a password"</h1>
+  <form
+    class="card"
+    on.submit={
+      await Server.reset.set_password(router.fragment(), form)
+
+      // That may have ended this browser's session. On a new page, SignInAgain won't hide the news.
+      router.replace("/password-set")
+      Nav.reload()
+    }
+  >
+    <Field label="Password" name="password" type="password" required autocomplete="new-password"/>
+    <button class="primary">"Set password"</button>
+    <a href="/forgot-password">"Get a new link"</a>
+  </form>
+}
+
+view PasswordSet() at "/password-set" in Doorway {
+  action make_way() {
+    skip if running
+
+    // Someone else may be signed in on this browser.
+    _ = await Server.account.my_name() catch error {
+      if error.kind is not :signed_out { fail error }
+      router.replace("/")
+      return
+    }
+
+    Server.sign_out("/")
+  }
 
   <title>"Choose a password"</title>
   <h1>"Choose a password"</h1>
-  if @is_set and router.fragment().is_empty() {
-    <p role="status">"Your password has been set."</p>
-    // Someone else may be signed in on this browser.
-    <button class="primary" autofocus on.click={Server.sign_out("/")}>"Sign in with it"</button>
-  } else {
-    <form
-      class="card"
-      on.submit={
-        await Server.reset.set_password(router.fragment(), form)
-        @is_set = true
-        router.replace("/reset")
-      }
-    >
-      <Field label="Password" name="password" type="password" required autocomplete="new-password"/>
-      <button class="primary">"Set password"</button>
-      <a href="/forgot-password">"Get a new link"</a>
-    </form>
-  }
+  <p role="status">"Your password has been set."</p>
+  <button class="primary" autofocus on.click={make_way()}>"Sign in with it"</button>
 }

@@ -10,14 +10,14 @@ import ./attempt { Attempt, new_bone }
 import ./time_limit { TimeLeft }
 
 pub view Workbench(tale: ShownTale) {
-  live saved = storage.slot(attempt_key(tale), Attempt {})
+  live saved = storage.slot(attempt.key_for(tale.id), Attempt {}, area: attempt.area)
   live order = @saved.value.arranged(tale.heap)
   live typed = @saved.value.sentence
 
   fn move_bone(move: sortable.Move<Text>) {
     var moved = copy @order
     move.apply(edit moved, bone => copy bone)
-    @saved.change(attempt => attempt.order = copy moved)
+    @saved.change(it => it.order = copy moved)
   }
 
   action hand_in(sentence: Sentence) {
@@ -28,7 +28,7 @@ pub view Workbench(tale: ShownTale) {
     detail = "You can't change it afterward. {what_follows(tale)}"
     if await dialog.confirm("Hand in this version?", detail: detail, accept: "Hand it in") {
       await Server.turns.retell(tale.id, bones, place, sentence)
-      _ = Storage.set(:local, attempt_key(tale), none)
+      _ = Storage.set(attempt.area, attempt.key_for(tale.id), none)
       Window.scroll_to("top-of-tale")
     }
   }
@@ -64,7 +64,7 @@ pub view Workbench(tale: ShownTale) {
           rows="2"
           required
           value={@typed}
-          on.input={@saved.change(attempt => attempt.sentence = copy value)}
+          on.input={@saved.change(it => it.sentence = copy value)}
         ></textarea>
       </label>
       <LengthLeft typed={@typed}/>
@@ -73,8 +73,6 @@ pub view Workbench(tale: ShownTale) {
     <footer><button class="primary"><Icon name={icons.send}/>"Hand in my version"</button></footer>
   </form>
 }
-
-fn attempt_key(tale: ShownTale) -> Text { "attempt {tale.id}" }
 
 fn what_follows(tale: ShownTale) -> Text {
   next = tale.waiting.first() else return "Yours is the last turn, so everything will be revealed."
