@@ -1,13 +1,16 @@
 // Text that runs from right to left, beside other people's and the app's own.
 import calls { Seen }
 import test_tabs { BrowserTab, css }
-import server/scenarios { TestClient, wait }
+import unicode
+import server/scenarios { TestClient, anonymous, wait }
 import ./account { joined }
-import ./helpers { code_of }
+import ./endings
+import ./helpers { code_of, heap_for, retell }
 import ./invitations
 import ./main { play }
 import ./openings { Opening }
 import ./turns
+import ./tales
 
 const dana = "דנה"
 const owl = "הינשוף צעק."
@@ -49,5 +52,82 @@ test "a sentence doesn't split the one after it" with scenarios, test_tabs {
     })
 
     expect widths[0] == widths[1]
+  })
+}
+
+// ## Every screen
+// By Unicode's rules, what's between U+2068 and U+2069 is laid out by itself, and the rest of the
+// paragraph treats it as one neutral character.
+
+fn can_move_text(c: Char) -> Bool {
+  unicode.script(c) is :hebrew | :arabic | :adlam or c == '\u{200f}'
+}
+
+// The words that could move their neighbors.
+fn loose_words(text: Str) -> List<Text> {
+  var outside = "", is_isolated = false
+  for c in text.chars {
+    if c == (if is_isolated { '\u{2069}' } else { '\u{2068}' }) {
+      is_isolated = not is_isolated
+    } else if not is_isolated {
+      outside.push_char(c)
+    }
+  }
+
+  outside.words().list().filter(word => word.chars.any(can_move_text)).map(word => Text(word))
+}
+
+// Looks at each screen, and at the question that each button asks.
+fn loose_text(tab: BrowserTab, paths: [Text], buttons: [Text] = []) -> List<Text> {
+  var shown = List<Text>()
+  for path in paths {
+    tab.visit(path)
+    shown += tab.texts(css("body")) + [tab.title()]
+  }
+
+  for button in buttons {
+    tab.click(button)
+    if tab.count(css("dialog")) > 0 {
+      shown += tab.texts(css("dialog"))
+      tab.click("Cancel")
+      wait(1s)
+    }
+  }
+
+  shown.flat_map(text => loose_words(text))
+}
+
+test "on no screen can a name, a title or a sentence move what's around it"
+    with scenarios, test_tabs {
+  set_time_limit(3m)
+  odd = each("דנה", "ليلى", "٣", "\u{200f}", "\u{1e900}")
+  play(() => {
+    [ann, bo, cy, di] = ["ann", "bo", "cy", "di"].map(name => joined(name, shown_as: "{name}{odd}"))
+      else panic("there are four")
+    (first, second, third) = ("Owl{odd}.", "Bell{odd}.", "Key{odd}.")
+    id = ann.send(Server.openings.create(Opening { title: "Well{odd}", first, second, third }))
+    code = code_of(ann, id)
+    for friend in [copy bo, copy cy, copy di] { _ = friend.send(Server.invitations.accept(code)) }
+
+    (host, writer, visitor) = (ann.open_tab("/"), bo.open_tab("/"), anonymous().open_tab("/"))
+    screens: List<Text> = ["/", "/tales/{id}"]
+    var found = loose_text(visitor, ["/join/{code}"])
+    found += loose_text(host, screens, buttons: ["Host's options", "Delete this tale"])
+    found += loose_text(writer, screens, buttons: ["Leave this tale"])
+
+    ann.send(Server.turns.start(id))
+    found += loose_text(host, screens, buttons: [css(".wraps"), css(".holder button")])
+    writer.type("Your sentence", "Crow{odd}.")
+    found += loose_text(writer, screens, buttons: ["Hand in my version"])
+    retell(bo, id, "*Crow{odd}. {heap_for(bo, id).join(" ")}")
+    found += loose_text(writer, screens)
+
+    // The same order twice makes a strongest joint, and Cy's sentence takes Bo's to the toe.
+    order = bo.send(Server.tales.one(id)).my_version
+    retell(cy, id, "*Fog{odd}. {order[1..].join(" ")} {order[0]}")
+    ann.send(Server.endings.end_early(id, Seen.of(5)))
+    exhibits = ["skeleton", "versions", "wanderings", "joints"]
+    found += loose_text(writer, exhibits.map(exhibit => "/tales/{id}?show={exhibit}"))
+    expect found == []
   })
 }
