@@ -23,7 +23,9 @@ Who may see and do what:
 - Nobody who hosts 500 tales, ended ones included, begins another. A tale's versions and heap are
   deleted with it.
 
-Names:
+Names and text:
+- On screen, nobody's name, title or sentence splits or reverses anyone else's, or the app's own
+  words. README.md says which way a version runs.
 - No tale is ever shown with a blank name, or one of more than 80 characters.
 - A title that the host typed is never replaced, except by the host.
 

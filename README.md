@@ -10,6 +10,11 @@ It needs Node 22.15 or later, and one script needs Python 3. `stet run` needs no
 
 NOTES.md has the rules. The server is in src/: start at tale.stet, bones.stet and heaps.stet for the game, clocks.stet for the time limit, titles.stet for what a tale is called, rules.stet for what every change has to keep to, and access.stet for who sees what. The page is in site/src/, and starts at app.stet.
 
+## Text in any script
+On screen, each name, title and sentence is laid out by itself, in the direction of its first letter. A version's sentences follow each other from right to left if more of them begin with a right-to-left letter than with any other letter, and otherwise from left to right.
+
+The download and the mail are plain text, with no marks of direction added. They have every sentence in order, but the program that shows them lays them out, and may split one where two directions meet.
+
 ## What's proved
 These take Stet's store and sign-in on trust. They say nothing of how long a call takes, or of one that panics or is stopped by the checks under "What's checked on every save".
 

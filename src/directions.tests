@@ -55,6 +55,43 @@ test "a sentence doesn't split the one after it" with scenarios, test_tabs {
   })
 }
 
+// The sentences of the version in `selector`, from left to right. Each has to be on the one line.
+fn from_the_left(tab: BrowserTab, selector: Str) -> List<Text> {
+  (texts, boxes) = (tab.texts(css("{selector} bdi")), tab.bounding_boxes(css("{selector} bdi")))
+  var places = List.filled_by(texts.size, at => at)
+  for at in places {
+    expect boxes[at].y == boxes[0].y
+    expect places.all(other => other == at or not boxes[at].overlaps(boxes[other]))
+  }
+
+  places.sort_by(at => boxes[at].x.to_int_clamped(0, 10_000))
+  places.map(at => texts[at].replace("\u{2068}", "").replace("\u{2069}", ""))
+}
+
+test "a version runs the way that most of its sentences do, and each stays whole"
+    with scenarios, test_tabs {
+  (goats, rang) = ("3 goats came.", "The bell rang.")
+  (first, second, third, expected): (Text, Text, Text, List<Text>) = each(
+    (owl, goats, rang, [owl, goats, rang]),
+    (owl, bell, goats, [goats, bell, owl]),
+    (owl, bell, goat, [goat, bell, owl]),
+  )
+  play(() => {
+    (host, bo) = (joined("dana", shown_as: dana), joined("bo"))
+    id = begin_relay(host, bo, Opening { title: "", first, second, third })
+    (tab, writer) = (host.open_tab("/tales/{id}"), bo.open_tab("/tales/{id}"))
+    expect from_the_left(tab, ".own-version") == expected
+
+    heap = heap_for(bo, id)
+    expect from_the_left(writer, ".read-through")
+      == if expected[0] == first { heap } else { heap.reversed() }
+
+    bo.send(Server.turns.retell(id, [first, second, third], 3, "Crow."))
+    tab.visit("/tales/{id}?show=versions")
+    expect from_the_left(tab, ".version:first-child") == expected
+  })
+}
+
 // ## Every screen
 // By Unicode's rules, what's between U+2068 and U+2069 is laid out by itself, and the rest of the
 // paragraph treats it as one neutral character.

@@ -21,7 +21,7 @@ view AccountScreen() at "/account" in Shell {
       toasts.show("Your name has been changed.", kind: :success)
     }
   >
-    <Field label="The name that your friends see" value={edit @draft} required/>
+    <Field label="The name that your friends see" value={edit @draft} dir="auto" required/>
     <button>"Change name"</button>
   </form>
   <div class="card reading-width">

@@ -1,6 +1,7 @@
 // The first screen lists the tales that someone is in, beginning with those that wait on them.
 import icons { Icon }
 import widgets/relative_time { RelativeTime }
+import ../../share/directions { isolated }
 import ../../src/tales { ListedTale }
 import ./layout { Shell }
 import ./time_limit { ClockCheck, TimeLeft }
@@ -49,7 +50,7 @@ view Home() at "/" in Shell {
 
 view TaleCard(tale: ListedTale) {
   <li class={if shelf_for(tale) is :your_turn { "tale-card plate dark" } else { "tale-card card" }}>
-    <h3><a href="/tales/{tale.id}">{tale.title}</a></h3>
+    <h3><a href="/tales/{tale.id}">{isolated(tale.title)}</a></h3>
     <p class="standing">{standing(tale)}</p>
     if tale.deadline is some(deadline) { <TimeLeft deadline={deadline}/> }
     <div class="turns" role="img" aria-label="{tale.written} of {tale.people} have written">
@@ -58,7 +59,7 @@ view TaleCard(tale: ListedTale) {
       }
     </div>
     <small class="muted">
-      "Hosted by {tale.host} · " <RelativeTime at={tale.since} is_past={true}/>
+      "Hosted by {isolated(tale.host)} · " <RelativeTime at={tale.since} is_past={true}/>
     </small>
   </li>
 }
@@ -68,7 +69,7 @@ fn standing(tale: ListedTale) -> Text {
     return if holder.is_me {
       "The bones are waiting for you"
     } else {
-      "{holder.name} has the bones"
+      "{isolated(holder.name)} has the bones"
     }
   }
 

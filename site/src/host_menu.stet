@@ -4,6 +4,7 @@ import icons { Icon }
 import router
 import widgets/dialog
 import widgets/menus
+import ../../share/directions { isolated }
 import ../../src/endings
 import ../../src/tales { ShownTale }
 
@@ -22,7 +23,8 @@ pub view HostMenu(tale: ShownTale) {
   action delete() {
     skip if running
 
-    (question, detail) = ("Delete {tale.title}?", "Every version will be gone, for everyone.")
+    question = "Delete {isolated(tale.title)}?"
+    detail = "Every version will be gone, for everyone."
     if await dialog.confirm(question, detail: detail, accept: "Delete", is_destructive: true) {
       await Server.endings.delete(tale.id, @decision.seen)
       router.replace("/")

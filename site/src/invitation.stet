@@ -4,6 +4,7 @@ import icons { Icon }
 import router
 import widgets/dialog
 import widgets/toasts
+import ../../share/directions { isolated }
 import ../../src/invitations
 import ./layout { Doorway }
 import ./sign_in { SignInForm }
@@ -47,10 +48,10 @@ pub view InvitationLink(tale_id: Text, code: Text) {
 view JoinScreen(code: Text) at "/join/{code}" in Doorway {
   live invitation = await Server.invitations.look(code)
 
-  <title>"Join {@invitation.title}"</title>
+  <title>"Join {isolated(@invitation.title)}"</title>
   <div class="invitation stack">
-    <p class="eyebrow">"{@invitation.host} invites you to retell"</p>
-    <h1>{@invitation.title}</h1>
+    <p class="eyebrow">"{isolated(@invitation.host)} invites you to retell"</p>
+    <h1>{isolated(@invitation.title)}</h1>
     <p class="story">
       "On your turn you'll get every sentence so far, in a heap. Put them in order, and add one of your own."
     </p>

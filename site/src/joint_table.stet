@@ -1,5 +1,6 @@
 // Every joint of a tale, with its strength.
 import extra/data_table
+import ../../share/directions { isolated }
 import ./joints
 
 pub view JointTable(versions: [List<Text>]) {
@@ -21,8 +22,8 @@ pub view JointTable(versions: [List<Text>]) {
     <data_table.Table table={@table} label="Joints">
       view cell(joint, field) {
         match field {
-          "first" => <span class="sentence">{joint.first}</span>
-          "second" => <span class="sentence">{joint.second}</span>
+          "first" => <span class="sentence">{isolated(joint.first)}</span>
+          "second" => <span class="sentence">{isolated(joint.second)}</span>
           else => <Strength strength={joint.strength} most={versions.size}/>
         }
       }

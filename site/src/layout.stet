@@ -3,6 +3,7 @@ import avatar { Avatar }
 import icons { Icon }
 import widgets/dialog
 import widgets/toasts
+import ../../share/directions { isolated }
 import ../../src/account
 import ./attempt
 import ./sign_in { SignInAgain }
@@ -38,7 +39,7 @@ pub view Shell(children: view()) in Layout {
       <div class="row end">
         <a class="row me" href="/account" aria-label="Your account">
           <Avatar name={@name}/>
-          <span class="wide-only">{@name}</span>
+          <span class="wide-only">{isolated(@name)}</span>
         </a>
         <button class="ghost small" on.click={sign_out()}>"Sign out"</button>
       </div>

@@ -2,17 +2,18 @@
 import icons { Icon }
 import router
 import widgets/dialog
+import ../../share/directions { isolated }
 import ../../src/line
 import ../../src/tales { Player, ShownTale }
 
 pub view PutOffButton(tale: ShownTale, holder: Player) {
-  live label = if holder.is_me { "Take my turn later" } else { "Skip {holder.name} for now" }
+  live label = if holder.is_me { "Take my turn later" } else { "Skip {isolated(holder.name)} for now" }
 
   <div>
     <button
       class="small wraps"
       on.click={
-        who = if holder.is_me { "You" } else { copy holder.name }
+        who = if holder.is_me { "You" } else { isolated(holder.name) }
         detail = "{who} will go to the end of the line, and the bones will pass on as they are."
         if await dialog.confirm("{@label}?", detail: detail, accept: "Pass the bones on") {
           await Server.line.put_off(tale.id, holder.id)
@@ -33,7 +34,7 @@ pub view RemoveButton(tale: ShownTale, player: Player) {
       is_last = not is_reader and is_last_turn(tale)
       loss = if is_reader { "They won't read the ending" } else { "They'll lose their turn" }
       detail = "{loss}, and will need a new link to come back.{warning(is_last)}"
-      question = "Remove {player.name}?"
+      question = "Remove {isolated(player.name)}?"
       if await dialog.confirm(question, detail: detail, accept: "Remove", is_destructive: true) {
         await Server.line.remove(tale.id, player.id, may_end_relay: is_last)
       }
@@ -52,7 +53,7 @@ pub view LeaveButton(tale: ShownTale) {
         is_last = not is_reader and is_last_turn(tale)
         loss = if is_reader { "You" } else { "You'll give up your turn, and" }
         detail = "{loss} won't see how it comes out.{warning(is_last)}"
-        question = "Leave {tale.title}?"
+        question = "Leave {isolated(tale.title)}?"
         if await dialog.confirm(question, detail: detail, accept: "Leave", is_destructive: true) {
           await Server.line.leave(tale.id, may_end_relay: is_last)
           router.replace("/")

@@ -56,6 +56,7 @@ view OpeningFields(edit draft: Draft<Opening>) {
       value={edit @draft.title}
       aria-describedby="title-hint"
       autocomplete="off"
+      dir="auto"
       autofocus
     />
     <small id="title-hint" class="muted">
@@ -82,6 +83,6 @@ view OpeningFields(edit draft: Draft<Opening>) {
 
 view SentenceField(label: Str, ...textarea) {
   <div>
-    <label>{label} <textarea class="sentence-field" rows="1" required ...></textarea></label>
+    <label>{label} <textarea class="sentence-field" rows="1" dir="auto" required ...></textarea></label>
   </div>
 }

@@ -1,6 +1,7 @@
 // Who has written, and who is still to. The host drags the line into order here.
 import avatar { Avatar }
 import extra/sortable { Sortable }
+import ../../share/directions { isolated }
 import ../../src/line
 import ../../src/tales { Player, ShownTale }
 import ./line_buttons { LeaveButton, PutOffButton, RemoveButton }
@@ -103,7 +104,7 @@ view PlayerRow(player: Player, note: Str) {
   <div class="player">
     <Avatar name={player.name}/>
     <div>
-      <span class="player-name">{player.name}</span>
+      <span class="player-name">{isolated(player.name)}</span>
       if player.is_me { <span class="muted">" (you)"</span> }
       <small class="player-note">{note}</small>
     </div>

@@ -1,6 +1,7 @@
 // How far the relay has got, for someone who isn't writing.
 import icons { Icon }
 import widgets/relative_time { RelativeTime }
+import ../../share/directions { isolated }
 import ../../src/tales { Player, ShownTale }
 import ../../src/turns
 import ./time_limit { TimeLeft }
@@ -12,7 +13,7 @@ pub view Progress(tale: ShownTale) {
     } else if tale.host.is_me {
       <ReadyToStart tale={tale}/>
     } else {
-      <h2>"Waiting for {tale.host.name} to start"</h2>
+      <h2>"Waiting for {isolated(tale.host.name)} to start"</h2>
       <p class="outlook">"The first three bones are written. {outlook(tale)}"</p>
     }
   </section>
@@ -22,7 +23,7 @@ view ReadyToStart(tale: ShownTale) {
   <h2>"Three bones are ready"</h2>
   <p class="outlook">
     if tale.waiting.first() is some(first) {
-      "{first.name} will get them first. Latecomers can still join the end of the line."
+      "{isolated(first.name)} will get them first. Latecomers can still join the end of the line."
     } else if not tale.readers.is_empty() {
       "Nobody is in line. Put back someone who ran out of time, or send the link below to more friends."
     } else {
@@ -41,7 +42,7 @@ view ReadyToStart(tale: ShownTale) {
 }
 
 view Running(tale: ShownTale, holder: Player) {
-  <h2>"{holder.name} has the bones"</h2>
+  <h2>"{isolated(holder.name)} has the bones"</h2>
   <div class="rattle" role="img" aria-label="{tale.bone_count} bones">
     for at in 0..tale.bone_count {
       <span style.rotate="{at * 67 % 180}deg" style.animation-delay="{at * 130}ms">

@@ -1,5 +1,6 @@
 // One version of a tale, drawn as a skeleton. Each sentence is a part of the body, and each joint
 // is as thick as it's strong.
+import ../../share/directions { isolated }
 import ../../src/tales { Telling }
 import ./body_parts { BodyPart }
 import ./joints { Joint }
@@ -35,13 +36,13 @@ view BoneRow(journey: Journey, place: Place, version_count: Int) {
       <BodyPart place={place}/>
     </div>
     <div class="caption">
-      <p class="bone-sentence">{journey.sentence}</p>
+      <p class="bone-sentence">{isolated(journey.sentence)}</p>
       <p class="byline">
         <Trail journey={journey} version_count={version_count}/>
         <span>
           <span class="journey">{journey.summary()}</span>
           " · "
-          <span class="writer">{journey.writer}</span>
+          <span class="writer">{isolated(journey.writer)}</span>
         </span>
       </p>
     </div>

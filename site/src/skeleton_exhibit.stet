@@ -1,4 +1,5 @@
 // The skeleton, with a choice of whose version to draw, and what stands out in the tale.
+import ../../share/directions { isolated }
 import ../../src/tales { Telling }
 import ./joints
 import ./journeys
@@ -10,11 +11,11 @@ pub view SkeletonExhibit(tellings: [Telling]) {
 
   <div class="with-sidebar">
     <div class="plate dark stack">
-      <h2>{versions.heading(tellings, @shown)}</h2>
+      <h2>{versions.heading(isolated(tellings[@shown].writer), @shown)}</h2>
       <div class="row picker" role="group" aria-label="Whose version to draw">
         for at, telling in tellings key at {
           <button class="small wraps" aria-pressed={at == @shown} on.click={@shown = at}>
-            "{at + 1}. {telling.writer}"
+            "{at + 1}. {isolated(telling.writer)}"
           </button>
         }
       </div>
@@ -35,9 +36,9 @@ view StrongestJoint(tellings: [Telling]) {
     <h3 class="eyebrow">"Strongest joint"</h3>
     if @held.first() is some(joint) {
       ties = @held.count(other => other.strength == joint.strength) - 1
-      <p class="story">{joint.first}</p>
+      <p class="story">{isolated(joint.first)}</p>
       <p class="join with-icon"><span class="swatch held"></span>"is joined to"</p>
-      <p class="story">{joint.second}</p>
+      <p class="story">{isolated(joint.second)}</p>
       <p class="muted">
         "Joined in {joint.strength} of {tellings.size} versions.{tied_with(ties)}"
       </p>
@@ -54,7 +55,7 @@ view FarthestWanderer(tellings: [Telling]) {
     <h3 class="eyebrow">"Went farthest"</h3>
     if @movers.first() is some(journey) {
       ties = @movers.count(other => other.reach() == journey.reach()) - 1
-      <p class="story">{journey.sentence}</p>
+      <p class="story">{isolated(journey.sentence)}</p>
       <p class="muted">"{journey.summary()}.{tied_with(ties)}"</p>
     } else {
       <p class="muted">"No bone went far."</p>

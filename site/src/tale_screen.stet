@@ -1,5 +1,6 @@
 // A tale's own screen.
 import icons { Icon }
+import ../../share/directions { isolated }
 import ../../src/tales { ShownTale }
 import ./host_menu { HostMenu }
 import ./invitation { InvitationLink }
@@ -7,20 +8,21 @@ import ./layout { Shell }
 import ./order_of_play { OrderOfPlay }
 import ./progress { Progress }
 import ./reveal { Exhibit, Reveal }
+import ./story { Story }
 import ./time_limit { ClockCheck, LimitCard, MissNotice }
 import ./workbench { Workbench }
 
 view TaleScreen(id: Text, edit show: Exhibit = :skeleton) at "/tales/{id}" in Shell {
   live tale = await Server.tales.one(id)
 
-  <title>{@tale.title}</title>
+  <title>{isolated(@tale.title)}</title>
   <nav id="top-of-tale">
     <a class="with-icon back" href="/"><Icon name={icons.arrow_left}/>"Your tales"</a>
   </nav>
   <header class="tale-header">
     <hgroup>
-      <h1>{@tale.title}</h1>
-      <p>"Hosted by {@tale.host.name}"</p>
+      <h1>{isolated(@tale.title)}</h1>
+      <p>"Hosted by {isolated(@tale.host.name)}"</p>
     </hgroup>
     if @tale.host.is_me { <HostMenu tale={@tale}/> }
   </header>
@@ -59,7 +61,7 @@ view OwnVersion(tale: ShownTale) {
         </a>
       }
     </div>
-    <p class="story own-version">{tale.my_version.join(" ")}</p>
+    <div class="own-version"><Story sentences={tale.my_version}/></div>
     <p class="muted with-icon">
       <Icon name={icons.lock}/>"Only you can read this until the relay ends."
     </p>

@@ -2,7 +2,9 @@
 import avatar { Avatar }
 import browser
 import icons { Icon }
+import ../../share/directions { isolated }
 import ../../src/tales { Telling }
+import ./story { Story }
 
 pub view Versions(title: Text, tellings: [Telling]) {
   <div class="stack">
@@ -11,15 +13,10 @@ pub view Versions(title: Text, tellings: [Telling]) {
         <li class="card version">
           <div class="row">
             <Avatar name={telling.writer}/>
-            <h3>{heading(tellings, at)}</h3>
+            <h3>{heading(isolated(telling.writer), at)}</h3>
             <small class="muted end">"Version {at + 1}"</small>
           </div>
-          <p class="story">
-            for sentence in telling.sentences key sentence {
-              is_new = at > 0 and not tellings[at - 1].sentences.has(sentence)
-              if is_new { <mark>{sentence}</mark> " " } else { "{sentence} " }
-            }
-          </p>
+          <Story sentences={telling.sentences} marked={new_sentence(tellings, at)}/>
         </li>
       }
     </ol>
@@ -31,14 +28,20 @@ pub view Versions(title: Text, tellings: [Telling]) {
   </div>
 }
 
-pub fn heading(tellings: [Telling], at: Int) -> Text {
-  "{tellings[at].writer}’s {if at == 0 { "opening" } else { "retelling" }}"
+// Where a retelling has the sentence that its writer added.
+fn new_sentence(tellings: [Telling], at: Int) -> Int? {
+  if at == 0 { return none }
+  tellings[at].sentences.find_where(sentence => not tellings[at - 1].sentences.has(sentence))
+}
+
+pub fn heading(writer: Str, at: Int) -> Text {
+  "{writer}’s {if at == 0 { "opening" } else { "retelling" }}"
 }
 
 fn as_text(title: Str, tellings: [Telling]) -> Text {
   var text = "{title}\n"
   for at, telling in tellings {
-    text.add("\n{heading(tellings, at)}\n{telling.sentences.join(" ")}\n")
+    text.add("\n{heading(telling.writer, at)}\n{telling.sentences.join(" ")}\n")
   }
 
   text

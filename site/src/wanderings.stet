@@ -1,6 +1,7 @@
 // Every version side by side, each as a spine from head to toe, with a line that follows each
 // sentence across them.
 import extra/zoomable { Zoomable }
+import ../../share/directions { isolated }
 import ../../src/tales { Telling }
 import ./joints
 import ./journeys { Journey, Place }
@@ -61,7 +62,7 @@ pub view Wanderings(tellings: [Telling]) {
             on.click={@followed = if is_followed { none } else { journey.sentence }}
           >
             <span class="letter" class.wanderer={journey.has_wandered()}>{letter(number)}</span>
-            <span class="words">{journey.sentence} <small>{journey.summary()}</small></span>
+            <span class="words">{isolated(journey.sentence)} <small>{journey.summary()}</small></span>
           </button>
         </li>
       }
@@ -77,7 +78,7 @@ view Spines(chart: Chart, tellings: [Telling]) {
     <text class="edge" x="8" y={margin + chart.body_height()}>"TOE"</text>
     for at, version in @versions key at {
       (x, last) = (chart.x(at), version.size - 1)
-      <text class="column" x={x} y="20">{shortened(tellings[at].writer)}</text>
+      <text class="column" x={x} y="20">{isolated(shortened(tellings[at].writer))}</text>
       for index in 1..=last {
         strength = joints.between(@versions, version[index - 1], version[index]).strength
         <path

@@ -3,10 +3,12 @@ import icons { Icon }
 import storage
 import extra/sortable { Sortable }
 import widgets/dialog
+import ../../share/directions { isolated }
 import ../../share/writing { Sentence, max_sentence_length }
 import ../../src/tales { ShownTale }
 import ../../src/turns
 import ./attempt { Attempt, new_bone }
+import ./story { Story }
 import ./time_limit { TimeLeft }
 
 pub view Workbench(tale: ShownTale) {
@@ -62,6 +64,7 @@ pub view Workbench(tale: ShownTale) {
           class="sentence-field"
           name="sentence"
           rows="2"
+          dir="auto"
           required
           value={@typed}
           on.input={@saved.change(it => it.sentence = copy value)}
@@ -76,18 +79,18 @@ pub view Workbench(tale: ShownTale) {
 
 fn what_follows(tale: ShownTale) -> Text {
   next = tale.waiting.first() else return "Yours is the last turn, so everything will be revealed."
-  "The bones will be scattered again for {next.name}."
+  "The bones will be scattered again for {isolated(next.name)}."
 }
 
 view LooseBone(bone: Str, typed: Str) {
   if bone != new_bone {
-    <span class="bone-text">{bone}</span>
+    <span class="bone-text">{isolated(bone)}</span>
   } else if typed.is_blank() {
     <span class="bone-text new-bone unwritten">
       "Your sentence. Write it below, and drag it anywhere."
     </span>
   } else {
-    <span class="bone-text new-bone">{typed}</span>
+    <span class="bone-text new-bone">{isolated(typed)}</span>
   }
 }
 
@@ -106,10 +109,11 @@ view LengthLeft(typed: Str) {
 view ReadThrough(order: [Text], typed: Str) {
   <div class="read-through">
     <p class="eyebrow">"Read it through"</p>
-    <p class="story">
-      for bone in order key bone {
-        if bone != new_bone { "{bone} " } else if not typed.is_blank() { <mark>{typed}</mark> " " }
-      }
-    </p>
+    if typed.is_blank() {
+      <Story sentences={order.filter(bone => bone != new_bone)}/>
+    } else {
+      sentences = order.map(bone => if bone == new_bone { Text(typed) } else { copy bone })
+      <Story sentences={sentences} marked={order.find(new_bone)}/>
+    }
   </div>
 }
