@@ -1,9 +1,11 @@
-import test_tabs
+import test_tabs { BrowserTab, css }
 import server/scenarios { becomes_true, stored_rows }
-import ./helpers { id_of, line_of, retell, started }
+import ./account { joined }
+import ./helpers { code_of, id_of, line_of, retell, started, timed, wait_until }
 import ./line
 import ./main { play }
 import ./tales
+import ./invitations
 
 test "the host ends a stalled relay, and nothing changes after that" with scenarios, test_tabs {
   play(() => {
@@ -53,5 +55,47 @@ test "deleting a tale leaves none of it, and tells whoever is writing" with scen
     expect host.address() == "/" and host.is_visible("No bones yet")
     expect stored_rows(each("tales", "versions", "heaps")).is_empty()
     expect becomes_true(5s, () => writer.screen().contains("This tale has been deleted"))
+  })
+}
+
+// Each row of the ending's list of those who never wrote, as "di: Didn't get a turn".
+fn non_writers(tab: BrowserTab) -> List<Text> {
+  (names, notes) = (tab.texts(css(".player-name")), tab.texts(css(".player-note")))
+  List.filled_by(names.size, at => "{names[at]}: {notes[at]}")
+}
+
+test "an ending names those left in line, and then its readers" with scenarios, test_tabs {
+  play(() => {
+    (party, ed) = (timed(:ten_minutes), joined("ed"))
+    _ = ed.send(Server.invitations.accept(code_of(party.ann, party.id)))
+    retell(party.bo, party.id, "*Crow. Owl. Bell. Key.")
+    wait_until(9, 10)
+    party.di.send(Server.line.put_off(party.id, id_of(party, "di")))
+    ed.send(Server.line.put_off(party.id, id_of(party, "ed")))
+    wait_until(9, 21)
+    expect line_of(party.ann, party.id) == ["di*", "ed"]
+    party.ann.send(Server.endings.end_early(party.id, Seen.of(4)))
+
+    for member in [copy party.ann, copy party.bo, copy party.cy, copy party.di, copy ed] {
+      tab = member.open_tab(party.address())
+      expect non_writers(tab)
+        == ["di: Didn't get a turn", "ed: Didn't get a turn", "cy: Ran out of time"]
+      expect not ["Leave", "Remove", "Put back"].any(offer => tab.screen().contains(offer))
+    }
+
+    stranger = joined("eve")
+    screens =
+      [party.address(), "/tales/none"].map(path => stranger.open_tab(path).texts(css("body")))
+    expect screens[0] == screens[1]
+  })
+}
+
+test "an ending has no such list if everyone wrote" with scenarios, test_tabs {
+  play(() => {
+    party = started()
+    for friend in [copy party.cy, copy party.di] { friend.send(Server.line.leave(party.id)) }
+    retell(party.bo, party.id, "*Crow. Owl. Bell. Key.")
+    tab = party.ann.open_tab(party.address())
+    expect tab.is_visible("Versions") and tab.count(css(".non-writers, .player")) == 0
   })
 }
