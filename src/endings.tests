@@ -1,7 +1,7 @@
 import test_tabs { BrowserTab, css }
-import server/scenarios { becomes_true, stored_rows }
+import server/scenarios { becomes_true, move_clock, stored_rows, wait }
 import ./account { joined }
-import ./helpers { code_of, id_of, line_of, retell, started, timed, wait_until }
+import ./helpers { code_of, heap_for, id_of, line_of, retell, started, timed, wait_until }
 import ./line
 import ./main { play }
 import ./tales
@@ -97,5 +97,40 @@ test "an ending has no such list if everyone wrote" with scenarios, test_tabs {
     retell(party.bo, party.id, "*Crow. Owl. Bell. Key.")
     tab = party.ann.open_tab(party.address())
     expect tab.is_visible("Versions") and tab.count(css(".non-writers, .player")) == 0
+  })
+}
+
+type TurnEnd = handed_in | missed | left
+
+test "however a relay goes, everyone in it is shown just who can read it"
+    with scenarios, test_tabs {
+  turn_ends = [TurnEnd.handed_in, each(TurnEnd.all), each(TurnEnd.all), each(TurnEnd.all)]
+  play(() => {
+    party = timed(:ten_minutes)
+    names: List<Text> = ["ann", "bo", "cy", "di"]
+    clients = [copy party.ann, copy party.bo, copy party.cy, copy party.di]
+    tabs = clients.map(client => client.open_tab(party.address()))
+    for turn in 0..=turn_ends.size {
+      tale = party.ann.send(Server.tales.one(party.id))
+      holder = tale.holder else break
+      writer = clients[names.find(holder.name) else panic("they're in the party")]
+      match turn_ends.get(turn) {
+        some(:handed_in) =>
+          retell(writer, party.id, "*{turn}. {heap_for(writer, party.id).join(" ")}")
+        some(:missed) => move_clock(10m)
+        some(:left) => writer.send(Server.line.leave(party.id, may_end_relay: true))
+        none => party.ann.send(Server.endings.end_early(party.id, Seen.of(tale.bone_count)))
+      }
+
+      wait(3s)
+      let_in =
+        [0, 1, 2, 3].filter(at => clients[at].post_call(Server.tales.one(party.id)).status() == 200)
+      for at in let_in {
+        words = tabs[at].texts(css("main"))[0].words().list().map(word => Text(word))
+        expect names.filter(name => words.has(name)) == let_in.map(it => copy names[it])
+      }
+    }
+
+    expect party.ann.send(Server.tales.one(party.id)).stage is :ended
   })
 }
