@@ -113,6 +113,8 @@ Known limits, which the owner has accepted:
   it, it goes back to waiting for the host to start it. Whoever would end it by leaving, or by
   removing someone, is warned first, and is refused if it only came to that after they were asked.
 - The host can end a relay early once one friend has written. Those left in line can still read it.
+- An ending names those who never wrote: first those left in line, in order, as "Didn't get a turn",
+  and then the readers. If everyone wrote, it has no such list.
 - The host can delete a tale at any stage, for everyone.
 - People are mailed when it's their turn and when a relay ends, unless they did it themselves, and
   the host is mailed if a miss sends the tale back to waiting. That mail waits two minutes, and isn't

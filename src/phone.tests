@@ -11,6 +11,7 @@ import ./main { play }
 import ./openings { Opening }
 import ./tales
 import ./turns
+import ./endings
 
 test "a long name doesn't push the host's screen off the side of a phone"
     with scenarios, test_tabs {
@@ -88,7 +89,9 @@ test "every screen fits a phone, with the widest words that are allowed" with sc
     found += too_wide(host, "watching", screens, buttons: ["Skip {name} for now", "Remove {name}"])
     found += too_wide(writer, "writing", screens, buttons: ["Leave this tale"])
     retell(bo, id, "*{wide}4 {wide}1 {wide}2 {wide}3")
+    _ = joined("di", shown_as: name).send(Server.invitations.accept(code))
     retell(cy, id, "*{wide}5 {wide}4 {wide}1 {wide}2 {wide}3")
+    ann.send(Server.endings.end_early(id, calls.Seen.of(5)))
     exhibits = ["skeleton", "versions", "wanderings", "joints"]
     found += too_wide(host, "ended", exhibits.map(exhibit => "/tales/{id}?show={exhibit}"))
     expect found == []

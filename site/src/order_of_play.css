@@ -3,6 +3,7 @@
 .player > div { flex: 1; min-width: 0; overflow-wrap: anywhere }
 .player-name { font-weight: 600 }
 .player-note { display: block; color: var(--muted-foreground) }
+.non-writers .players { grid-template-columns: repeat(auto-fill, minmax(min(14rem, 100%), 1fr)) }
 .hint { font-size: 0.9rem }
 .readers { padding-top: 0.75rem; border-top: 1px solid var(--border) }
 .readers > li { display: flex; gap: 0.25rem; align-items: center; min-width: 0 }

@@ -47,6 +47,24 @@ pub view OrderOfPlay(tale: ShownTale) {
   </section>
 }
 
+// For an ending, whose versions only name their writers.
+pub view NonWriters(tale: ShownTale) {
+  if not (tale.waiting + tale.readers).is_empty() {
+    <section class="card stack non-writers">
+      <h2>"Also in this tale"</h2>
+      <p class="muted">"They can read every version too."</p>
+      <ul class="players">
+        for player in tale.waiting {
+          <li><PlayerRow player={player} note="Didn't get a turn"/></li>
+        }
+        for player in tale.readers {
+          <li><PlayerRow player={player} note="Ran out of time"/></li>
+        }
+      </ul>
+    </section>
+  }
+}
+
 view Readers(tale: ShownTale) {
   <ul class="players readers" aria-label="Readers">
     for player in tale.readers {

@@ -5,7 +5,7 @@ import ../../src/tales { ShownTale }
 import ./host_menu { HostMenu }
 import ./invitation { InvitationLink }
 import ./layout { Shell }
-import ./order_of_play { OrderOfPlay }
+import ./order_of_play { NonWriters, OrderOfPlay }
 import ./progress { Progress }
 import ./reveal { Exhibit, Reveal }
 import ./story { Story }
@@ -30,6 +30,7 @@ view TaleScreen(id: Text, edit show: Exhibit = :skeleton) at "/tales/{id}" in Sh
   <MissNotice tale={@tale}/>
   if @tale.stage is :ended {
     <Reveal title={@tale.title} tellings={@tale.tellings} show={edit @show}/>
+    <NonWriters tale={@tale}/>
   } else {
     <Relay tale={@tale}/>
   }
