@@ -1,12 +1,19 @@
 // These scenes go through every field whose text is shown to other people.
 import calls { Edit }
+import test_tabs { css }
 import unicode
+import server/backend { fake_user }
+import server/private_rows { Private }
+import server/saved_state
 import server/scenarios
+import ../share/writing { Sentence }
 import ./account { UserName, joined, post_join }
 import ./helpers { code_of, opening, retell, started }
 import ./invitations
 import ./main { play }
 import ./openings { Opening }
+import ./state { Heap, State, Version }
+import ./tale { Tale }
 import ./tales
 import ./turns
 
@@ -83,4 +90,53 @@ test "a name or a sentence with nothing to see is refused, and such a title is e
       ) fails e and e.message == unseen
     }
   })
+}
+
+// This stands in for a picture in copied text.
+const picture = "\u{fffc}"
+
+test "a picture's stand-in is no title, sentence or name, and makes no sentence new"
+    with scenarios, test_tabs {
+  play(() => {
+    party = started()
+    _ = party.ann.send(Server.openings.create(Opening { ..opening, title: picture }))
+    expect party.ann.open_tab("/").texts(css(".tale-card h3")) == ["Owl.", "The Well"]
+
+    unseen = "Write something that can be seen."
+    expect post_join("eve", none, shown_as: picture).contains(unseen)
+    expect retell(party.bo, party.id, "*{picture} Owl. Bell. Key.") fails e and e.message == unseen
+    expect retell(party.bo, party.id, "*Owl.{picture} Owl. Bell. Key.") fails e
+      and e.message == "The tale already has that sentence. Write another."
+  })
+}
+
+// Today's rules would refuse to save this opening, so the test has no server.
+test "a tale that was saved with blanks has a name, and can be played to its end" {
+  bones: List<Sentence> = ["Owl.", "Owl.\u{fffc}", picture]
+  var db = State {}, order = copy bones
+  db.tales.put("well", Tale {
+    title: picture,
+    host_id: "ann",
+    code: "abc",
+    stage: :running,
+    waiting: ["bo", "cy", "di"],
+  })
+
+  db.versions.put(("well", "ann"), Private("ann", Version { sentences: bones }))
+  db.heaps.put("well", Private("well", Heap { bones: bones.reversed() }))
+  expect tales.mine(fake_user("ann"), db)[0].title == "Owl."
+  expect tales.mine(fake_user("bo"), db)[0].title == "Untitled tale"
+
+  turns_taken: [(Text, Sentence)] = [("bo", "Crow."), ("cy", "Fog."), ("di", "Moon.")]
+  for (writer_id, sentence) in turns_taken {
+    before = copy db
+    var tx = saved_state.fake_tx(writer_id, Moment.epoch())
+    turns.retell(fake_user(writer_id), edit db, edit tx, "well", order, order.size, sentence)
+    saved_state.run_rules(before, db, edit tx)
+    expect tx.broken_rule is none
+    order.push(sentence)
+  }
+
+  tellings = tales.one(fake_user("bo"), db, "well").tellings
+  expect tellings.size == 4 and tellings[0].sentences == bones and tellings[3].sentences == order
 }
