@@ -1,6 +1,6 @@
 // These scenes go through every field whose text is shown to other people.
 import calls { Edit }
-import test_tabs { css }
+import test_tabs { BrowserTab, css }
 import unicode
 import server/backend { fake_user }
 import server/private_rows { Private }
@@ -139,4 +139,28 @@ test "a tale that was saved with blanks has a name, and can be played to its end
 
   tellings = tales.one(fake_user("bo"), db, "well").tellings
   expect tellings.size == 4 and tellings[0].sentences == bones and tellings[3].sentences == order
+}
+
+// How wide the browser draws this, as a writer's own sentence.
+fn drawn_width(tab: BrowserTab, sentence: Str) -> F64 {
+  tab.type("Your sentence", sentence)
+  tab.bounding_box(css(".read-through mark")).width
+}
+
+test "a character that the browser leaves out is never all that a text has, or all that's new in it"
+    with scenarios, test_tabs {
+  set_time_limit(2m)
+
+  // Unicode keeps its odd characters in Latin-1's punctuation, General Punctuation and Specials.
+  (first, last) = each((0xa0, 0xbf), (0x2000, 0x206f), (0xfff0, 0xffff))
+  play(() => {
+    party = started()
+    tab = party.bo.open_tab(party.address())
+    plain_width = drawn_width(tab, "oo")
+    left_out = List
+      .filled_by(last - first + 1, at => Char.of(first + at) else panic("it's valid"))
+      .filter(c => drawn_width(tab, "o{c}o") == plain_width)
+    expect not left_out.is_empty()
+    expect left_out.filter(c => can_be_seen("{c}") or appearance("o{c}o") != "oo") == []
+  })
 }
