@@ -26,7 +26,8 @@ Who may see and do what:
 Names and text:
 - On screen, nobody's name, title or sentence splits or reverses anyone else's, or the app's own
   words. README.md says which way a version runs.
-- No tale is ever shown with a blank name, or one of more than 80 characters.
+- No tale is ever shown with a blank name, or one of more than 80 characters. README.md says which
+  characters count as ones that can't be seen.
 - A title that the host typed is never replaced, except by the host.
 
 The relay:

@@ -15,6 +15,8 @@ On screen, each name, title and sentence is laid out by itself, in the direction
 
 The download and the mail are plain text, with no marks of direction added. They have every sentence in order, but the program that shows them lays them out, and may split one where two directions meet.
 
+A character counts as one that can't be seen if Unicode calls it a space, a control, a format character or ignorable, or if it's the blank Braille cell (U+2800) or the stand-in for a picture (U+FFFC). Every other character counts as seen, even if some font draws nothing for it, so on such a device a name or a bone can still look blank. A person's name or a bone that was saved blank stays so, but a tale's name doesn't.
+
 ## What's proved
 These take Stet's store and sign-in on trust. They say nothing of how long a call takes, or of one that panics or is stopped by the checks under "What's checked on every save".
 

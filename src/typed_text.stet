@@ -20,12 +20,18 @@ pub fn can_be_seen(text: Str) -> Bool { not text.is_blank() and not appearance(t
 pub fn appearance(text: Str) -> Text {
   var visible = ""
   for c in text.chars {
-    if not unicode.is_default_ignorable(c) and unicode.category(c) is not :format {
-      visible.push_char(c)
-    }
+    if not is_invisible(c) { visible.push_char(c) }
   }
 
   tidied(unicode.nfkc(visible))
+}
+
+// This stands in for a picture in copied text. Unicode calls it a symbol, but browsers leave it
+// out.
+const object_replacement = '\u{fffc}'
+
+fn is_invisible(c: Char) -> Bool {
+  unicode.is_default_ignorable(c) or unicode.category(c) is :format or c == object_replacement
 }
 
 // Puts the text on one line with single spaces, as a page would show it.
