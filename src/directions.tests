@@ -4,12 +4,14 @@ import test_tabs { BrowserTab, css }
 import unicode
 import server/scenarios { TestClient, anonymous, wait }
 import ./account { joined }
+import ./early_release
 import ./endings
-import ./helpers { code_of, heap_for, retell }
+import ./helpers { code_of, heap_for, retell, started }
 import ./invitations
 import ./main { play }
 import ./openings { Opening }
 import ./turns
+import ./workbench { hand_in, move_to_head }
 import ./tales
 
 const dana = "דנה"
@@ -89,6 +91,34 @@ test "a version runs the way that most of its sentences do, and each stays whole
     bo.send(Server.turns.retell(id, [first, second, third], 3, "Crow."))
     tab.visit("/tales/{id}?show=versions")
     expect from_the_left(tab, ".version:first-child") == expected
+  })
+}
+
+test "a sentence that the first release saved doesn't turn the others backward"
+    with scenarios, test_tabs {
+  play(() => {
+    (party, hello) = (started(), "Hello \u{202e}there.")
+    early_release.hand_in(hello)
+    expected: List<Text> = ["Hello there.", "Owl.", "Bell.", "Key.", "The goat came home."]
+
+    tab = party.cy.open_tab(party.address())
+    tab.type("Your sentence", "The goat came home.")
+    for bone in ["Key.", "Bell.", "Owl.", hello] { move_to_head(tab, bone) }
+    read_through = from_the_left(tab, ".read-through")
+    hand_in(tab)
+    own_version = from_the_left(tab, ".own-version")
+
+    party.ann.send(Server.endings.end_early(party.id, Seen.of(5)))
+    tab.visit("{party.address()}?show=versions")
+    tab.click("Download every version")
+    expect tab.downloads()[0].text().lines().last() == expected.join(" ")
+    for shown in [read_through, own_version, from_the_left(tab, ".version:last-child")] {
+      expect shown == expected
+    }
+
+    // What was saved is as it was.
+    tellings = party.cy.send(Server.tales.one(party.id)).tellings
+    expect tellings[1].sentences[3] == hello and tellings[2].sentences[0] == hello
   })
 }
 

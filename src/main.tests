@@ -1,6 +1,7 @@
 // Scenes run the real main on a simulated network, disk and clock.
 import server/scenarios
 import ./account { joined }  // so that stet eval has it
+import ./early_release
 
 // Starts the server and runs a scene.
 pub fn play(scene: fn()) {
@@ -10,5 +11,5 @@ pub fn play(scene: fn()) {
     "SITE_URL=https://app.example",
   ]
 
-  scenarios.run(main, settings: settings, scene)
+  scenarios.run(main, settings: settings, other_programs: early_release.run, scene)
 }

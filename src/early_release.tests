@@ -1,0 +1,75 @@
+// A stand-in for the first release, which saved text just as it was typed. Each function here stops
+// the server, changes its store, and starts it again.
+import io
+import server/backend { fake_user }
+import server/private_rows { Private }
+import server/rules
+import server/saved_state
+import server/scenarios
+import ../share/writing { Sentence, Title }
+import ./state { Heap, State, UserName, Version, database }
+import ./tale { Tale }
+import ./turns
+
+// Puts `typed` wherever a name, or the title or the opening of a tale that's gathering, has a "§".
+pub fn fill_in(typed: Str) { run_instead("fill_in", typed) }
+
+// Has the friend whose turn it is hand in "Owl. Bell. Key.", and then this sentence.
+pub fn hand_in(typed: Str) { run_instead("hand_in", typed) }
+
+fn run_instead(job: Str, typed: Str) {
+  scenarios.send_sigterm()
+  expect scenarios.run_command("", input: typed, program: job).exit_code == 0
+  scenarios.start([])
+}
+
+// A scene calls this for any program but the server.
+pub fn run(job: Str) -> u8 {
+  change_store(job, io.read_stdin().utf8_lossy()) catch e {
+    Log.line("{e}")
+    return 1
+  }
+
+  0
+}
+
+fn change_store(job: Text, typed: Text) {
+  with saved_state.Store = database.open(state.store_options) {
+    saved = database.state()
+    holders = saved.tales.all().values().filter_map(tale => tale.holder())
+    for person_id in if job == "hand_in" { holders } else { saved.names.all().keys() } {
+      database.change(rules.no_caller(), (db, tx) => {
+        saved_state.act_as(edit tx, person_id)
+        for (id, tale) in db.tales.all().to_list() {
+          if tale.holder() == person_id {
+            order: List<Sentence> = ["Owl.", "Bell.", "Key."]
+            turns.retell(fake_user(person_id), edit db, edit tx, id, order, 3, "§")
+          }
+        }
+
+        fill_in_for(edit db, person_id, typed)
+      })
+    }
+
+    database.close()
+  }
+}
+
+fn fill_in_for(edit db: State, person_id: Str, typed: Str) {
+  _ = db.names.update(person_id, name => { name = UserName(name.replace("§", typed)) })
+  for (id, tale) in db.tales.all().to_list() {
+    stored = db.versions.get((id, person_id)) else continue
+    version = stored.read(private_rows.read_as(person_id)) else panic("it's theirs")
+    sentences = filled(version.sentences, typed)
+    db.versions.put((id, person_id), Private(person_id, Version { sentences }))
+    if db.heaps.get(id) is some(row) and row.read(private_rows.read_as(id)) is some(heap) {
+      db.heaps.put(id, Private(id, Heap { bones: filled(heap.bones, typed) }))
+    } else {
+      db.tales.put(id, Tale { ..tale, title: tale.title.map(it => Title(it.replace("§", typed))) })
+    }
+  }
+}
+
+fn filled(sentences: [Sentence], typed: Str) -> List<Sentence> {
+  sentences.map(sentence => Sentence(sentence.replace("§", typed)))
+}
