@@ -2,7 +2,8 @@
 import calls { Seen }
 import test_tabs { BrowserTab, css }
 import unicode
-import server/scenarios { TestClient, anonymous, wait }
+import server/scenarios { TestClient, anonymous, checkpoint, wait }
+import ../share/directions { isolated }
 import ./account { joined }
 import ./early_release
 import ./endings
@@ -11,6 +12,7 @@ import ./invitations
 import ./main { play }
 import ./openings { Opening }
 import ./turns
+import ./typed_text { direction_characters, marks }
 import ./workbench { hand_in, move_to_head }
 import ./tales
 
@@ -122,26 +124,45 @@ test "a sentence that the first release saved doesn't turn the others backward"
   })
 }
 
-// ## Every screen
+// ## Any text, anywhere
 // By Unicode's rules, what's between U+2068 and U+2069 is laid out by itself, and the rest of the
 // paragraph treats it as one neutral character.
 
-fn can_move_text(c: Char) -> Bool {
+fn is_right_to_left(c: Char) -> Bool {
   unicode.script(c) is :hebrew | :arabic | :adlam or c == '\u{200f}'
 }
 
-// The words that could move their neighbors.
-fn loose_words(text: Str) -> List<Text> {
-  var outside = "", is_isolated = false
+// These begin or end a run of text in one direction, so they can reach even out of an isolate.
+fn begins_or_ends_a_run(c: Char) -> Bool {
+  direction_characters().has(c) and not marks.contains("{c}")
+}
+
+const paragraph_ends = "\n\r\u{1c}\u{1d}\u{1e}\u{85}\u{2029}"
+
+// The characters that could move their neighbors.
+fn loose_characters(text: Str) -> List<Char> {
+  var loose = List<Char>(), is_isolated = false
   for c in text.chars {
+    if c is ' '..='~' { continue }
+    is_loose = if is_isolated { paragraph_ends.contains("{c}") } else { is_right_to_left(c) }
     if c == (if is_isolated { '\u{2069}' } else { '\u{2068}' }) {
       is_isolated = not is_isolated
-    } else if not is_isolated {
-      outside.push_char(c)
+    } else if is_loose or begins_or_ends_a_run(c) {
+      loose.push(c)
     }
   }
 
-  outside.words().list().filter(word => word.chars.any(can_move_text)).map(word => Text(word))
+  if is_isolated { loose.push('\u{2068}') }
+  loose
+}
+
+test "whatever was saved, it can't reach past its own end" (picks: List<u8>) {
+  characters = direction_characters() + "{paragraph_ends} a3.אع٣".chars.list()
+  saved = picks.map(pick => "{characters[Int(pick) % characters.size]}").join("")
+  shown = isolated(saved)
+  expect loose_characters(shown) == []
+  expect shown.chars.list().filter(unicode.is_letter)
+    == saved.chars.list().filter(unicode.is_letter)
 }
 
 // Looks at each screen, and at the question that each button asks.
@@ -161,21 +182,34 @@ fn loose_text(tab: BrowserTab, paths: [Text], buttons: [Text] = []) -> List<Text
     }
   }
 
-  shown.flat_map(text => loose_words(text))
+  shown.filter(text => not loose_characters(text).is_empty())
 }
 
 test "on no screen can a name, a title or a sentence move what's around it"
     with scenarios, test_tabs {
   set_time_limit(3m)
-  odd = each("דנה", "ليلى", "٣", "\u{200f}", "\u{1e900}")
+
+  // Only an early release could have saved the last three.
+  odd = each(
+    "דנה",
+    "ليلى",
+    "٣",
+    "\u{200f}",
+    "\u{1e900}",
+    "\u{202e}",
+    "\u{2067}",
+    "א\u{2069}\u{202b}",
+  )
   play(() => {
-    [ann, bo, cy, di] = ["ann", "bo", "cy", "di"].map(name => joined(name, shown_as: "{name}{odd}"))
+    [ann, bo, cy, di] = ["ann", "bo", "cy", "di"].map(name => joined(name, shown_as: "{name}§"))
       else panic("there are four")
-    (first, second, third) = ("Owl{odd}.", "Bell{odd}.", "Key{odd}.")
-    id = ann.send(Server.openings.create(Opening { title: "Well{odd}", first, second, third }))
+    (first, second, third) = ("Owl§.", "Bell§.", "Key§.")
+    id = ann.send(Server.openings.create(Opening { title: "Well§", first, second, third }))
     code = code_of(ann, id)
     for friend in [copy bo, copy cy, copy di] { _ = friend.send(Server.invitations.accept(code)) }
 
+    early_release.fill_in(odd)
+    since = checkpoint()
     (host, writer, visitor) = (ann.open_tab("/"), bo.open_tab("/"), anonymous().open_tab("/"))
     screens: List<Text> = ["/", "/tales/{id}"]
     var found = loose_text(visitor, ["/join/{code}"])
@@ -196,5 +230,15 @@ test "on no screen can a name, a title or a sentence move what's around it"
     exhibits = ["skeleton", "versions", "wanderings", "joints"]
     found += loose_text(writer, exhibits.map(exhibit => "/tales/{id}?show={exhibit}"))
     expect found == []
+
+    // The download and the mail have no isolates, so they mustn't begin a run at all.
+    writer.visit("/tales/{id}?show=versions")
+    writer.click("Download every version")
+    wait(3m)
+    subjects = since.outgoing_calls("MAIL").map(sent => "{sent.header("subject")}")
+    expect subjects.size == 3
+    for text in subjects + [writer.downloads()[0].text()] {
+      expect text.contains("Well") and not text.chars.any(begins_or_ends_a_run)
+    }
   })
 }

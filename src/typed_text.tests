@@ -18,7 +18,7 @@ import ./tales
 import ./turns
 
 // Every character that Unicode says sets the direction of text.
-fn direction_characters() -> List<Char> {
+pub fn direction_characters() -> List<Char> {
   ranges = unicode.property_ranges("Bidi_Control") else panic("it's a property")
   var found = List<Char>()
   for range in ranges.chunks(2) {
@@ -29,7 +29,7 @@ fn direction_characters() -> List<Char> {
 }
 
 // These only count as a letter of their direction would, and Arabic and Hebrew need them.
-const marks = "\u{200e}\u{200f}\u{61c}"
+pub const marks = "\u{200e}\u{200f}\u{61c}"
 
 fn opening_with(c: Char) -> Opening {
   Opening { title: "The {c}Well", first: "{c}Owl.", second: "Be{c}ll.", third: "Key.{c}" }
