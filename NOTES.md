@@ -25,7 +25,7 @@ Who may see and do what:
 
 Names and text:
 - On screen, nobody's name, title or sentence splits or reverses anyone else's, or the app's own
-  words. README.md says which way a version runs.
+  words, whenever it was saved. README.md says which way a version runs.
 - No tale is ever shown with a blank name, or one of more than 80 characters. README.md says which
   characters count as ones that can't be seen.
 - A title that the host typed is never replaced, except by the host.
@@ -91,8 +91,9 @@ Known limits, which the owner has accepted:
 - Two sentences are alike if they differ only in extra spaces, in characters that can't be seen, or
   in two forms of one character, such as "…" and "..." or "²" and "2". Capitals and accents count.
 - Line breaks, extra spaces and the invisible characters that turn a run of text around are tidied
-  out of a sentence, a title or a name. A sentence or a person's name that has nothing to see is
-  refused.
+  out of a sentence, a title or a name. Any that an early release saved stay in the data, and are
+  left out of screens, mail and the download. A sentence or a person's name that has nothing to see
+  is refused.
 - A turn's writer or the host can put it off to the end of the line, and the same heap passes on.
   That isn't a miss. Dragging the line never takes the bones from someone who is writing.
 - The time limit is none, 10 minutes, 1 hour, 1 day or 3 days. A tale begins with none, and the host

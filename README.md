@@ -13,7 +13,7 @@ NOTES.md has the rules. The server is in src/: start at tale.stet, bones.stet an
 ## Text in any script
 On screen, each name, title and sentence is laid out by itself, in the direction of its first letter. A version's sentences follow each other from right to left if more of them begin with a right-to-left letter than with any other letter, and otherwise from left to right.
 
-The download and the mail are plain text, with no marks of direction added. They have every sentence in order, but the program that shows them lays them out, and may split one where two directions meet.
+The download and the mail are plain text, with no marks of direction added. They have every sentence in order, but the program that shows them lays them out, and may split one where two directions meet. Invisible characters that turn a run of text around are left out of both, as they are on screen.
 
 A character counts as one that can't be seen if Unicode calls it a space, a control, a format character or ignorable, or if it's the blank Braille cell (U+2800) or the stand-in for a picture (U+FFFC). Every other character counts as seen, even if some font draws nothing for it, so on such a device a name or a bone can still look blank. A person's name or a bone that was saved blank stays so, but a tale's name doesn't.
 

@@ -6,6 +6,7 @@ import time
 import server/backend { Tx, User }
 import server/jobs
 import server/mail
+import ../share/directions { without_controls }
 import ./mail_settings { Mailer }
 import ./state { State, database }
 import ./tale { Stage, Tale }
@@ -115,7 +116,7 @@ fn letter_for(notice: Notice, mailer: Mailer, site_url: Href) -> smtp.Mail? {
   member = try database.members().get(notice.person_id)
   address = try smtp.Address.parse_international(member.name)
   (link, settings): (Href, Href) = ("{site_url}/tales/{notice.tale_id}", "{site_url}/account")
-  name = titles.shown_to(db, notice.person_id, notice.tale_id, tale)
+  name = without_controls(titles.shown_to(db, notice.person_id, notice.tale_id, tale))
   smtp.Mail {
     sender: smtp.Mailbox { name: "The Jumbled Skeleton", address: mailer.sender },
     to: [smtp.Mailbox { name: "", address }],

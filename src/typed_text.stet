@@ -1,6 +1,7 @@
 // The names, titles and sentences that people type, as they'll be shown to others.
 import calls
 import unicode
+import ../share/directions { without_controls }
 
 // Tidies what was typed in `field`, and refuses it if there'd be nothing to see.
 pub fn as_line(typed: Str, field: Str?) -> Text {
@@ -37,10 +38,8 @@ fn is_invisible(c: Char) -> Bool {
 // Puts the text on one line with single spaces, as a page would show it.
 fn tidied(typed: Str) -> Text {
   var line = ""
-  for c in typed.chars {
-    if not sets_direction(c) {
-      line.push_char(if is_gap(c) { ' ' } else { c })
-    }
+  for c in without_controls(typed).chars {
+    line.push_char(if is_gap(c) { ' ' } else { c })
   }
 
   unicode.nfc(line).words().list().join(" ")
@@ -48,10 +47,4 @@ fn tidied(typed: Str) -> Text {
 
 const blank_braille = '\u{2800}'
 
-fn is_gap(c: Char) -> Bool {
-  unicode.category(c) is :control or c == blank_braille or unicode.trim("{c}").is_empty()
-}
-
-// Each of these begins or ends a run of text in one direction. A run that's left open goes on to
-// the end of the paragraph, through other people's sentences.
-fn sets_direction(c: Char) -> Bool { c is '\u{202a}'..='\u{202e}' | '\u{2066}'..='\u{2069}' }
+fn is_gap(c: Char) -> Bool { c == blank_braille or unicode.trim("{c}").is_empty() }

@@ -7,7 +7,11 @@ import ../../src/line
 import ../../src/tales { Player, ShownTale }
 
 pub view PutOffButton(tale: ShownTale, holder: Player) {
-  live label = if holder.is_me { "Take my turn later" } else { "Skip {isolated(holder.name)} for now" }
+  live label = if holder.is_me {
+    "Take my turn later"
+  } else {
+    "Skip {isolated(holder.name)} for now"
+  }
 
   <div>
     <button

@@ -83,6 +83,8 @@ view OpeningFields(edit draft: Draft<Opening>) {
 
 view SentenceField(label: Str, ...textarea) {
   <div>
-    <label>{label} <textarea class="sentence-field" rows="1" dir="auto" required ...></textarea></label>
+    <label>
+      {label} <textarea class="sentence-field" rows="1" dir="auto" required ...></textarea>
+    </label>
   </div>
 }

@@ -2,7 +2,7 @@
 import avatar { Avatar }
 import browser
 import icons { Icon }
-import ../../share/directions { isolated }
+import ../../share/directions { isolated, without_controls }
 import ../../src/tales { Telling }
 import ./story { Story }
 
@@ -39,10 +39,10 @@ pub fn heading(writer: Str, at: Int) -> Text {
 }
 
 fn as_text(title: Str, tellings: [Telling]) -> Text {
-  var text = "{title}\n"
+  var lines: List<Text> = [title]
   for at, telling in tellings {
-    text.add("\n{heading(telling.writer, at)}\n{telling.sentences.join(" ")}\n")
+    lines += ["", heading(telling.writer, at), telling.sentences.join(" ")]
   }
 
-  text
+  lines.map(line => "{without_controls(line)}\n").join("")
 }

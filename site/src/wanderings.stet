@@ -62,7 +62,9 @@ pub view Wanderings(tellings: [Telling]) {
             on.click={@followed = if is_followed { none } else { journey.sentence }}
           >
             <span class="letter" class.wanderer={journey.has_wandered()}>{letter(number)}</span>
-            <span class="words">{isolated(journey.sentence)} <small>{journey.summary()}</small></span>
+            <span class="words">
+              {isolated(journey.sentence)} <small>{journey.summary()}</small>
+            </span>
           </button>
         </li>
       }
