@@ -11,7 +11,7 @@ It needs Node 22.15 or later, and one script needs Python 3. `stet run` needs no
 NOTES.md has the rules. The server is in src/: start at tale.stet, bones.stet and heaps.stet for the game, clocks.stet for the time limit, titles.stet for what a tale is called, rules.stet for what every change has to keep to, and access.stet for who sees what. The page is in site/src/, and starts at app.stet.
 
 ## Text in any script
-On screen, each name, title and sentence is laid out by itself, in the direction of its first letter. A version's sentences follow each other from right to left if more of them begin with a right-to-left letter than with any other letter, and otherwise from left to right.
+On screen, each name, title and sentence is laid out by itself, in the direction of its first letter. A version's sentences follow each other from right to left if more of them begin with a right-to-left letter than with any other letter, and otherwise from left to right. One that runs the other way moves to the next line whole.
 
 The download and the mail are plain text, with no marks of direction added. They have every sentence in order, but the program that shows them lays them out, and may split one where two directions meet. Invisible characters that turn a run of text around are left out of both, as they are on screen.
 

@@ -59,12 +59,14 @@ test "a sentence doesn't split the one after it" with scenarios, test_tabs {
   })
 }
 
+fn middle_of(box: test_tabs.BoundingBox) -> F64 { box.y + box.height / 2.0 }
+
 // The sentences of the version in `selector`, from left to right. Each has to be on the one line.
 fn from_the_left(tab: BrowserTab, selector: Str) -> List<Text> {
   (texts, boxes) = (tab.texts(css("{selector} bdi")), tab.bounding_boxes(css("{selector} bdi")))
   var places = List.filled_by(texts.size, at => at)
   for at in places {
-    expect boxes[at].y == boxes[0].y
+    expect (middle_of(boxes[at]) - middle_of(boxes[0])).abs() < 2.0
     expect places.all(other => other == at or not boxes[at].overlaps(boxes[other]))
   }
 
@@ -93,6 +95,21 @@ test "a version runs the way that most of its sentences do, and each stays whole
     bo.send(Server.turns.retell(id, [first, second, third], 3, "Crow."))
     tab.visit("/tales/{id}?show=versions")
     expect from_the_left(tab, ".version:first-child") == expected
+  })
+}
+
+test "a sentence that runs against its version isn't broken over two lines"
+    with scenarios, test_tabs {
+  (first, second, third) = each((owl, bell, "3 goats came."), ("The owl cried.", "It rang.", bell))
+  play(() => {
+    ann = joined("ann")
+    id = ann.send(Server.openings.create(Opening { title: "", first, second, third }))
+    tab = ann.open_tab("/tales/{id}")
+    whole = width_of(tab, ".own-version bdi:last-of-type")
+    for screen_width in 300..=420 by 20 {
+      tab.resize(screen_width, 800)
+      expect width_of(tab, ".own-version bdi:last-of-type") == whole
+    }
   })
 }
 
