@@ -1,11 +1,7 @@
 # Notes
 
 ## Open questions
-- **May friends see an untitled tale's first sentence before the relay ends?** The ticket has it show
-  wherever a title would. But that tells every writer which bone the opening begins with, and no
-  writer may see an earlier arrangement. So until the end only the host sees it, and the others see
-  "Untitled tale". So does anyone who only has the link, even after the end. A friend who is in two
-  such tales of one host's sees the same name for both.
+None.
 
 ## Rules that always hold
 Who may see and do what:
@@ -74,6 +70,14 @@ Known limits, which the owner has accepted:
 - Someone with many email addresses can fill the server, with 500 tales for each.
 - A letter from another alphabet counts as different, so a Cyrillic "А" can pass for a Latin one. The
   next writer then gets two bones that look the same, though their joints are counted rightly.
+- "It's" and "It’s" count as different, but the flags of Wales and Scotland count as alike.
+- Untitled tales can share a name. A friend in two sees "Untitled tale" for both until they end, and
+  so does a host whose long first sentences have no spaces.
+- A clock runs while the server is down, so an outage can cost someone their turn for good.
+- Friends who keep putting off their turns can outlast any time limit, until the host steps in.
+- The host isn't mailed when a relay goes back to waiting because its last friend in line left.
+- A finished tale shows people's names as they are now, so a friend can take the host's.
+- A half-finished turn only keeps its order through a new heap if a bone had been dragged.
 
 ## Other rules
 - A title is optional, and has up to 80 characters. The host can give one or clear it whenever they
@@ -81,7 +85,8 @@ Known limits, which the owner has accepted:
   such that an early release saved.
 - A tale without a title goes by the first sentence of its opening as that now stands, on screens, in
   mail and in the download. That's for its host, and once the relay has ended, for everyone in it.
-  For anyone else it goes by "Untitled tale".
+  For anyone else it goes by "Untitled tale", since that sentence would tell a writer which bone the
+  opening begins with.
 - As a name, a sentence of up to 60 characters is used whole. A longer one is cut after the last word
   that ends within its first 60, and "…" is added. A word ends at a space. If that leaves nothing to
   see, the tale goes by "Untitled tale".

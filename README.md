@@ -8,7 +8,7 @@ A relay story for friends. The host writes three sentences, with or without a ti
 
 It needs Node 22.15 or later, and one script needs Python 3. `stet run` needs no settings and no data. A release starts without them too, but nobody can sign up until it has the mail settings below, or SMTP=log to print its mail. To play alone, sign up twice, in two browsers.
 
-NOTES.md has the rules. The server is in src/: start at tale.stet, bones.stet and heaps.stet for the game, clocks.stet for the time limit, titles.stet for what a tale is called, rules.stet for what every change has to keep to, and access.stet for who sees what. The page is in site/src/, and starts at app.stet.
+NOTES.md has the rules. The server is in src/: start at tale.stet, bones.stet and heaps.stet for the game, clocks.stet for the time limit, titles.stet for what a tale is called, rules.stet for what every change has to keep to, and access.stet for who sees what. The page is in site/src/, and starts at app.stet. Both use share/directions.stet for text that runs from right to left.
 
 ## Text in any script
 On screen, each name, title and sentence is laid out by itself, in the direction of its first letter. A version's sentences follow each other from right to left if more of them begin with a right-to-left letter than with any other letter, and otherwise from left to right. One that runs the other way moves to the next line whole.
@@ -80,12 +80,17 @@ Putting those lists on the screen is only tested.
 - That the shuffle is fair, and differs from tale to tale.
 - That no email address reaches another person's screen or mail, the app's tables or the log, and that a visitor can't tell whether one has an account.
 - That the other queries and mutations give away no version and no tale.
-- That nobody's sentence, title or name can turn the text after it backward.
+- That nobody's name, title or sentence moves the text around it on screen, even if an early release saved it, and which way a version runs.
+- That a character which Chromium leaves out counts as one that can't be seen. That's tried on the 160 of Latin-1's punctuation, General Punctuation and Specials.
+- That a half-finished turn is kept until its writer hands it in or signs out, and is shown to nobody else, however two people come and go in one browser.
+- That a tale's screen names everyone who is in it, before and after the end.
 - What an invitation shows, and the mail, including that quick changes of the limit send just one.
 - Everything that the page draws, and that each screen fits a phone.
 - Lost replies, crashes, a server that's down at a deadline, stale screens and people acting at once. test/longest_relay.py plays a full tale of 20 friends, with a title and without, on the built server.
 
 No test covers the brightness of the zoom buttons, or the time left on a device whose clock is wrong. Those were tried by hand.
+
+A half-finished turn waits in the browser's storage while its writer is away. The app shows it to nobody else, but someone who opens that browser's developer tools could read it.
 
 Nothing stops a host from joining their own tale with a second account, or friends from telling each other what they wrote.
 
