@@ -27,8 +27,7 @@ pub fn appearance(text: Str) -> Text {
   tidied(unicode.nfkc(visible))
 }
 
-// This stands in for a picture in copied text. Unicode calls it a symbol, but browsers leave it
-// out.
+// This stands in for a picture in copied text. Unicode calls it a symbol, but it isn't drawn.
 const object_replacement = '\u{fffc}'
 
 fn is_invisible(c: Char) -> Bool {

@@ -52,7 +52,8 @@ view PasswordSet() at "/password-set" in Doorway {
   action make_way() {
     skip if running
 
-    // Someone else may be signed in on this browser.
+    // Someone else may be signed in on this browser. If not, a sign-out would only erase what the
+    // last account had left in it.
     _ = await Server.account.my_name() catch error {
       if error.kind is not :signed_out { fail error }
       router.replace("/")
