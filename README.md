@@ -10,13 +10,6 @@ It needs Node 22.15 or later, and one script needs Python 3. `stet run` needs no
 
 NOTES.md has the rules. The server is in src/: start at tale.stet, bones.stet and heaps.stet for the game, clocks.stet for the time limit, titles.stet for what a tale is called, rules.stet for what every change has to keep to, and access.stet for who sees what. The page is in site/src/, and starts at app.stet. Both use share/directions.stet for text that runs from right to left.
 
-## Text in any script
-On screen, each name, title and sentence is laid out by itself, in the direction of its first letter. A version's sentences follow each other from right to left if more of them begin with a right-to-left letter than with any other letter, and otherwise from left to right. One that runs the other way moves to the next line whole.
-
-The download and the mail are plain text, with no marks of direction added. They have every sentence in order, but the program that shows them lays them out, and may split one where two directions meet. Invisible characters that turn a run of text around are left out of both, as they are on screen.
-
-A character counts as one that can't be seen if Unicode calls it a space, a control, a format character or ignorable, or if it's the blank Braille cell (U+2800) or the stand-in for a picture (U+FFFC). Every other character counts as seen, even if some font draws nothing for it, so on such a device a name or a bone can still look blank. A person's name or a bone that was saved blank stays so, but a tale's name doesn't.
-
 ## What's proved
 These take Stet's store and sign-in on trust. They say nothing of how long a call takes, or of one that panics or is stopped by the checks under "What's checked on every save".
 
@@ -54,7 +47,7 @@ Of a tale's name (src/titles.stet):
 
 Of secrets (src/secrecy.stet):
 - Until a relay ends, a tale's screen is sent nothing that depends on someone else's version, apart from the heap. Only the friend whose turn it is gets that. The list of tales, the invitation and the mail can carry an opening's first sentence, and who gets it there is only tested.
-- The shuffle keeps every sentence, and never leaves an earlier version lying in order. Apart from that, the earlier arrangements have no say in how the bones fall. That each turn's heap comes from this shuffle is only tested. NOTES.md says what someone can learn by seeing several heaps.
+- The shuffle keeps every sentence, and never leaves an earlier version lying in order. Apart from that, the earlier arrangements have no say in how the bones fall. That each turn's heap comes from this shuffle is only tested. "Known limits" says what someone can learn by seeing several heaps.
 - Starting a relay or taking a turn gives no earlier arrangement away, either in how it's refused or in the tale and the version that it saves.
 - A tale's screen answers a stranger just as it would if there were no such tale, and gives its invitation code to the host alone.
 
@@ -90,9 +83,24 @@ Putting those lists on the screen is only tested.
 
 No test covers the brightness of the zoom buttons, or the time left on a device whose clock is wrong. Those were tried by hand.
 
-A half-finished turn waits in the browser's storage while its writer is away. The app shows it to nobody else, but someone who opens that browser's developer tools could read it.
-
-Nothing stops a host from joining their own tale with a second account, or friends from telling each other what they wrote.
+## Known limits
+The owner has accepted these.
+- Since a heap is never an earlier arrangement, a writer can rule out the order that they're handed.
+- Someone sees the heaps of several turns if they put off or miss their turn, or leave and join again, and others write meanwhile. They can then tell which bones are new, and so who wrote one if only one friend has. Each heap may also rule out another order of the older ones. Two heaps leave at least four of the opening's six orders, and all twenty leave just one in about 1 tale in 400.
+- One person can play with two accounts, and so take another turn, knowing their own version. A host can even join their own tale that way. The host sees who joins, and can remove them.
+- Nothing stops friends from telling each other what they wrote.
+- Someone with many email addresses can fill the server, with 500 tales for each.
+- A letter from another alphabet counts as different, so a Cyrillic "А" can pass for a Latin one. The next writer then gets two bones that look the same, though their joints are counted rightly.
+- "It's" and "It’s" count as different, but the flags of Wales and Scotland count as alike.
+- Untitled tales can share a name. A friend in two sees "Untitled tale" for both until they end, and so does a host whose long first sentences have no spaces.
+- A clock runs while the server is down, so an outage can cost someone their turn for good.
+- Friends who keep putting off their turns can outlast any time limit, until the host steps in.
+- The host isn't mailed when a relay goes back to waiting because its last friend in line left.
+- A finished tale shows people's names as they are now, so a friend can take the host's.
+- A half-finished turn only keeps its order through a new heap if a bone had been dragged.
+- A half-finished turn waits in the browser's storage while its writer is away, so someone who opens that browser's developer tools could read it.
+- A character that some font draws as nothing may still count as seen, so on such a device a name or a bone can look blank. A person's name or a bone that an early release saved blank stays so.
+- The download and the mail are plain text, with no marks of direction added. They have every sentence in order, but the program that shows them may split one where two directions meet.
 
 ## Stet's parts
 The page uses the starter's look, extra/sortable, extra/data_table, extra/zoomable, avatars, icons, dialogs, menus, tabs and toasts. It leaves out extra/diff_view, which compares two texts by their words, where this app follows whole sentences through many. It has no tooltips, since what they'd say is printed beside each bone, and no combobox, since friends join by a link and aren't picked. The time left isn't a widgets/relative_time, which would call 47 hours a day and the last minute "now".
