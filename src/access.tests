@@ -3,12 +3,12 @@ import server/access_test { Customer }
 import server/request_search
 import server/scenarios { TestClient, anonymous, move_clock, wait }
 import server/two_worlds
-import ./account { joined }
 import ./clocks
 import ./endings
-import ./helpers {
+import ./helpers/parties {
   Party, begin, code_of, gathered, id_of, opening, retell, retelling, started, timed,
 }
+import ./helpers/people { joined }
 import ./invitations
 import ./line
 import ./main { play }

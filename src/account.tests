@@ -1,52 +1,11 @@
-// Scenes get their users from `joined` and `join_by_form`.
 import test_tabs { BrowserTab, open_tab }
-import server/scenarios {
-  Checkpoint, Reply, TestClient, anonymous, as_user, becomes_true, checkpoint, last_as_reply,
-  stored_rows, wait,
-}
-import ./helpers
+import server/scenarios { anonymous, checkpoint, stored_rows, wait }
+import ./helpers/mailbox { mailed_code }
+import ./helpers/parties { code_of, gathered, line_of, retell }
+import ./helpers/people { joined, post_join, sign_in_by_form }
 import ./main { play }
 import ./reset
 import ./turns
-
-// `Server.FILE.NAME(…)` makes the call that the page would. A client's `send` sends it and returns
-// the result, or fails as it would on the page. `post_call` returns the whole reply.
-pub fn joined(name: Str, shown_as: Str? = none) -> TestClient {
-  since = checkpoint()
-  _ = post_join(name, none, shown_as: shown_as)
-  as_user(name).with_login(post_join(name, mailed_code(name, since), shown_as: shown_as))
-}
-
-pub fn post_join(name: Str, code: Text?, shown_as: Str? = none) -> Reply {
-  anonymous()
-    .post_call(Server.account.join(shown_as else name, "{name}@example.com", "a-password", code))
-}
-
-// Returns the code in the newest mail to them, which starts with that or with a link that ends in
-// it.
-pub fn mailed_code(name: Str, since: Checkpoint) -> Text {
-  to_them: Text = "MAIL {name.lower_ascii()}@example.com"
-  expect becomes_true(20s, () => not since.outgoing_calls(to_them).is_empty())
-  line = copy last_as_reply(since.outgoing_calls(to_them)).body.lines()[0]
-  Text(line.cut('#').1 else line)
-}
-
-pub fn join_by_form(tab: BrowserTab, name: Str) {
-  tab.click("Create an account")
-  tab.type("Email", "{name}@example.com")
-  tab.type("Name", name)
-  tab.type("Password", "a-password")
-  since = checkpoint()
-  tab.click("Join")
-  tab.type("Code", mailed_code(name, since))
-  tab.click("Join")
-}
-
-pub fn sign_in_by_form(tab: BrowserTab, name: Str, password: Str) {
-  tab.type("Email", "{name}@example.com")
-  tab.type("Password", password)
-  tab.click("Sign in")
-}
 
 test "signing in takes the right password, which its owner can change" with scenarios, test_tabs {
   play(() => {
@@ -73,11 +32,11 @@ test "nobody joins without the code that was mailed to their address" with scena
 
 test "someone can change the name that their friends see" with scenarios, test_tabs {
   play(() => {
-    party = helpers.gathered()
+    party = gathered()
     tab = party.bo.open_tab("/account")
     tab.type("The name that your friends see", "Boris")
     tab.click("Change name")
-    expect helpers.line_of(party.ann, party.id) == ["Boris", "cy", "di"]
+    expect line_of(party.ann, party.id) == ["Boris", "cy", "di"]
   })
 }
 
@@ -85,17 +44,17 @@ test "an email address reaches nobody else, at any stage of a tale" with scenari
   set_time_limit(2m)
   play(() => {
     since = checkpoint()
-    party = helpers.gathered()
-    invitation = "/join/{helpers.code_of(party.ann, party.id)}"
+    party = gathered()
+    invitation = "/join/{code_of(party.ann, party.id)}"
     paths: List<Text> = ["/", party.address(), invitation]
     (host, friend) = (party.ann.open_tab("/"), party.cy.open_tab("/"))
     visitor = anonymous().open_tab(invitation)
     look_around([copy host, copy friend], paths)
     party.ann.send(Server.turns.start(party.id))
-    helpers.retell(party.bo, party.id, "*Crow. Owl. Bell. Key.")
+    retell(party.bo, party.id, "*Crow. Owl. Bell. Key.")
     look_around([copy host, copy friend], paths)
-    helpers.retell(party.cy, party.id, "*Fog. Crow. Owl. Bell. Key.")
-    helpers.retell(party.di, party.id, "*Moon. Fog. Crow. Owl. Bell. Key.")
+    retell(party.cy, party.id, "*Fog. Crow. Owl. Bell. Key.")
+    retell(party.di, party.id, "*Moon. Fog. Crow. Owl. Bell. Key.")
     look_around([copy host, copy friend], paths)
 
     for (tab, own, shown) in [

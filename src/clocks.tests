@@ -1,12 +1,12 @@
 import calls
 import tasks
 import server/scenarios { checkpoint, kill, move_clock, power_loss, wait }
-import ./account { joined }
 import ./endings
-import ./helpers {
+import ./helpers/parties {
   Party, code_of, deadline_of, gathered, heap_for, id_of, line_of, misses_of, readers_of, retell,
   retelling, started, timed, wait_until,
 }
+import ./helpers/people { joined }
 import ./invitations
 import ./line
 import ./main { play }

@@ -4,17 +4,17 @@ import test_tabs { BrowserTab, css }
 import unicode
 import server/scenarios { TestClient, anonymous, checkpoint, wait }
 import ../share/directions { isolated }
-import ./account { joined }
-import ./early_release
 import ./endings
-import ./helpers { code_of, heap_for, retell, started }
+import ./helpers/characters { direction_characters, marks }
+import ./helpers/early_release
+import ./helpers/parties { begin, code_of, heap_for, retell, started }
+import ./helpers/people { joined }
+import ./helpers/writers { hand_in, move_to_head }
 import ./invitations
 import ./main { play }
 import ./openings { Opening }
-import ./turns
-import ./typed_text { direction_characters, marks }
-import ./workbench { hand_in, move_to_head }
 import ./tales
+import ./turns
 
 const dana = "דנה"
 const owl = "הינשוף צעק."
@@ -35,7 +35,7 @@ fn width_of(tab: BrowserTab, selector: Str) -> F64 { tab.bounding_box(css(select
 test "a host's name doesn't split the time on their card" with scenarios, test_tabs {
   play(() => {
     hosts = [joined("dana", shown_as: dana), joined("ann")]
-    for host in hosts { _ = helpers.begin(host) }
+    for host in hosts { _ = begin(host) }
     wait(2m + 10s)
     tabs = hosts.map(host => host.open_tab("/"))
     expect tabs[0].texts(css("time")) == ["2 minutes ago"]
@@ -117,7 +117,7 @@ test "a sentence that the first release saved doesn't turn the others backward"
     with scenarios, test_tabs {
   play(() => {
     (party, hello) = (started(), "Hello \u{202e}there.")
-    early_release.hand_in(hello)
+    early_release.take_turn(hello)
     expected: List<Text> = ["Hello there.", "Owl.", "Bell.", "Key.", "The goat came home."]
 
     tab = party.cy.open_tab(party.address())

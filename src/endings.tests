@@ -1,11 +1,11 @@
 import test_tabs { BrowserTab, css }
 import server/scenarios { becomes_true, move_clock, stored_rows, wait }
-import ./account { joined }
-import ./helpers { code_of, heap_for, id_of, line_of, retell, started, timed, wait_until }
+import ./helpers/parties { code_of, heap_for, id_of, line_of, retell, started, timed, wait_until }
+import ./helpers/people { joined }
+import ./invitations
 import ./line
 import ./main { play }
 import ./tales
-import ./invitations
 
 test "the host ends a stalled relay, and nothing changes after that" with scenarios, test_tabs {
   play(() => {

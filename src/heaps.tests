@@ -1,7 +1,7 @@
 import calls { Edit }
 import server/scenarios
-import ./account { joined }
-import ./helpers { Party, begin, code_of, heap_for, opening, started }
+import ./helpers/parties { Party, begin, code_of, heap_for, opening, started }
+import ./helpers/people { joined }
 import ./invitations
 import ./line
 import ./main { play }

@@ -1,8 +1,8 @@
 import tasks
 import test_tabs { css, open_tab }
 import server/scenarios { anonymous, becomes_true }
-import ./account { join_by_form, joined }
-import ./helpers { begin, code_of, line_of }
+import ./helpers/parties { begin, code_of, line_of }
+import ./helpers/people { join_by_form, joined }
 import ./main { play }
 import ./tales
 

@@ -1,13 +1,15 @@
 // A half-finished turn, in a browser that people sign in to and out of.
 import test_tabs { BrowserTab, css }
 import server/scenarios { TestClient, anonymous, as_user, checkpoint, move_clock }
-import ./account { mailed_code, sign_in_by_form }
-import ./helpers { Party, heap_for, id_of, line_of, started }
+import ./account
+import ./helpers/mailbox { mailed_code }
+import ./helpers/parties { Party, heap_for, id_of, line_of, started }
+import ./helpers/people { sign_in_by_form }
+import ./helpers/writers { hand_in, move_to_head }
 import ./line
 import ./main { play }
-import ./workbench { hand_in, move_to_head }
-import ./tales
 import ./news
+import ./tales
 
 const bos_order: List<Text> = ["Key.", "My draft.", "Owl.", "Bell."]
 

@@ -1,7 +1,7 @@
 import test_tabs { css, role }
 import server/scenarios { becomes_true, wait }
-import ./account { joined }
-import ./helpers { Party, code_of, gathered, heap_for, id_of, line_of, retell, started }
+import ./helpers/parties { Party, code_of, gathered, heap_for, id_of, line_of, retell, started }
+import ./helpers/people { joined }
 import ./invitations
 import ./main { play }
 import ./tales

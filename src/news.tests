@@ -3,7 +3,7 @@ import test_tabs
 import server/scenarios { Checkpoint, checkpoint, kill, set_peer, start, wait }
 import ../share/time_limits { TimeLimit }
 import ./clocks
-import ./helpers { gathered, id_of, on_the_clock, retell, started, timed, wait_until }
+import ./helpers/parties { gathered, id_of, on_the_clock, retell, started, timed, wait_until }
 import ./line
 import ./main { play }
 import ./tales

@@ -1,8 +1,8 @@
 import test_tabs { BrowserTab, css }
 import server/scenarios
-import ./account { joined }
 import ./endings
-import ./helpers { begin, code_of, opening, retell }
+import ./helpers/parties { begin, code_of, opening, retell }
+import ./helpers/people { joined }
 import ./invitations
 import ./main { play }
 import ./tales

@@ -2,16 +2,17 @@
 import calls { Edit }
 import test_tabs { BrowserTab, css }
 import server/scenarios { anonymous, move_clock, wait }
-import ./account { joined }
+import ./account
 import ./clocks
-import ./helpers { code_of, retell, started }
+import ./endings
+import ./helpers/parties { code_of, retell, started }
+import ./helpers/people { joined }
 import ./invitations
 import ./line
 import ./main { play }
 import ./openings { Opening }
 import ./tales
 import ./turns
-import ./endings
 
 test "a long name doesn't push the host's screen off the side of a phone"
     with scenarios, test_tabs {

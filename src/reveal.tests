@@ -7,9 +7,9 @@
 import calls
 import test_tabs { BrowserTab, css }
 import server/scenarios { becomes_true }
-import ./account { joined }
 import ./endings
-import ./helpers { Party, code_of, retell, started }
+import ./helpers/parties { Party, code_of, retell, started }
+import ./helpers/people { joined }
 import ./invitations
 import ./main { play }
 

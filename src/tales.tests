@@ -1,7 +1,7 @@
 import test_tabs { BrowserTab, css, wait }
 import server/scenarios
-import ./account { joined }
-import ./helpers { begin, gathered, opening, retell }
+import ./helpers/parties { begin, gathered, opening, retell }
+import ./helpers/people { joined }
 import ./line
 import ./main { play }
 import ./openings { Opening }

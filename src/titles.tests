@@ -1,10 +1,10 @@
 import calls { Edit }
 import test_tabs { BrowserTab, css }
 import server/scenarios { TestClient, anonymous, checkpoint, wait }
-import ./account { joined }
 import ./clocks
 import ./endings
-import ./helpers { Party, code_of, gathered, opening, retell, wait_until }
+import ./helpers/parties { Party, code_of, gathered, opening, retell, wait_until }
+import ./helpers/people { joined }
 import ./invitations
 import ./line
 import ./main { play }

@@ -2,10 +2,10 @@ import calls
 import tasks
 import test_tabs { css }
 import server/scenarios { becomes_true, power_loss }
-import ./account { joined }
-import ./helpers {
+import ./helpers/parties {
   begin, code_of, gathered, heap_for, id_of, line_of, opening, retell, retelling, started,
 }
+import ./helpers/people { joined }
 import ./invitations
 import ./line
 import ./main { play }

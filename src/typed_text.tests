@@ -1,14 +1,15 @@
 // These scenes go through every field whose text is shown to other people.
 import calls { Edit }
 import test_tabs { BrowserTab, css }
-import unicode
 import server/backend { fake_user }
 import server/private_rows { Private }
 import server/saved_state
 import server/scenarios
 import ../share/writing { Sentence }
-import ./account { UserName, joined, post_join }
-import ./helpers { code_of, opening, retell, started }
+import ./account
+import ./helpers/characters { direction_characters, marks }
+import ./helpers/parties { code_of, opening, retell, started }
+import ./helpers/people { joined, post_join }
 import ./invitations
 import ./main { play }
 import ./openings { Opening }
@@ -16,20 +17,6 @@ import ./state { Heap, State, Version }
 import ./tale { Tale }
 import ./tales
 import ./turns
-
-// Every character that Unicode says sets the direction of text.
-pub fn direction_characters() -> List<Char> {
-  ranges = unicode.property_ranges("Bidi_Control") else panic("it's a property")
-  var found = List<Char>()
-  for range in ranges.chunks(2) {
-    for code in range[0]..=range[1] { found.push(Char.of(code) else panic("none is a surrogate")) }
-  }
-
-  found
-}
-
-// These only count as a letter of their direction would, and Arabic and Hebrew need them.
-pub const marks = "\u{200e}\u{200f}\u{61c}"
 
 fn opening_with(c: Char) -> Opening {
   Opening { title: "The {c}Well", first: "{c}Owl.", second: "Be{c}ll.", third: "Key.{c}" }

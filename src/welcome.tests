@@ -1,6 +1,6 @@
 import test_tabs { css, open_tab }
 import server/scenarios
-import ./account { join_by_form }
+import ./helpers/people { join_by_form }
 import ./main { play }
 
 test "a visitor looks at the example, and then joins to begin a tale" with scenarios, test_tabs {

@@ -1,20 +1,9 @@
 // A turn, as it's taken on the page.
-import test_tabs { BrowserTab, css }
+import test_tabs { css }
 import server/scenarios { becomes_true, wait }
-import ./helpers { Party, heap_for, line_of, retell, started }
+import ./helpers/parties { heap_for, line_of, retell, started }
+import ./helpers/writers { hand_in, move_to_head }
 import ./main { play }
-
-// Carries a bone to the head with the keys.
-pub fn move_to_head(tab: BrowserTab, bone: Str) {
-  tab.press_in("Move {bone}", "enter")
-  for _ in 0..tab.count(css(".bone-text")) { tab.press("arrowup") }
-  tab.press("enter")
-}
-
-pub fn hand_in(tab: BrowserTab) {
-  tab.click("Hand in my version")
-  tab.click("Hand it in")
-}
 
 test "a friend arranges the bones, adds one in the middle and hands in" with scenarios, test_tabs {
   play(() => {

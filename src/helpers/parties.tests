@@ -1,14 +1,14 @@
 // What the scenes share: one tale, whose sentences are short enough to follow by eye.
 import calls
 import server/scenarios { TestClient, checkpoint, wait }
-import ../share/time_limits { TimeLimit }
-import ../share/writing { Sentence }
-import ./account { joined }
-import ./clocks
-import ./invitations
-import ./openings { Opening }
-import ./tales
-import ./turns
+import ../../share/time_limits { TimeLimit }
+import ../../share/writing { Sentence }
+import ../clocks
+import ../invitations
+import ../openings { Opening }
+import ../tales
+import ../turns
+import ./people { joined }
 
 pub const opening = Opening { title: "The Well", first: "Owl.", second: "Bell.", third: "Key." }
 

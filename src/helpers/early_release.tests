@@ -6,25 +6,28 @@ import server/private_rows { Private }
 import server/rules
 import server/saved_state
 import server/scenarios
-import ../share/writing { Sentence, Title }
-import ./state { Heap, State, UserName, Version, database }
-import ./tale { Tale }
-import ./turns
+import ../../share/writing { Sentence, Title }
+import ../state { Heap, State, UserName, Version, database }
+import ../tale { Tale }
+import ../turns
+
+type Job = fill_in | take_turn
 
 // Puts `typed` wherever a name, or the title or the opening of a tale that's gathering, has a "§".
-pub fn fill_in(typed: Str) { run_instead("fill_in", typed) }
+pub fn fill_in(typed: Str) { run_instead(:fill_in, typed) }
 
 // Has the friend whose turn it is hand in "Owl. Bell. Key.", and then this sentence.
-pub fn hand_in(typed: Str) { run_instead("hand_in", typed) }
+pub fn take_turn(typed: Str) { run_instead(:take_turn, typed) }
 
-fn run_instead(job: Str, typed: Str) {
+fn run_instead(job: Job, input: Str) {
   scenarios.send_sigterm()
-  expect scenarios.run_command("", input: typed, program: job).exit_code == 0
+  expect scenarios.run_command("", input: input, program: job.name).exit_code == 0
   scenarios.start([])
 }
 
 // A scene calls this for any program but the server.
-pub fn run(job: Str) -> u8 {
+pub fn run(program: Str) -> u8 {
+  job = Job.from_name(program) else panic("only `run_instead` starts a program")
   change_store(job, io.read_stdin().utf8_lossy()) catch e {
     Log.line("{e}")
     return 1
@@ -33,25 +36,35 @@ pub fn run(job: Str) -> u8 {
   0
 }
 
-fn change_store(job: Text, typed: Text) {
+fn change_store(job: Job, input: Text) {
   with saved_state.Store = database.open(state.store_options) {
-    saved = database.state()
-    holders = saved.tales.all().values().filter_map(tale => tale.holder())
-    for person_id in if job == "hand_in" { holders } else { saved.names.all().keys() } {
-      database.change(rules.no_caller(), (db, tx) => {
-        saved_state.act_as(edit tx, person_id)
-        for (id, tale) in db.tales.all().to_list() {
-          if tale.holder() == person_id {
-            order: List<Sentence> = ["Owl.", "Bell.", "Key."]
-            turns.retell(fake_user(person_id), edit db, edit tx, id, order, 3, "§")
-          }
-        }
-
-        fill_in_for(edit db, person_id, typed)
-      })
+    match job {
+      :fill_in => fill_in_for_everyone(input)
+      :take_turn => take_each_turn(input)
     }
 
     database.close()
+  }
+}
+
+fn fill_in_for_everyone(typed: Text) {
+  for person_id in database.state().names.all().keys() {
+    database.change(rules.no_caller(), (db, tx) => {
+      saved_state.act_as(edit tx, person_id)
+      fill_in_for(edit db, person_id, typed)
+    })
+  }
+}
+
+// Today's `retell` would tidy the sentence, so that's filled in afterward.
+fn take_each_turn(typed: Text) {
+  for (id, tale) in database.state().tales.all().to_list() {
+    writer_id = tale.holder() else continue
+    database.change(rules.no_caller(), (db, tx) => {
+      saved_state.act_as(edit tx, writer_id)
+      turns.retell(fake_user(writer_id), edit db, edit tx, id, ["Owl.", "Bell.", "Key."], 3, "§")
+      fill_in_for(edit db, writer_id, typed)
+    })
   }
 }
 
