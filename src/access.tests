@@ -1,12 +1,12 @@
 import calls { Edit }
 import server/access_test { Customer }
 import server/request_search
-import server/scenarios { TestClient, anonymous, move_clock, wait }
+import server/scenarios { anonymous, wait }
 import server/two_worlds
 import ./clocks
-import ./endings
 import ./helpers/parties {
-  Party, begin, code_of, gathered, id_of, opening, retell, retelling, started, timed,
+  Party, code_of, early_end, gather, gathered, id_of, miss_turns, opening, retell, retelling,
+  start_relay, started, timed,
 }
 import ./helpers/people { joined }
 import ./invitations
@@ -40,7 +40,7 @@ const ending_or_leaving: [Str] = ending_early + ["POST /_calls/line/leave"]
 // A made-up removal copies one from the scene, and changes one input. After this, each either names
 // Eve, who is gone, or says that it mustn't end the relay. So none can end it.
 fn remove_a_latecomer(party: Party) {
-  _ = joined("eve").send(Server.invitations.accept(code_of(party.ann, party.id)))
+  party.invite(joined("eve"))
   party.ann.send(Server.line.remove(party.id, id_of(party, "eve"), may_end_relay: false))
 }
 
@@ -64,7 +64,7 @@ test "nobody else can tell how a writer arranged the bones" with scenarios {
     // Nor does leaving the line tell them anything.
     _ = party.di.send(Server.tales.one(party.id))
     party.di.send(Server.line.leave(party.id))
-    _ = party.di.send(Server.invitations.accept(code_of(party.ann, party.id)))
+    party.invite(party.di)
 
     // Nor does a removal that's refused, or one that leaves someone in line.
     (cy_id, di_id) = (id_of(party, "cy"), id_of(party, "di"))
@@ -73,7 +73,7 @@ test "nobody else can tell how a writer arranged the bones" with scenarios {
     expect party.ann.send(Server.line.remove(party.id, cy_id)) fails _
     for member in [copy party.ann, copy party.cy] { _ = member.send(Server.tales.one(party.id)) }
     party.ann.send(Server.invitations.replace_link(party.id))
-    _ = party.di.send(Server.invitations.accept(code_of(party.ann, party.id)))
+    party.invite(party.di)
     remove_a_latecomer(party)
   }, except: ending_early)
 }
@@ -93,7 +93,7 @@ test "missing a turn tells nobody how a writer arranged the bones" with scenario
     wait(31m)
     expect party.cy.send(Server.tales.one(party.id)).my_misses == 2
     party.cy.send(Server.line.leave(party.id))
-    _ = party.cy.send(Server.invitations.accept(code_of(party.ann, party.id)))
+    party.invite(party.cy)
 
     // They change places.
     party.ann.send(Server.line.put_back(party.id, id_of(party, "cy")))
@@ -141,37 +141,21 @@ fn set_up_users(name: Str) -> Customer {
   friends = ["first", "second", "third"].map(place => joined("{place}-{name}"))
 
   // All three run out of time in this one, and one is put back.
-  stalled = tale_for(host, friends)
+  stalled = gather(host, friends)
   host.send(Server.clocks.set_limit(stalled, :ten_minutes))
   host.send(Server.turns.start(stalled))
-  for _ in 0..6 {
-    move_clock(10m)
-    wait(3s)
-  }
-
+  miss_turns(6)
   host.send(Server.line.put_back(stalled, host.send(Server.tales.one(stalled)).readers[0].id))
 
-  gathering = tale_for(host, friends)
+  gathering = gather(host, friends)
   ids = host.send(Server.tales.one(gathering)).waiting.map(player => player.id)
   _ = friends[0].send(Server.invitations.look(code_of(host, gathering)))
   host.send(Server.line.move(gathering, ids[0], ids[1]))
 
-  (running, ended) = (tale_for(host, friends), tale_for(host, friends))
-  for id in [copy running, copy ended] {
-    host.send(Server.turns.start(id))
-    retell(friends[0], id, "Key. *By-{name}. Owl. Bell.")
-  }
+  (running, ended) = (start_relay(host, friends), start_relay(host, friends))
+  for id in [copy running, copy ended] { retell(friends[0], id, "Key. *By-{name}. Owl. Bell.") }
 
   host.send(Server.line.put_off(running, ids[1]))
-  host.send(Server.endings.end_early(ended, calls.Seen.of(4)))
+  host.send(early_end(host, ended))
   Customer { people: [host] + friends, refused: [(signed_out, "/_calls/account/my_name")] }
-}
-
-fn tale_for(host: TestClient, friends: [TestClient]) -> Text {
-  id = begin(host)
-  for friend in friends {
-    _ = friend.send(Server.invitations.accept(code_of(host, id)))
-  }
-
-  id
 }

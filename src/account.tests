@@ -1,7 +1,7 @@
 import test_tabs { BrowserTab, open_tab }
 import server/scenarios { anonymous, checkpoint, stored_rows, wait }
 import ./helpers/mailbox { mailed_code }
-import ./helpers/parties { code_of, gathered, line_of, retell }
+import ./helpers/parties { gathered, line_of, retell }
 import ./helpers/people { joined, post_join, sign_in_by_form }
 import ./main { play }
 import ./reset
@@ -45,7 +45,7 @@ test "an email address reaches nobody else, at any stage of a tale" with scenari
   play(() => {
     since = checkpoint()
     party = gathered()
-    invitation = "/join/{code_of(party.ann, party.id)}"
+    invitation = party.link()
     paths: List<Text> = ["/", party.address(), invitation]
     (host, friend) = (party.ann.open_tab("/"), party.cy.open_tab("/"))
     visitor = anonymous().open_tab(invitation)

@@ -1,10 +1,8 @@
-import calls
 import tasks
 import server/scenarios { checkpoint, kill, move_clock, power_loss, wait }
-import ./endings
 import ./helpers/parties {
-  Party, code_of, deadline_of, gathered, heap_for, id_of, line_of, misses_of, readers_of, retell,
-  retelling, started, timed, wait_until,
+  Party, deadline_of, early_end, gathered, heap_for, id_of, line_of, miss_turns, misses_of,
+  readers_of, retell, retelling, started, timed, wait_until,
 }
 import ./helpers/people { joined }
 import ./invitations
@@ -47,7 +45,7 @@ test "only the host chooses the limit, and only until the relay ends" with scena
     choosing = Server.clocks.set_limit(party.id, :one_day)
     expect party.bo.send(choosing) fails e and e.kind is :forbidden
     retell(party.bo, party.id, "*Crow. Owl. Bell. Key.")
-    party.ann.send(Server.endings.end_early(party.id, calls.Seen.of(4)))
+    party.end_early()
     expect party.ann.send(choosing) fails e and e.message == "This relay has ended."
   })
 }
@@ -74,7 +72,7 @@ test "a different limit starts the clock afresh, none stops it, and nothing else
     wait_until(9, 30)
     party.ann.send(Server.line.move(party.id, id_of(party, "di"), id_of(party, "cy")))
     party.ann.send(Server.clocks.set_limit(party.id, :one_hour))
-    _ = eve.send(Server.invitations.accept(code_of(party.ann, party.id)))
+    party.invite(eve)
     eve.send(Server.line.leave(party.id))
     party.ann.send(Server.invitations.replace_link(party.id))
     expect deadline_of(party) == "10:00"
@@ -155,7 +153,7 @@ test "a reader who is put back has no misses, and gets the same heap" with scena
 fn leave_and_join(party: Party, friend: scenarios.TestClient) {
   friend.send(Server.line.leave(party.id))
   expect friend.send(Server.tales.one(party.id)) fails e and e.kind is :not_found
-  _ = friend.send(Server.invitations.accept(code_of(party.ann, party.id)))
+  party.invite(friend)
 }
 
 test "leaving and joining again clears no miss, and putting off adds none" with scenarios {
@@ -190,10 +188,10 @@ test "a reader who is removed needs a new link, and is then still a reader" with
     party = timed()
     wait_until(13)
     party.ann.send(Server.line.remove(party.id, id_of(party, "bo")))
-    expect party.bo.send(Server.invitations.accept(code_of(party.ann, party.id))) fails e
+    expect party.invite(party.bo) fails e
       and e.message == "The host has taken you out of this tale."
     party.ann.send(Server.invitations.replace_link(party.id))
-    _ = party.bo.send(Server.invitations.accept(code_of(party.ann, party.id)))
+    party.invite(party.bo)
     expect readers_of(party) == ["bo"] and line_of(party.ann, party.id) == ["cy*", "di"]
   })
 }
@@ -245,16 +243,11 @@ test "a full line that does nothing goes back to its host after forty clocks" wi
   set_time_limit(2m)
   play(() => {
     party = timed(:three_days)
-    code = code_of(party.ann, party.id)
-    for number in 4..=20 {
-      _ = joined("friend{number}").send(Server.invitations.accept(code))
-    }
-
+    for number in 4..=20 { party.invite(joined("friend{number}")) }
     party.ann.send(Server.clocks.set_limit(party.id, :ten_minutes))
     for _ in 0..40 {
       expect party.ann.send(Server.tales.one(party.id)).stage is :running
-      move_clock(10m)
-      wait(3s)
+      miss_turns(1)
     }
 
     expect party.ann.send(Server.tales.one(party.id)).stage is :gathering
@@ -287,7 +280,7 @@ fn dodging(party: Party, dodge: Dodge) -> scenarios.Call {
     :leave => party.cy.new_call(Server.line.leave(id))
     :remove => party.ann.new_call(Server.line.remove(id, cy_id))
     :lift_limit => party.ann.new_call(Server.clocks.set_limit(id, :unlimited))
-    :end_early => party.ann.new_call(Server.endings.end_early(id, calls.Seen.of(4)))
+    :end_early => party.ann.new_call(early_end(party.ann, id))
   }
 }
 

@@ -2,12 +2,12 @@
 import calls { Seen }
 import test_tabs { BrowserTab, css }
 import unicode
-import server/scenarios { TestClient, anonymous, checkpoint, wait }
+import server/scenarios { anonymous, checkpoint, wait }
 import ../share/directions { isolated }
 import ./endings
 import ./helpers/characters { direction_characters, marks }
 import ./helpers/early_release
-import ./helpers/parties { begin, code_of, heap_for, retell, started }
+import ./helpers/parties { begin, code_of, heap_for, retell, start_relay, started }
 import ./helpers/people { joined }
 import ./helpers/writers { hand_in, move_to_head }
 import ./invitations
@@ -20,14 +20,6 @@ const dana = "דנה"
 const owl = "הינשוף צעק."
 const bell = "הפעמון צלצל."
 const goat = "העז באה."
-
-// Returns the id of a tale in which it's the friend's turn.
-fn begin_relay(host: TestClient, friend: TestClient, opening: Opening) -> Text {
-  id = host.send(Server.openings.create(opening))
-  _ = friend.send(Server.invitations.accept(code_of(host, id)))
-  host.send(Server.turns.start(id))
-  id
-}
 
 // An element that's split reaches round whatever has come between its pieces.
 fn width_of(tab: BrowserTab, selector: Str) -> F64 { tab.bounding_box(css(selector)).width.round() }
@@ -49,8 +41,8 @@ test "a sentence doesn't split the one after it" with scenarios, test_tabs {
     widths = [
       Opening { title: "", first: owl, second: bell, third: goat },
       Opening { title: "", first: "Owl.", second: "Bell.", third: "Key." },
-    ].map(opening => {
-      tab = bo.open_tab("/tales/{begin_relay(ann, bo, opening)}")
+    ].map(written => {
+      tab = bo.open_tab("/tales/{start_relay(ann, [bo], opens_with: written)}")
       tab.type("Your sentence", "3 goats came.")
       width_of(tab, ".read-through mark")
     })
@@ -84,7 +76,7 @@ test "a version runs the way that most of its sentences do, and each stays whole
   )
   play(() => {
     (host, bo) = (joined("dana", shown_as: dana), joined("bo"))
-    id = begin_relay(host, bo, Opening { title: "", first, second, third })
+    id = start_relay(host, [bo], opens_with: Opening { title: "", first, second, third })
     (tab, writer) = (host.open_tab("/tales/{id}"), bo.open_tab("/tales/{id}"))
     expect from_the_left(tab, ".own-version") == expected
 
@@ -103,7 +95,7 @@ test "a sentence that runs against its version isn't broken over two lines"
   (first, second, third) = each((owl, bell, "3 goats came."), ("The owl cried.", "It rang.", bell))
   play(() => {
     ann = joined("ann")
-    id = ann.send(Server.openings.create(Opening { title: "", first, second, third }))
+    id = begin(ann, opens_with: Opening { title: "", first, second, third })
     tab = ann.open_tab("/tales/{id}")
     whole = width_of(tab, ".own-version bdi:last-of-type")
     for screen_width in 300..=420 by 20 {
@@ -127,7 +119,7 @@ test "a sentence that the first release saved doesn't turn the others backward"
     hand_in(tab)
     own_version = from_the_left(tab, ".own-version")
 
-    party.ann.send(Server.endings.end_early(party.id, Seen.of(5)))
+    party.end_early()
     tab.visit("{party.address()}?show=versions")
     tab.click("Download every version")
     expect tab.downloads()[0].text().lines().last() == expected.join(" ")

@@ -1,8 +1,7 @@
 import test_tabs { BrowserTab, css }
 import server/scenarios { becomes_true, move_clock, stored_rows, wait }
-import ./helpers/parties { code_of, heap_for, id_of, line_of, retell, started, timed, wait_until }
+import ./helpers/parties { heap_for, id_of, line_of, retell, started, timed, wait_until }
 import ./helpers/people { joined }
-import ./invitations
 import ./line
 import ./main { play }
 import ./tales
@@ -67,14 +66,14 @@ fn non_writers(tab: BrowserTab) -> List<Text> {
 test "an ending names those left in line, and then its readers" with scenarios, test_tabs {
   play(() => {
     (party, ed) = (timed(:ten_minutes), joined("ed"))
-    _ = ed.send(Server.invitations.accept(code_of(party.ann, party.id)))
+    party.invite(ed)
     retell(party.bo, party.id, "*Crow. Owl. Bell. Key.")
     wait_until(9, 10)
     party.di.send(Server.line.put_off(party.id, id_of(party, "di")))
     ed.send(Server.line.put_off(party.id, id_of(party, "ed")))
     wait_until(9, 21)
     expect line_of(party.ann, party.id) == ["di*", "ed"]
-    party.ann.send(Server.endings.end_early(party.id, Seen.of(4)))
+    party.end_early()
 
     for member in [copy party.ann, copy party.bo, copy party.cy, copy party.di, copy ed] {
       tab = member.open_tab(party.address())
@@ -111,15 +110,14 @@ test "however a relay goes, everyone in it is shown just who can read it"
     clients = [copy party.ann, copy party.bo, copy party.cy, copy party.di]
     tabs = clients.map(client => client.open_tab(party.address()))
     for turn in 0..=turn_ends.size {
-      tale = party.ann.send(Server.tales.one(party.id))
-      holder = tale.holder else break
+      holder = party.ann.send(Server.tales.one(party.id)).holder else break
       writer = clients[names.find(holder.name) else panic("they're in the party")]
       match turn_ends.get(turn) {
         some(:handed_in) =>
           retell(writer, party.id, "*{turn}. {heap_for(writer, party.id).join(" ")}")
         some(:missed) => move_clock(10m)
         some(:left) => writer.send(Server.line.leave(party.id, may_end_relay: true))
-        none => party.ann.send(Server.endings.end_early(party.id, Seen.of(tale.bone_count)))
+        none => party.end_early()
       }
 
       wait(3s)

@@ -1,8 +1,7 @@
 import calls { Edit }
 import server/scenarios
-import ./helpers/parties { Party, begin, code_of, heap_for, opening, started }
+import ./helpers/parties { Party, heap_for, opening, start_relay, started }
 import ./helpers/people { joined }
-import ./invitations
 import ./line
 import ./main { play }
 import ./openings { Opening }
@@ -15,7 +14,7 @@ fn regather(party: Party) {
     _ = friend.post_call(Server.line.leave(party.id))
   }
 
-  _ = party.bo.send(Server.invitations.accept(code_of(party.ann, party.id)))
+  party.invite(party.bo)
 }
 
 // Each new throw would rule out another order, and five would leave only the host's.
@@ -36,12 +35,7 @@ test "one opening falls every way but its own, from tale to tale" with scenarios
   play(() => {
     (ann, bo) = (joined("ann"), joined("bo"))
     var seen = Set<Text>()
-    for _ in 0..60 {
-      id = begin(ann)
-      _ = bo.send(Server.invitations.accept(code_of(ann, id)))
-      ann.send(Server.turns.start(id))
-      seen.add(heap_for(bo, id).join(" "))
-    }
+    for _ in 0..60 { seen.add(heap_for(bo, start_relay(ann, [bo])).join(" ")) }
 
     expect seen.size == 5 and not seen.has("Owl. Bell. Key.")
   })

@@ -1,7 +1,7 @@
 import tasks
 import test_tabs { css, open_tab }
 import server/scenarios { anonymous, becomes_true }
-import ./helpers/parties { begin, code_of, line_of }
+import ./helpers/parties { begin, code_of, gather, line_of }
 import ./helpers/people { join_by_form, joined }
 import ./main { play }
 import ./tales
@@ -41,9 +41,8 @@ test "opening the link again doesn't earn a second turn" with scenarios {
 test "only the host gets the link or replaces it, which ends the old one" with scenarios {
   play(() => {
     (ann, bo, eve) = (joined("ann"), joined("bo"), joined("eve"))
-    id = begin(ann)
+    id = gather(ann, [bo])
     code = code_of(ann, id)
-    _ = bo.send(Server.invitations.accept(code))
     expect bo.send(Server.tales.one(id)).code is none
     expect bo.send(Server.invitations.replace_link(id)) fails e and e.kind is :forbidden
 

@@ -1,6 +1,6 @@
 import test_tabs { css, role }
 import server/scenarios { becomes_true, wait }
-import ./helpers/parties { Party, code_of, gathered, heap_for, id_of, line_of, retell, started }
+import ./helpers/parties { Party, gathered, heap_for, id_of, line_of, retell, started }
 import ./helpers/people { joined }
 import ./invitations
 import ./main { play }
@@ -47,16 +47,16 @@ test "a move is refused if either friend has left meanwhile" with scenarios {
 test "someone who is removed needs a new link to come back" with scenarios, test_tabs {
   play(() => {
     party = gathered()
-    (host, code) = (party.ann.open_tab(party.address()), code_of(party.ann, party.id))
+    host = party.ann.open_tab(party.address())
     host.click("Remove cy")
     host.click("Remove")
     expect host.texts(css(".player-name")) == ["ann", "bo", "di"]
     expect party.cy.send(Server.tales.one(party.id)) fails e and e.kind is :not_found
-    expect party.cy.send(Server.invitations.accept(code)) fails e
+    expect party.invite(party.cy) fails e
       and e.message == "The host has taken you out of this tale."
 
     party.ann.send(Server.invitations.replace_link(party.id))
-    _ = party.cy.send(Server.invitations.accept(code_of(party.ann, party.id)))
+    party.invite(party.cy)
     expect line_of(party.ann, party.id) == ["bo", "di", "cy"]
   })
 }
@@ -183,7 +183,7 @@ fn happen(party: Party, meanwhile: Meanwhile, name: Str) {
       (if name == "cy" { party.di } else { party.cy }).send(Server.line.leave(party.id))
     :turn_is_taken => retell(party.cy, party.id, "*Fog. Crow. Owl. Bell. Key.")
     :turn_is_put_off => party.cy.send(Server.line.put_off(party.id, id_of(party, "cy")))
-    :eve_joins => _ = joined("eve").send(Server.invitations.accept(code_of(party.ann, party.id)))
+    :eve_joins => party.invite(joined("eve"))
   }
 }
 

@@ -1,9 +1,8 @@
 import test_tabs { BrowserTab, css }
 import server/scenarios
 import ./endings
-import ./helpers/parties { begin, code_of, opening, retell }
+import ./helpers/parties { begin, gather, invite, opening, retell }
 import ./helpers/people { joined }
-import ./invitations
 import ./main { play }
 import ./tales
 import ./turns
@@ -60,13 +59,13 @@ test "the host of 500 tales can play on, but has to delete one to begin another"
     (ann, bo) = (joined("ann"), joined("bo"))
 
     // The tales that she has only joined don't count.
-    _ = ann.send(Server.invitations.accept(code_of(bo, begin(bo))))
+    _ = gather(bo, [ann])
     ids = List.filled_by(500, _ => begin(ann))
     expect begin(ann) fails e and e.message == "You host 500 tales. Delete one to make room."
 
-    _ = ann.send(Server.invitations.accept(code_of(bo, begin(bo))))
+    _ = gather(bo, [ann])
     _ = ann.send(Server.openings.rewrite(ids[0], Edit.of(opening, opening)))
-    _ = bo.send(Server.invitations.accept(code_of(ann, ids[0])))
+    invite(ann, ids[0], bo)
     ann.send(Server.turns.start(ids[0]))
     retell(bo, ids[0], "*Crow. Owl. Bell. Key.")
     expect ann.send(Server.tales.mine()).size == 502

@@ -4,13 +4,10 @@
 //     bo    Key.  Crow. Owl.  Bell.
 //     cy    Fog.  Owl.  Bell. Key.  Crow.
 //     di    Bell. Owl.  Moon. Key.  Crow. Fog.
-import calls
 import test_tabs { BrowserTab, css }
 import server/scenarios { becomes_true }
-import ./endings
-import ./helpers/parties { Party, code_of, retell, started }
+import ./helpers/parties { Party, retell, started }
 import ./helpers/people { joined }
-import ./invitations
 import ./main { play }
 
 fn before_last_turn() -> Party {
@@ -62,7 +59,7 @@ test "one writer can't turn the others' sentences backward" with scenarios, test
     // A browser draws this as "Owl.", and then draws the rest of the paragraph from right to left.
     party = started()
     retell(party.bo, party.id, "*\u{202e}.lwO Owl. Bell. Key.")
-    party.ann.send(Server.endings.end_early(party.id, calls.Seen.of(4)))
+    party.end_early()
     tab = party.cy.open_tab("{party.address()}?show=versions")
     expect tab.texts(css(".version .story")) == ["Owl. Bell. Key.", ".lwO Owl. Bell. Key."]
   })
@@ -151,7 +148,7 @@ test "bones that swapped places in the chest aren't said to have stayed put"
     with scenarios, test_tabs {
   play(() => {
     (party, eve) = (started(), joined("eve"))
-    _ = eve.send(Server.invitations.accept(code_of(party.ann, party.id)))
+    party.invite(eve)
     retell(party.bo, party.id, "Owl. *Crow. Bell. Key.")
     retell(party.cy, party.id, "Owl. Crow. Bell. *Fog. Key.")
     retell(party.di, party.id, "Owl. Crow. *Moon. Bell. Fog. Key.")
@@ -202,7 +199,7 @@ test "a friend who missed their turn sees a short skeleton too" with scenarios, 
   play(() => {
     party = started()
     retell(party.bo, party.id, "Key. Bell. Owl. *Crow.")
-    party.ann.send(Server.endings.end_early(party.id, calls.Seen.of(4)))
+    party.end_early()
     tab = party.di.open_tab(party.address())
     expect tab.texts(css(".joint-strength")) == ["1", "1", "1"]
     expect tab.is_visible("Not one joint was made twice. This tale fell apart every time.")

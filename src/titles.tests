@@ -2,7 +2,6 @@ import calls { Edit }
 import test_tabs { BrowserTab, css }
 import server/scenarios { TestClient, anonymous, checkpoint, wait }
 import ./clocks
-import ./endings
 import ./helpers/parties { Party, code_of, gathered, opening, retell, wait_until }
 import ./helpers/people { joined }
 import ./invitations
@@ -137,18 +136,13 @@ test "a title with nothing to see, saved by an early release, isn't shown" {
   expect shown_to(State {}, none, "well", tale) == "Untitled tale"
 }
 
-// Ann's tale, which opens "Owl. Bell. Key."
-fn gathered_without_title() -> Party {
-  party = gathered()
-  clearing = Edit.of(opening, Opening { ..opening, title: "" })
-  _ = party.ann.send(Server.openings.rewrite(party.id, clearing))
-  party
-}
+// This opens "Owl. Bell. Key."
+const without_title = Opening { ..opening, title: "" }
 
 test "at the end everyone has the name, whatever the retellings began with"
     with scenarios, test_tabs {
   play(() => {
-    party = gathered_without_title()
+    party = gathered(opens_with: without_title)
     for friend in [copy party.cy, copy party.di] { friend.send(Server.line.leave(party.id)) }
     party.ann.send(Server.turns.start(party.id))
     retell(party.bo, party.id, "*Crow. Key. Bell. Owl.")
@@ -173,12 +167,12 @@ fn names_for(member: TestClient, party: Party) -> List<Text> {
 
 test "friends only get the first sentence at the end, and outsiders never do" with scenarios {
   play(() => {
-    (party, eve) = (gathered_without_title(), joined("eve"))
+    (party, eve) = (gathered(opens_with: without_title), joined("eve"))
     for stage in ["gathering", "started", "retold", "ended"] {
       match stage {
         "started" => party.ann.send(Server.turns.start(party.id))
         "retold" => retell(party.bo, party.id, "*Crow. Key. Bell. Owl.")
-        "ended" => party.ann.send(Server.endings.end_early(party.id, calls.Seen.of(4)))
+        "ended" => party.end_early()
         else => {}
       }
 
@@ -202,7 +196,7 @@ fn subjects(since: scenarios.Checkpoint, name: Str) -> List<Text> {
 
 test "mail calls the tale what its reader's screen does" with scenarios {
   play(() => {
-    party = gathered_without_title()
+    party = gathered(opens_with: without_title)
     since = checkpoint()
     for friend in [copy party.cy, copy party.di] { friend.send(Server.line.leave(party.id)) }
     party.ann.send(Server.clocks.set_limit(party.id, :one_hour))
@@ -215,7 +209,7 @@ test "mail calls the tale what its reader's screen does" with scenarios {
     }
 
     // Bo is a reader by now.
-    _ = party.cy.send(Server.invitations.accept(code_of(party.ann, party.id)))
+    party.invite(party.cy)
     party.ann.send(Server.turns.start(party.id))
     retell(party.cy, party.id, "*Crow. Key. Bell. Owl.")
     wait(5m)

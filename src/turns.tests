@@ -3,10 +3,9 @@ import tasks
 import test_tabs { css }
 import server/scenarios { becomes_true, power_loss }
 import ./helpers/parties {
-  begin, code_of, gathered, heap_for, id_of, line_of, opening, retell, retelling, started,
+  begin, gathered, heap_for, id_of, line_of, opening, retell, retelling, started,
 }
 import ./helpers/people { joined }
-import ./invitations
 import ./line
 import ./main { play }
 import ./openings
@@ -107,7 +106,7 @@ test "nobody writes out of turn, or twice" with scenarios {
     }
 
     retell(party.bo, party.id, "*Crow. Owl. Bell. Key.")
-    _ = party.bo.send(Server.invitations.accept(code_of(party.ann, party.id)))
+    party.invite(party.bo)
     expect retell(party.bo, party.id, "*Fog. Crow. Owl. Bell. Key.") fails e
       and e.message == "You've already had your turn."
     expect party.bo.send(Server.line.leave(party.id)) fails e and e.kind is :invalid
@@ -117,17 +116,16 @@ test "nobody writes out of turn, or twice" with scenarios {
 
 test "a latecomer joins the end of the line, until the relay ends" with scenarios {
   play(() => {
-    party = started()
-    (eve, joining) = (joined("eve"), Server.invitations.accept(code_of(party.ann, party.id)))
+    (party, eve) = (started(), joined("eve"))
     retell(party.bo, party.id, "*Crow. Owl. Bell. Key.")
-    _ = eve.send(joining)
+    party.invite(eve)
     expect line_of(eve, party.id) == ["cy*", "di", "eve"]
     for friend in [copy party.cy, copy party.di, copy eve] {
       friend.send(Server.line.leave(party.id, may_end_relay: true))
     }
 
     expect party.ann.send(Server.tales.one(party.id)).stage is :ended
-    expect eve.send(joining) fails e and e.message == "This relay has already ended."
+    expect party.invite(eve) fails e and e.message == "This relay has already ended."
   })
 }
 

@@ -8,9 +8,8 @@ import server/scenarios
 import ../share/writing { Sentence }
 import ./account
 import ./helpers/characters { direction_characters, marks }
-import ./helpers/parties { code_of, opening, retell, started }
+import ./helpers/parties { invite, opening, retell, started }
 import ./helpers/people { joined, post_join }
-import ./invitations
 import ./main { play }
 import ./openings { Opening }
 import ./state { Heap, State, Version }
@@ -36,7 +35,7 @@ test "nothing that someone types can set the direction of the text after it" wit
           _ = ann.send(Server.openings.rewrite(id, Edit.of(opening, opening_with(c))))
         }
 
-        _ = bo.send(Server.invitations.accept(code_of(ann, id)))
+        invite(ann, id, bo)
         ann.send(Server.turns.start(id))
         tale = bo.send(Server.tales.one(id))
         expect [tale.title, tale.host.name, tale.holder?.name else ""]
