@@ -1,7 +1,8 @@
 // The time limit, as it's seen on the page.
 import test_tabs { BrowserTab, css, role }
 import server/scenarios { wait }
-import ./helpers/parties { deadline_of, line_of, readers_of, retell, started, timed, wait_until }
+import ./helpers/parties { deadline_of, line_of, readers_of, retell, started, timed }
+import ./helpers/times { wait_until }
 import ./line
 import ./main { play }
 

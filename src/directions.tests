@@ -7,6 +7,7 @@ import ../share/directions { isolated }
 import ./endings
 import ./helpers/characters { direction_characters, marks }
 import ./helpers/early_release
+import ./helpers/mailbox { mailed }
 import ./helpers/parties { begin, code_of, heap_for, retell, start_relay, started }
 import ./helpers/people { joined }
 import ./helpers/writers { hand_in, move_to_head }
@@ -244,7 +245,7 @@ test "on no screen can a name, a title or a sentence move what's around it"
     writer.visit("/tales/{id}?show=versions")
     writer.click("Download every version")
     wait(3m)
-    subjects = since.outgoing_calls("MAIL").map(sent => "{sent.header("subject")}")
+    subjects = mailed(since)
     expect subjects.size == 3
     for text in subjects + [writer.downloads()[0].text()] {
       expect text.contains("Well") and not text.chars.any(begins_or_ends_a_run)

@@ -1,7 +1,8 @@
 import test_tabs { BrowserTab, css }
 import server/scenarios { becomes_true, move_clock, stored_rows, wait }
-import ./helpers/parties { heap_for, id_of, line_of, retell, started, timed, wait_until }
+import ./helpers/parties { heap_for, id_of, line_of, retell, started, timed }
 import ./helpers/people { joined }
+import ./helpers/times { wait_until }
 import ./line
 import ./main { play }
 import ./tales

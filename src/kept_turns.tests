@@ -29,7 +29,7 @@ fn reset_and_sign_in(tab: BrowserTab, name: Str, password: Str = "another-passwo
   tab.visit("/forgot-password")
   tab.type("Email", "{name}@example.com")
   tab.click("Send a link")
-  tab.visit("/reset#{mailed_code(name, since)}")
+  tab.visit("/reset#{mailed_code(since, name)}")
   tab.type("Password", password)
   tab.click("Set password")
   tab.click("Sign in with it")

@@ -1,21 +1,15 @@
 import tasks
 import test_tabs
-import server/scenarios { Checkpoint, checkpoint, kill, set_peer, start, wait }
+import server/scenarios { checkpoint, kill, set_peer, start, wait }
 import ../share/time_limits { TimeLimit }
 import ./clocks
-import ./helpers/parties { gathered, id_of, on_the_clock, retell, started, timed, wait_until }
+import ./helpers/mailbox { last_mail, mailed, sent_mail }
+import ./helpers/parties { gathered, id_of, retell, started, timed }
+import ./helpers/times { wait_until }
 import ./line
 import ./main { play }
 import ./tales
 import ./turns
-
-// Who has been mailed what, once the mail has had time to go.
-fn mailed(since: Checkpoint) -> List<Text> {
-  wait(5m)
-  ["ann", "bo", "cy", "di"].flat_map(name => {
-    since.outgoing_calls("MAIL {name}@").map(sent => "{name}: {sent.header("subject")}")
-  })
-}
 
 test "the next writer is mailed a link and no sentences, even after a restart" with scenarios {
   play(() => {
@@ -24,8 +18,9 @@ test "the next writer is mailed a link and no sentences, even after a restart" w
     party.ann.send(Server.turns.start(party.id))
     kill()
     start([])
-    expect mailed(since) == ["bo: It's your turn: The Well"]
-    sent = copy since.outgoing_calls("MAIL")[0]
+    wait(5m)
+    expect mailed(since) == ["09:02 bo: It's your turn: The Well"]
+    sent = copy sent_mail(since)[0]
     expect sent.contains("https://app.example/tales/{party.id}") and not sent.contains("Owl.")
   })
 }
@@ -39,7 +34,8 @@ test "a turn that's taken or skipped at once sends no mail" with scenarios {
       party.ann.send(Server.line.put_off(party.id, id_of(party, name)))
     }
 
-    expect mailed(since) == ["di: It's your turn: The Well"]
+    wait(5m)
+    expect mailed(since) == ["09:02 di: It's your turn: The Well"]
   })
 }
 
@@ -52,22 +48,12 @@ test "the others hear of the end, unless they've asked not to" with scenarios, t
     retell(party.bo, party.id, "*Crow. Owl. Bell. Key.")
     retell(party.cy, party.id, "*Fog. Crow. Owl. Bell. Key.")
     retell(party.di, party.id, "*Moon. Fog. Crow. Owl. Bell. Key.")
+    wait(5m)
     expect mailed(since)
-      == ["ann: The skeleton is ready: The Well", "cy: The skeleton is ready: The Well"]
+      == ["09:02 ann: The skeleton is ready: The Well", "09:02 cy: The skeleton is ready: The Well"]
     tab.reload()
     expect not tab.is_checked("Email me when it's my turn, and when a relay ends")
   })
-}
-
-// When someone was mailed, and the subject up to the title. A call's `at` counts from 09:00.
-fn inbox(since: Checkpoint, name: Str) -> List<Text> {
-  since.outgoing_calls("MAIL {name}@")
-    .filter(sent => sent.header("subject").ends_with(": The Well"))
-    .map(sent => "{on_the_clock(Moment.from_ms(sent.at) + 9h)} {sent.header("subject").cut(':').0}")
-}
-
-fn last_mail_has(since: Checkpoint, name: Str, words: Str) -> Bool {
-  since.outgoing_calls("MAIL {name}@").last() is some(sent) and sent.contains(words)
 }
 
 test "the mail for a turn says how long it may take" with scenarios {
@@ -80,7 +66,7 @@ test "the mail for a turn says how long it may take" with scenarios {
     since = checkpoint()
     _ = timed(limit)
     wait(3m)
-    expect last_mail_has(since, "bo", words)
+    expect last_mail(since, "bo").contains(words)
   })
 }
 
@@ -89,26 +75,27 @@ test "a writer is reminded once for each clock, and told of each miss" with scen
     since = checkpoint()
     party = timed()
     wait_until(10, 10)
-    expect last_mail_has(since, "bo", "you went to the end of the line")
+    expect last_mail(since, "bo").contains("you went to the end of the line")
     retell(party.cy, party.id, "*Crow. Owl. Bell. Key.")
     wait_until(10, 20)
     retell(party.di, party.id, "*Fog. Crow. Owl. Bell. Key.")
     wait_until(11, 21)
-    expect last_mail_has(since, "bo", "became a reader")
+    expect last_mail(since, "bo").contains("became a reader")
     wait_until(14)
-    ending: Text = "11:22 The skeleton is ready"
-    expect inbox(since, "bo") == [
-      "09:02 It's your turn",
-      "09:45 Your turn is running out",
-      "10:00 You ran out of time",
-      "10:22 It's your turn",
-      "11:05 Your turn is running out",
-      "11:20 You ran out of time",
-      ending,
+    expect mailed(since, to: "bo") == [
+      "09:02 bo: It's your turn: The Well",
+      "09:45 bo: Your turn is running out: The Well",
+      "10:00 bo: You ran out of time: The Well",
+      "10:22 bo: It's your turn: The Well",
+      "11:05 bo: Your turn is running out: The Well",
+      "11:20 bo: You ran out of time: The Well",
+      "11:22 bo: The skeleton is ready: The Well",
     ]
-    expect inbox(since, "ann") == [ending]
-    expect inbox(since, "cy") == ["10:02 It's your turn", ending]
-    expect inbox(since, "di") == ["10:12 It's your turn", ending]
+    expect mailed(since, to: "ann") == ["11:22 ann: The skeleton is ready: The Well"]
+    expect mailed(since, to: "cy")
+      == ["10:02 cy: It's your turn: The Well", "11:22 cy: The skeleton is ready: The Well"]
+    expect mailed(since, to: "di")
+      == ["10:12 di: It's your turn: The Well", "11:22 di: The skeleton is ready: The Well"]
   })
 }
 
@@ -118,15 +105,15 @@ test "ten minutes has no reminder, and the host hears that the tale is back" wit
     party = timed(:ten_minutes)
     for friend in [copy party.cy, copy party.di] { friend.send(Server.line.leave(party.id)) }
     wait_until(9, 10)
-    expect last_mail_has(since, "bo", "you got the bones again")
+    expect last_mail(since, "bo").contains("you got the bones again")
     wait_until(10)
-    expect inbox(since, "bo") == [
-      "09:02 It's your turn",
-      "09:10 You ran out of time",
-      "09:12 It's your turn",
-      "09:20 You ran out of time",
+    expect mailed(since, to: "bo") == [
+      "09:02 bo: It's your turn: The Well",
+      "09:10 bo: You ran out of time: The Well",
+      "09:12 bo: It's your turn: The Well",
+      "09:20 bo: You ran out of time: The Well",
     ]
-    expect inbox(since, "ann") == ["09:22 Your tale is waiting for you"]
+    expect mailed(since, to: "ann") == ["09:22 ann: Your tale is waiting for you: The Well"]
   })
 }
 
@@ -141,10 +128,10 @@ test "a new limit has a reminder of its own, and the same one again has none" wi
     }
 
     wait(23h, jumps: 23 * 60)
-    expect inbox(since, "bo") == [
-      "09:45 Your turn is running out",
-      "09:57 It's your turn",
-      "03:55 Your turn is running out",
+    expect mailed(since, to: "bo") == [
+      "09:45 bo: Your turn is running out: The Well",
+      "09:57 bo: It's your turn: The Well",
+      "03:55 bo: Your turn is running out: The Well",
     ]
   })
 }
@@ -159,8 +146,11 @@ test "a clock that was stopped has no reminder" with scenarios {
     party.ann.send(Server.clocks.set_limit(party.id, :unlimited))
     wait_until(9, 50)
     wait(168h)
-    expect inbox(since, "bo")
-      == ["09:02 It's your turn", "09:42 It's your turn", "09:46 It's your turn"]
+    expect mailed(since, to: "bo") == [
+      "09:02 bo: It's your turn: The Well",
+      "09:42 bo: It's your turn: The Well",
+      "09:46 bo: It's your turn: The Well",
+    ]
   })
 }
 
@@ -174,9 +164,9 @@ test "quick changes of the limit send the writer one mail, with the last" with s
     }
 
     wait_until(9, 40)
-    expect inbox(since, "bo") == ["09:02 It's your turn", "09:33 It's your turn"]
-    expect last_mail_has(since, "bo", "may take 10 minutes, and ends at 09:41 UTC")
-    for name in ["ann", "cy", "di"] { expect inbox(since, name) == [] }
+    expect mailed(since)
+      == ["09:02 bo: It's your turn: The Well", "09:33 bo: It's your turn: The Well"]
+    expect last_mail(since, "bo").contains("may take 10 minutes, and ends at 09:41 UTC")
   })
 }
 
@@ -189,7 +179,7 @@ test "the same limit sends nothing, and lifting it sends a mail if that's still 
     since = checkpoint()
     party.ann.send(Server.clocks.set_limit(party.id, :three_days))
     wait_until(9, 40)
-    expect since.outgoing_calls("MAIL").is_empty()
+    expect sent_mail(since).is_empty()
     party.ann.send(Server.clocks.set_limit(party.id, :unlimited))
     wait_until(9, 41)
     match meanwhile {
@@ -204,8 +194,8 @@ test "the same limit sends nothing, and lifting it sends a mail if that's still 
 
     wait_until(10)
     is_mailed = meanwhile is "nothing" | "restart"
-    expect inbox(since, "bo").size == if is_mailed { 1 } else { 0 }
-    expect last_mail_has(since, "bo", "This turn has no time limit.") == is_mailed
+    expect mailed(since, to: "bo").size == if is_mailed { 1 } else { 0 }
+    expect last_mail(since, "bo").contains("This turn has no time limit.") == is_mailed
   })
 }
 
@@ -218,9 +208,9 @@ test "a limit that's changed before the turn's mail has gone sends just one" wit
     party.ann.send(Server.clocks.set_limit(party.id, :one_hour))
     if is_changed_back { party.ann.send(Server.clocks.set_limit(party.id, :one_day)) }
     wait_until(9, 30)
-    expect inbox(since, "bo") == ["09:03 It's your turn"]
+    expect mailed(since, to: "bo") == ["09:03 bo: It's your turn: The Well"]
     length = if is_changed_back { "1 day" } else { "1 hour" }
-    expect last_mail_has(since, "bo", "may take {length},")
+    expect last_mail(since, "bo").contains("may take {length},")
   })
 }
 
@@ -231,9 +221,10 @@ test "limits that are chosen at once send one mail, with the one that stood" wit
     since = checkpoint()
     limits: List<TimeLimit> = [:one_hour, :one_day, :three_days]
     _ = tasks.map_index(3, i => party.ann.send(Server.clocks.set_limit(party.id, limits[i])))
-    expect mailed(since) == ["bo: It's your turn: The Well"]
+    wait(5m)
+    expect mailed(since) == ["09:32 bo: It's your turn: The Well"]
     chosen = party.bo.send(Server.tales.one(party.id)).limit
-    expect last_mail_has(since, "bo", "may take {chosen.label},")
+    expect last_mail(since, "bo").contains("may take {chosen.label},")
   })
 }
 
@@ -242,6 +233,7 @@ test "a limit that's chosen before the start mails nobody" with scenarios {
     party = gathered()
     since = checkpoint()
     party.ann.send(Server.clocks.set_limit(party.id, :one_hour))
+    wait(5m)
     expect mailed(since) == []
   })
 }
@@ -271,7 +263,7 @@ test "a reminder that's held up isn't sent once its clock has stopped" with scen
     since = checkpoint()
     set_peer("smtp", :ok)
     wait(12m)
-    reminders = inbox(since, "bo").count(it => it.ends_with("running out"))
+    reminders = mailed(since, to: "bo").count(it => it.ends_with("running out: The Well"))
     expect reminders == if meanwhile == "nothing" { 1 } else { 0 }
   })
 }
@@ -286,8 +278,8 @@ test "a turn that ran out while the server was down is only mailed as missed" wi
     wait_until(15)
     start([])
     wait_until(15, 30)
-    expect inbox(since, "bo") == ["15:00 You ran out of time"]
-    expect inbox(since, "cy") == ["15:02 It's your turn"]
+    expect mailed(since, to: "bo") == ["15:00 bo: You ran out of time: The Well"]
+    expect mailed(since, to: "cy") == ["15:02 cy: It's your turn: The Well"]
   })
 }
 
@@ -297,6 +289,8 @@ test "someone who has switched mail off hears nothing of the clock" with scenari
     party = timed()
     for member in [copy party.ann, copy party.bo] { member.send(Server.news.set_wanted(false)) }
     wait_until(16)
-    expect inbox(since, "ann") == [] and inbox(since, "bo") == [] and inbox(since, "cy").size == 6
+    expect mailed(since, to: "ann") == []
+      and mailed(since, to: "bo") == []
+      and mailed(since, to: "cy").size == 6
   })
 }

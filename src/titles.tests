@@ -2,8 +2,10 @@ import calls { Edit }
 import test_tabs { BrowserTab, css }
 import server/scenarios { TestClient, anonymous, checkpoint, wait }
 import ./clocks
-import ./helpers/parties { Party, code_of, gathered, opening, retell, wait_until }
+import ./helpers/mailbox { mailed, sent_mail }
+import ./helpers/parties { Party, code_of, gathered, opening, retell }
 import ./helpers/people { joined }
+import ./helpers/times { wait_until }
 import ./invitations
 import ./line
 import ./main { play }
@@ -190,10 +192,6 @@ test "friends only get the first sentence at the end, and outsiders never do" wi
   })
 }
 
-fn subjects(since: scenarios.Checkpoint, name: Str) -> List<Text> {
-  since.outgoing_calls("MAIL {name}@").map(sent => "{sent.header("subject")}")
-}
-
 test "mail calls the tale what its reader's screen does" with scenarios {
   play(() => {
     party = gathered(opens_with: without_title)
@@ -202,9 +200,9 @@ test "mail calls the tale what its reader's screen does" with scenarios {
     party.ann.send(Server.clocks.set_limit(party.id, :one_hour))
     party.ann.send(Server.turns.start(party.id))
     wait_until(11, 5)
-    expect subjects(since, "ann") == ["Your tale is waiting for you: Owl."]
-    expect subjects(since, "bo").size == 6
-    for sent in since.outgoing_calls("MAIL bo@") {
+    expect mailed(since, to: "ann") == ["11:02 ann: Your tale is waiting for you: Owl."]
+    expect mailed(since, to: "bo").size == 6
+    for sent in sent_mail(since, to: "bo") {
       expect sent.header("subject").ends_with(": Untitled tale") and not sent.contains("Owl.")
     }
 
@@ -213,6 +211,6 @@ test "mail calls the tale what its reader's screen does" with scenarios {
     party.ann.send(Server.turns.start(party.id))
     retell(party.cy, party.id, "*Crow. Key. Bell. Owl.")
     wait(5m)
-    expect subjects(since, "bo").last() == "The skeleton is ready: Owl."
+    expect mailed(since, to: "bo").last() == "11:07 bo: The skeleton is ready: Owl."
   })
 }

@@ -1,6 +1,6 @@
 // Setting up a tale and playing it, by calls to the server.
 import calls { ExportCall, Seen }
-import server/scenarios { TestClient, checkpoint, move_clock, wait }
+import server/scenarios { TestClient }
 import ../../share/time_limits { TimeLimit }
 import ../../share/writing { Sentence }
 import ../clocks
@@ -10,6 +10,7 @@ import ../openings { Opening }
 import ../tales
 import ../turns
 import ./people { joined }
+import ./times { on_the_clock }
 
 // Its sentences are short enough to follow by eye.
 pub const opening = Opening { title: "The Well", first: "Owl.", second: "Bell.", third: "Key." }
@@ -77,16 +78,13 @@ pub fn started() -> Party {
   party
 }
 
-// The same with a time limit. A scene begins just after 09:00.
+// The same with a time limit.
 pub fn timed(limit: TimeLimit = :one_hour) -> Party {
   party = gathered()
   party.ann.send(Server.clocks.set_limit(party.id, limit))
   party.ann.send(Server.turns.start(party.id))
   party
 }
-
-// The hour and the minute, as in "09:45".
-pub fn on_the_clock(time: Moment) -> Text { "{time}"[11..16] }
 
 // When this turn runs out, or "never".
 pub fn deadline_of(party: Party) -> Text {
@@ -102,23 +100,6 @@ pub fn misses_of(party: Party) -> List<Int> {
 
 pub fn readers_of(party: Party) -> List<Text> {
   party.ann.send(Server.tales.one(party.id)).readers.map(player => player.name)
-}
-
-// Waits until half a minute past this time today, so that what was due then is done.
-pub fn wait_until(hour: Int, minute: Int = 0) {
-  now = Moment.from_ms(checkpoint().at)
-  time = now.round_down(24h) + 1h * hour + 1m * minute + 30s - now
-
-  // A long wait moves the clock in jumps, and each miss would be late by part of one.
-  wait(time, jumps: 1 + time.ms() / 5_000)
-}
-
-// Lets this many turns run out, if the limit is ten minutes.
-pub fn miss_turns(count: Int) {
-  for _ in 0..count {
-    move_clock(10m)
-    wait(3s)
-  }
 }
 
 // Hands in a version that's written as "Bell. *Crow. Owl. Key.", with a star on the new sentence.

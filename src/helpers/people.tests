@@ -9,7 +9,7 @@ import ./mailbox { mailed_code }
 pub fn joined(name: Str, shown_as: Str? = none) -> TestClient {
   since = checkpoint()
   _ = post_join(name, none, shown_as: shown_as)
-  as_user(name).with_login(post_join(name, mailed_code(name, since), shown_as: shown_as))
+  as_user(name).with_login(post_join(name, mailed_code(since, name), shown_as: shown_as))
 }
 
 pub fn post_join(name: Str, code: Text?, shown_as: Str? = none) -> Reply {
@@ -24,7 +24,7 @@ pub fn join_by_form(tab: BrowserTab, name: Str) {
   tab.type("Password", "a-password")
   since = checkpoint()
   tab.click("Join")
-  tab.type("Code", mailed_code(name, since))
+  tab.type("Code", mailed_code(since, name))
   tab.click("Join")
 }
 
