@@ -1,17 +1,15 @@
 // Text that runs from right to left, beside other people's and the app's own.
-import calls { Seen }
 import test_tabs { BrowserTab, css }
 import unicode
-import server/scenarios { anonymous, checkpoint, wait }
+import server/scenarios { checkpoint, wait }
 import ../share/directions { isolated }
-import ./endings
 import ./helpers/characters { direction_characters, marks }
 import ./helpers/early_release
 import ./helpers/mailbox { mailed }
-import ./helpers/parties { begin, code_of, heap_for, retell, start_relay, started }
+import ./helpers/parties { begin, gathered, heap_for, start_relay, started }
 import ./helpers/people { joined }
+import ./helpers/tour { tour }
 import ./helpers/writers { hand_in, move_to_head }
-import ./invitations
 import ./main { play }
 import ./openings { Opening }
 import ./tales
@@ -175,24 +173,9 @@ test "whatever was saved, it can't reach past its own end" (picks: List<u8>) {
     == saved.chars.list().filter(unicode.is_letter)
 }
 
-// Looks at each screen, and at the question that each button asks.
-fn loose_text(tab: BrowserTab, paths: [Text], buttons: [Text] = []) -> List<Text> {
-  var shown = List<Text>()
-  for path in paths {
-    tab.visit(path)
-    shown += tab.texts(css("body")) + [tab.title()]
-  }
-
-  for button in buttons {
-    tab.click(button)
-    if tab.count(css("dialog")) > 0 {
-      shown += tab.texts(css("dialog"))
-      tab.click("Cancel")
-      wait(1s)
-    }
-  }
-
-  shown.filter(text => not loose_characters(text).is_empty())
+fn has_loose_text(tab: BrowserTab) -> Bool {
+  shown = tab.texts(css("body")) + tab.texts(css("dialog")) + [tab.title()]
+  shown.any(text => not loose_characters(text).is_empty())
 }
 
 test "on no screen can a name, a title or a sentence move what's around it"
@@ -211,43 +194,21 @@ test "on no screen can a name, a title or a sentence move what's around it"
     "א\u{2069}\u{202b}",
   )
   play(() => {
-    [ann, bo, cy, di] = ["ann", "bo", "cy", "di"].map(name => joined(name, shown_as: "{name}§"))
-      else panic("there are four")
-    (first, second, third) = ("Owl§.", "Bell§.", "Key§.")
-    id = ann.send(Server.openings.create(Opening { title: "Well§", first, second, third }))
-    code = code_of(ann, id)
-    for friend in [copy bo, copy cy, copy di] { _ = friend.send(Server.invitations.accept(code)) }
+    party = gathered(
+      opens_with: Opening { title: "Well§", first: "Owl§.", second: "Bell§.", third: "Key§." },
+      shown_as: ["ann§", "bo§", "cy§", "di§"],
+    )
 
     early_release.fill_in(odd)
     since = checkpoint()
-    (host, writer, visitor) = (ann.open_tab("/"), bo.open_tab("/"), anonymous().open_tab("/"))
-    screens: List<Text> = ["/", "/tales/{id}"]
-    var found = loose_text(visitor, ["/join/{code}"])
-    found += loose_text(host, screens, buttons: ["Host's options", "Delete this tale"])
-    found += loose_text(writer, screens, buttons: ["Leave this tale"])
-
-    ann.send(Server.turns.start(id))
-    found += loose_text(host, screens, buttons: [css(".wraps"), css(".holder button")])
-    writer.type("Your sentence", "Crow{odd}.")
-    found += loose_text(writer, screens, buttons: ["Hand in my version"])
-    retell(bo, id, "*Crow{odd}. {heap_for(bo, id).join(" ")}")
-    found += loose_text(writer, screens)
-
-    // The same order twice makes a strongest joint, and Cy's sentence takes Bo's to the toe.
-    order = bo.send(Server.tales.one(id)).my_version
-    retell(cy, id, "*Fog{odd}. {order[1..].join(" ")} {order[0]}")
-    ann.send(Server.endings.end_early(id, Seen.of(5)))
-    exhibits = ["skeleton", "versions", "wanderings", "joints"]
-    found += loose_text(writer, exhibits.map(exhibit => "/tales/{id}?show={exhibit}"))
-    expect found == []
+    expect tour(party, "Crow{odd}.", "Fog{odd}.", has_loose_text) == []
 
     // The download and the mail have no isolates, so they mustn't begin a run at all.
-    writer.visit("/tales/{id}?show=versions")
-    writer.click("Download every version")
+    tab = party.bo.open_tab("{party.address()}?show=versions")
+    tab.click("Download every version")
     wait(3m)
-    subjects = mailed(since)
-    expect subjects.size == 3
-    for text in subjects + [writer.downloads()[0].text()] {
+    expect mailed(since).count(line => line.contains("The skeleton is ready")) == 3
+    for text in mailed(since) + [tab.downloads()[0].text()] {
       expect text.contains("Well") and not text.chars.any(begins_or_ends_a_run)
     }
   })
