@@ -4,7 +4,10 @@ import server/request_search
 import server/scenarios { anonymous, wait }
 import server/two_worlds
 import ./clocks
-import ./helpers/parties { Party, code_of, early_end, gather, gathered, id_of, opening, retell, retelling, start_relay, started, timed }
+import ./helpers/parties {
+  Party, code_of, early_end, gather, gathered, id_of, opening, retell, retelling, start_relay,
+  started, timed,
+}
 import ./helpers/people { joined }
 import ./helpers/times { miss_turns }
 import ./invitations

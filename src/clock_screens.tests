@@ -126,6 +126,31 @@ test "readers are listed, and the host puts one back and starts again" with scen
   })
 }
 
+// The words under the heading of the question that a button asks.
+fn detail_asked(tab: BrowserTab, button: Str) -> List<Text> {
+  tab.click(button)
+  tab.texts(css("dialog p"))
+}
+
+test "whoever removes someone, or leaves, is told what will be lost" with scenarios, test_tabs {
+  play(() => {
+    party = timed(:ten_minutes)
+    retell(party.bo, party.id, "*Crow. Owl. Bell. Key.")
+    wait_until(9, 31)
+    expect readers_of(party) == ["cy"] and line_of(party.ann, party.id) == ["di*"]
+    expect detail_asked(party.ann.open_tab(party.address()), "Remove cy")
+      == ["They won't read the ending, and will need a new link to come back."]
+    expect detail_asked(party.ann.open_tab(party.address()), "Remove di") == [
+      "They'll lose their turn, and will need a new link to come back. That was the last turn, so the relay will end.",
+    ]
+    expect detail_asked(party.cy.open_tab(party.address()), "Leave this tale")
+      == ["You won't see how it comes out."]
+    expect detail_asked(party.di.open_tab(party.address()), "Leave this tale") == [
+      "You'll give up your turn, and won't see how it comes out. That was the last turn, so the relay will end.",
+    ]
+  })
+}
+
 test "a reader's going isn't said to end the relay, and doesn't" with scenarios, test_tabs {
   is_by_host = each(false, true)
   play(() => {

@@ -1,6 +1,9 @@
 import tasks
 import server/scenarios { checkpoint, kill, move_clock, power_loss, wait }
-import ./helpers/parties { Party, deadline_of, early_end, gathered, heap_for, id_of, line_of, misses_of, readers_of, retell, retelling, started, timed }
+import ./helpers/parties {
+  Party, deadline_of, early_end, gathered, heap_for, id_of, line_of, misses_of, readers_of, retell,
+  retelling, started, timed,
+}
 import ./helpers/people { joined }
 import ./helpers/times { miss_turns, wait_until }
 import ./invitations

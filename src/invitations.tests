@@ -1,8 +1,9 @@
 import tasks
 import test_tabs { css, open_tab }
-import server/scenarios { anonymous, becomes_true }
-import ./helpers/parties { begin, code_of, gather, line_of }
+import server/scenarios { anonymous, becomes_true, wait }
+import ./helpers/parties { begin, code_of, gather, gathered, id_of, line_of, retell, started }
 import ./helpers/people { join_by_form, joined }
+import ./line
 import ./main { play }
 import ./tales
 
@@ -50,6 +51,43 @@ test "only the host gets the link or replaces it, which ends the old one" with s
     expect eve.send(Server.invitations.accept(code)) fails e and e.kind is :not_found
     expect anonymous().send(Server.invitations.look(code)) fails e and e.kind is :not_found
     expect line_of(bo, id) == ["bo"]
+  })
+}
+
+test "a new link is asked about first, and keeps everyone in line" with scenarios, test_tabs {
+  play(() => {
+    party = gathered()
+    (host, old_link) = (party.ann.open_tab(party.address()), party.link())
+    host.click("Make a new link")
+    host.click("Cancel")
+    wait(1s)
+    expect party.link() == old_link and host.value("Invitation link").ends_with(old_link)
+    host.click("Make a new link")
+    host.click("Replace the link")
+    expect party.link() != old_link and host.value("Invitation link").ends_with(party.link())
+
+    stranger = joined("eve").open_tab(old_link)
+    expect stranger.is_visible("This invitation no longer works. Ask the host for a new link.")
+    friend = party.bo.open_tab(party.link())
+    friend.click("You're in. Go to the tale")
+    expect friend.address() == party.address()
+    expect line_of(party.ann, party.id) == ["bo", "cy", "di"]
+  })
+}
+
+test "someone who can't join is told why, and isn't offered it" with scenarios, test_tabs {
+  play(() => {
+    party = started()
+    party.ann.send(Server.line.remove(party.id, id_of(party, "cy")))
+    removed = party.cy.open_tab(party.link())
+    expect removed.is_visible("The host has taken you out of this tale.")
+    expect not removed.is_visible("Join the relay")
+
+    retell(party.bo, party.id, "*Crow. Owl. Bell. Key.")
+    party.end_early()
+    late = joined("eve").open_tab(party.link())
+    expect late.is_visible("This relay has already ended.")
+      and not late.is_visible("Join the relay")
   })
 }
 

@@ -1,9 +1,9 @@
 // A half-finished turn, in a browser that people sign in to and out of.
 import test_tabs { BrowserTab, css }
-import server/scenarios { TestClient, anonymous, as_user, checkpoint, move_clock }
+import server/scenarios { TestClient, anonymous, as_user, becomes_true, checkpoint, move_clock }
 import ./account
 import ./helpers/mailbox { mailed_code }
-import ./helpers/parties { Party, heap_for, id_of, line_of, started }
+import ./helpers/parties { Party, heap_for, id_of, line_of, start_relay, started }
 import ./helpers/people { sign_in_by_form }
 import ./helpers/writers { hand_in, move_to_head }
 import ./line
@@ -75,6 +75,65 @@ test "signing out erases it" with scenarios, test_tabs {
     sign_in_by_form(tab, "bo", "a-password")
     tab.click("The Well")
     expect tab.value("Your sentence") == "" and tab.texts(css(".bone-text"))[..3] == heap
+  })
+}
+
+test "each tale keeps its own, until it's handed in or its writer signs out"
+    with scenarios, test_tabs {
+  signs_out = each(false, true)
+  play(() => {
+    party = started()
+    (first, second) = (party.address(), "/tales/{start_relay(party.ann, [party.bo])}")
+    tab = party.bo.open_tab(first)
+    tab.type("Your sentence", "One.")
+    expect sentence_at(tab, second) == ""
+    tab.type("Your sentence", "Two.")
+    expect sentence_at(tab, first) == "One."
+    if signs_out {
+      tab.click("Sign out")
+      sign_in_by_form(tab, "bo", "a-password")
+      expect sentence_at(tab, first) == "" and sentence_at(tab, second) == ""
+    } else {
+      hand_in(tab)
+      expect party.bo.send(Server.tales.one(party.id)).my_version.has("One.")
+      expect sentence_at(tab, second) == "Two."
+    }
+  })
+}
+
+fn sentence_at(tab: BrowserTab, address: Str) -> Text {
+  tab.visit(address)
+  tab.value("Your sentence")
+}
+
+// Returns Bo's tab, once it has noticed.
+fn end_session_while_writing(party: Party) -> BrowserTab {
+  tab = half_finish(party)
+  end_session(party.bo)
+  expect becomes_true(1m, () => tab.is_visible("Your session has ended."))
+  tab
+}
+
+test "it's hidden when the session ends, and is back when its writer signs in there"
+    with scenarios, test_tabs {
+  play(() => {
+    tab = end_session_while_writing(started())
+    expect tab.is_visible("Sign in") and tab.title() == "Sign in again"
+    expect not bos_order.any(bone => tab.screen().contains(bone))
+    expect not tab.is_visible("Your sentence")
+    sign_in_by_form(tab, "bo", "a-password")
+    expect tab.title() == "The Well" and tab.value("Your sentence") == "My draft."
+  })
+}
+
+test "someone else who signs in there isn't shown it" with scenarios, test_tabs {
+  play(() => {
+    party = started()
+    tab = end_session_while_writing(party)
+    party.ann.send(Server.line.put_off(party.id, id_of(party, "bo")))
+    sign_in_by_form(tab, "cy", "a-password")
+    expect tab.value("Your sentence") == ""
+    expect tab.texts(css(".bone-text:not(.new-bone)")) == heap_for(party.cy, party.id)
   })
 }
 

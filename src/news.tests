@@ -136,6 +136,29 @@ test "a new limit has a reminder of its own, and the same one again has none" wi
   })
 }
 
+test "a turn's mail and its reminder each give the deadline and two links" with scenarios {
+  play(() => {
+    party = timed(:ten_minutes)
+    wait_until(9, 3)
+    since = checkpoint()
+    party.ann.send(Server.clocks.set_limit(party.id, :one_hour))
+    wait_until(9, 50)
+    expect mailed(since)
+      == ["09:05 bo: It's your turn: The Well", "09:48 bo: Your turn is running out: The Well"]
+
+    turn = """
+      This turn may take 1 hour, and ends at 10:03 UTC on 2027-03-01.
+
+      Put the bones in order, and add one of your own:
+      https://app.example/tales/{party.id}
+
+      To stop these emails, go to https://app.example/account
+      """
+    expect sent_mail(since).map(sent => sent.body.lines().join("\n"))
+      == [turn, "Three quarters of your time has gone. {turn}"]
+  })
+}
+
 test "a clock that was stopped has no reminder" with scenarios {
   play(() => {
     since = checkpoint()

@@ -5,10 +5,11 @@
 //     cy    Fog.  Owl.  Bell. Key.  Crow.
 //     di    Bell. Owl.  Moon. Key.  Crow. Fog.
 import test_tabs { BrowserTab, css }
-import server/scenarios { becomes_true }
-import ./helpers/parties { Party, retell, started }
+import server/scenarios { becomes_true, wait }
+import ./helpers/parties { Party, gathered, retell, started }
 import ./helpers/people { joined }
 import ./main { play }
+import ./turns
 
 fn before_last_turn() -> Party {
   party = started()
@@ -226,5 +227,27 @@ test "the chart follows a sentence through its place in each version" with scena
     expect tab.attribute(css(".line.followed"), "d") is some(path)
       and path.starts_with("M263")
       and path.contains(" 437")
+  })
+}
+
+test "the chart has the start of each first name, and the versions the whole name"
+    with scenarios, test_tabs {
+  play(() => {
+    party = gathered(shown_as: ["ann", "Bartholomew Quill", "Cassandra Vale", "di"])
+    party.ann.send(Server.turns.start(party.id))
+    retell(party.bo, party.id, "*Crow. Owl. Bell. Key.")
+    retell(party.cy, party.id, "*Fog. Crow. Owl. Bell. Key.")
+    tab = party.di.open_tab(party.address())
+    tab.type("Your sentence", "Moon.")
+    tab.click("Hand in my version")
+    expect tab.screen().contains("Yours is the last turn, so everything will be revealed.")
+
+    party.end_early()
+    wait(2s)
+    tab.click("Wanderings")
+    expect tab.texts(css(".column")) == ["ann", "Bartholo…", "Cassandra"]
+    tab.click("Versions")
+    expect tab.texts(css(".version h3"))
+      == ["ann’s opening", "Bartholomew Quill’s retelling", "Cassandra Vale’s retelling"]
   })
 }

@@ -2,7 +2,9 @@ import calls
 import tasks
 import test_tabs { css }
 import server/scenarios { becomes_true, power_loss }
-import ./helpers/parties { begin, gathered, heap_for, id_of, line_of, opening, retell, retelling, started }
+import ./helpers/parties {
+  begin, gathered, heap_for, id_of, line_of, opening, retell, retelling, started,
+}
 import ./helpers/people { joined }
 import ./line
 import ./main { play }
