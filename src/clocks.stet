@@ -3,7 +3,7 @@ import server/backend { Now, Tx, User }
 import server/jobs
 import ../share/time_limits { TimeLimit }
 import ./access
-import ./news
+import ./notices
 import ./state { State, database }
 import ./tale { Tale }
 import ./turns
@@ -15,7 +15,7 @@ export mutation set_limit(user: User, edit db: State, edit tx: Tx, id: Text, lim
   tale = earlier.with_limit(limit, tx.now)
 
   // Each clock has one notice, even if the limit is changed twice in the same instant.
-  if tale.clock_started != earlier.clock_started { news.announce(edit tx, id, tale) }
+  if tale.clock_started != earlier.clock_started { notices.announce(edit tx, id, tale) }
   db.tales.put(id, tale)
 }
 
@@ -50,10 +50,10 @@ fn ring(edit db: State, edit tx: Tx, id: Str) {
   tale = db.tales.get(id) else panic("a row that's due is there")
   if tale.is_overdue(tx.now) {
     next = tale.after_miss()
-    news.announce_miss(edit tx, id, tale.waiting[0], next)
+    notices.announce_miss(edit tx, id, tale.waiting[0], next)
     turns.begin_turn(edit db, edit tx, id, next)
   } else if tale.reminder_time() is some(due) and tx.now >= due {
-    news.remind(edit tx, id, tale)
+    notices.remind(edit tx, id, tale)
     db.tales.put(id, Tale { ..tale, is_reminded: true })
   }
 }

@@ -261,13 +261,6 @@ test "a limit that's chosen before the start mails nobody" with scenarios {
   })
 }
 
-test "a turn's notice that an earlier release queued still goes" {
-  tale = Tale { title: "The Well", host_id: "ann", code: "abc", stage: :running, waiting: ["bo"] }
-  notice = Notice { tale_id: "well", person_id: "bo", since: tale.since }
-  now = tale.since + 1m
-  expect is_current(notice, tale.with_limit(:one_hour, now), now)
-}
-
 test "a reminder that's held up isn't sent once its clock has stopped" with scenarios {
   meanwhile = each("nothing", "no limit", "new limit", "hand-in", "deadline")
   play(() => {

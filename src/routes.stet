@@ -8,6 +8,7 @@ import ./endings
 import ./invitations
 import ./line
 import ./news
+import ./old_notices
 import ./openings
 import ./reset
 import ./state { database }
@@ -38,6 +39,7 @@ pub fn add(edit router: backend.Router) {
   router.background(() => account_mail.send_links(database))
   router.background(() => clocks.keep_time())
   router.background(() => news.send_notices())
+  router.background(() => old_notices.send_leftovers())
 }
 
 // Says who sent each request.

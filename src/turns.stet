@@ -6,7 +6,7 @@ import ../share/writing { Sentence }
 import ./access
 import ./bones
 import ./heaps
-import ./news
+import ./notices
 import ./state { State, Version }
 import ./tale { Stage, Tale }
 
@@ -119,7 +119,7 @@ pub fn begin_turn(edit db: State, edit tx: Tx, id: Str, tale: Tale) {
     and identical(saved, Tale { ..tale, since: now, clock_started: now, is_reminded: false })
 
   saved = Tale { ..tale, since: tx.now }.with_fresh_clock(tx.now)
-  news.announce(edit tx, id, saved)
+  notices.announce(edit tx, id, saved)
   db.tales.put(id, saved)
 }
 

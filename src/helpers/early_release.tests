@@ -1,7 +1,8 @@
-// A stand-in for the first release, which saved text just as it was typed. Each function here stops
-// the server, changes its store, and starts it again.
+// A stand-in for the early releases, the first of which saved text just as it was typed. Each job
+// stops the server, changes its store, and starts it again.
 import io
 import server/backend { fake_user }
+import server/jobs
 import server/private_rows { Private }
 import server/rules
 import server/saved_state
@@ -11,13 +12,16 @@ import ../state { Heap, State, UserName, Version, database }
 import ../tale { Tale }
 import ../turns
 
-type Job = fill_in | take_turn
+type Job = fill_in | take_turn | queue_notices
 
 // Puts `typed` wherever a name, or the title or the opening of a tale that's gathering, has a "§".
 pub fn fill_in(typed: Str) { run_instead(:fill_in, typed) }
 
 // Has the friend whose turn it is hand in "Owl. Bell. Key.", and then this sentence.
 pub fn take_turn(typed: Str) { run_instead(:take_turn, typed) }
+
+// Each notice is in JSON, as it was saved.
+pub fn queue_notices(notices: [Text]) { run_instead(:queue_notices, notices.join("\n")) }
 
 fn run_instead(job: Job, input: Str) {
   scenarios.send_sigterm()
@@ -41,6 +45,7 @@ fn change_store(job: Job, input: Text) {
     match job {
       :fill_in => fill_in_for_everyone(input)
       :take_turn => take_each_turn(input)
+      :queue_notices => queue_each(input)
     }
 
     database.close()
@@ -85,4 +90,13 @@ fn fill_in_for(edit db: State, person_id: Str, typed: Str) {
 
 fn filled(sentences: [Sentence], typed: Str) -> List<Sentence> {
   sentences.map(sentence => Sentence(sentence.replace("§", typed)))
+}
+
+data Notices {}
+Notices is jobs.Queue { name = "notices" }
+
+fn queue_each(notices: Text) {
+  database.change(rules.no_caller(), (_, tx) => {
+    for notice in notices.lines() { Notices {}.add(edit tx, "", Text(notice)) }
+  })
 }
