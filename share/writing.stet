@@ -1,4 +1,8 @@
-// The limits on what people write. A form shows the message that follows each `where`.
+// The limits on what people write. The message after each `where` is shown by a form, and by
+// src/typed_text.stet, which tidies what's typed before it's saved.
+
+pub type UserName = Text
+  where not it.is_blank() and it.char_count() <= 40, "Enter a name of up to 40 characters."
 
 pub type Title = Text
   where not it.is_blank() and it.char_count() <= 80, "Give it a title of up to 80 characters."

@@ -1,11 +1,10 @@
 // Joining, signing in, and a user's own account.
 import calls { Edit }
 import server/backend { Password, Session, User }
+import ../share/writing { UserName }
 import ./account_mail
 import ./state { database, State }
-import ./typed_text
-
-pub type UserName = state.UserName
+import ./typed_text { as_name }
 
 pub fn name_of(db: State, user_id: Str) -> Text { db.names.get(user_id) else "" }
 
@@ -17,11 +16,6 @@ export mutation rename(user: User, edit db: State, change: Edit<UserName>) -> Us
   name = as_name(change.over(db.names.get(user.id) else panic("joining saves a name")), none)
   db.names.put(user.id, name)
   name
-}
-
-fn as_name(typed: Str, field: Str?) -> UserName {
-  UserName.of(typed_text.as_line(typed, field))
-    else fail calls.invalid("Enter a name of up to 40 characters.", field: field)
 }
 
 // The page calls this twice: the first call mails a code, and the second brings it. Without that, a

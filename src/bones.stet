@@ -21,8 +21,7 @@ pub fn are_distinct(items: [Text]) -> Bool {
 pub fn new_sentence(typed: Str, others: [Sentence], field: Str) -> Sentence {
   claim if succeeds { looks_new(result, others) and not others.has(result) }
 
-  sentence = Sentence.of(typed_text.as_line(typed, field))
-    else fail calls.invalid("Write a sentence of up to 200 characters.", field: field)
+  sentence = typed_text.as_sentence(typed, field)
   if not looks_new(sentence, others) {
     fail calls.invalid("The tale already has that sentence. Write another.", field: field)
   }

@@ -5,12 +5,12 @@ import time
 import server/backend { User }
 import server/jobs { Queue }
 import server/mail
-import ../share/directions { without_controls }
 import ./mail_settings { Mailer }
 import ./notices { Notice, Notices, Topic, is_current }
 import ./state { State, database }
 import ./tale { Tale }
 import ./titles
+import ./typed_text
 
 // Friends who are playing together often take their turn sooner than this, and then get no mail.
 const grace = 2m
@@ -45,11 +45,13 @@ fn letter_for(notice: Notice, mailer: Mailer, site_url: Href) -> smtp.Mail? {
   member = try database.members().get(notice.person_id)
   address = try smtp.Address.parse_international(member.name)
   (link, settings): (Href, Href) = ("{site_url}/tales/{notice.tale_id}", "{site_url}/account")
-  name = without_controls(titles.shown_to(db, notice.person_id, notice.tale_id, tale))
+
+  // A subject is one line, and a name that an early release saved may not be.
+  name = typed_text.on_one_line(titles.shown_to(db, notice.person_id, notice.tale_id, tale))
   smtp.Mail {
     sender: smtp.Mailbox { name: "The Jumbled Skeleton", address: mailer.sender },
     to: [smtp.Mailbox { name: "", address }],
-    subject: "{subject(notice.topic)}: {name.words().list().join(" ")}",
+    subject: "{subject(notice.topic)}: {name}",
     text: "{message(notice.topic, tale)}:\n{link}\n\nTo stop these emails, go to {settings}\n",
   }
 }

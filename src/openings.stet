@@ -2,13 +2,13 @@
 import calls { Edit }
 import server/backend { Tx, User }
 import server/private_rows { Private }
-import ../share/writing { Sentence, Title }
+import ../share/writing { Sentence }
 import ./access
 import ./bones
 import ./heaps
 import ./state { State, Version }
 import ./tale { Tale }
-import ./typed_text
+import ./typed_text { as_title }
 
 // The title is empty if the tale has none.
 pub data Opening { title: Text, first: Sentence, second: Sentence, third: Sentence }
@@ -17,7 +17,13 @@ pub data Opening { title: Text, first: Sentence, second: Sentence, third: Senten
 export mutation create(user: User, edit db: State, edit tx: Tx, opening: Opening) -> Text {
   access.check_may_host_another(db, user)
   (id, code) = (tx.new_id(), tx.new_id())
-  db.tales.insert(id, Tale { title: as_title(opening), host_id: user.id, code, since: tx.now })
+  db.tales.insert(id, Tale {
+    title: as_title(opening.title, "title"),
+    host_id: user.id,
+    code,
+    since: tx.now,
+  })
+
   db.versions.insert((id, user.id), Private(user.id, as_version(opening)))
   id
 }
@@ -34,7 +40,11 @@ export mutation rewrite(user: User, edit db: State, id: Text, change: Edit<Openi
     [earlier.first, earlier.second, earlier.third],
     version.sentences,
   )
-  db.tales.put(id, Tale { ..access.hosted_tale(db, user, id), title: as_title(opening) })
+  db.tales.put(id, Tale {
+    ..access.hosted_tale(db, user, id),
+    title: as_title(opening.title, "title"),
+  })
+
   db.versions.put((id, user.id), Private(user.id, version))
   saved_opening(db, user, id)
 }
@@ -45,18 +55,6 @@ fn saved_opening(db: State, user: User, id: Str) -> Opening {
   version = access.own_version(db, user, id) else panic("a tale is saved with its opening")
   [first, second, third] = version.sentences else panic("an opening has three sentences")
   Opening { title: tale.title else "", first, second, third }
-}
-
-// A title has to fit both as it was typed and once it's tidied.
-fn as_title(opening: Opening) -> Title? {
-  claim if succeeds {
-    (result is none) == not typed_text.can_be_seen(opening.title)
-  }
-
-  if not typed_text.can_be_seen(opening.title) { return none }
-  too_long = calls.invalid("Give it a title of up to 80 characters.", field: "title")
-  typed = Title.of(opening.title) else fail too_long
-  Title.of(typed_text.as_line(typed, "title")) else fail too_long
 }
 
 fn as_version(opening: Opening) -> Version {

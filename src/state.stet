@@ -4,13 +4,10 @@ import server/members
 import server/private_rows { Private }
 import server/saved_state
 import server/store
-import ../share/writing { Sentence }
+import ../share/writing { Sentence, UserName }
 import ./bones
 import ./rules
 import ./tale { Tale }
-
-pub type UserName = Text
-  where not it.is_blank() and it.char_count() <= 40, "Enter a name of up to 40 characters."
 
 // One writer's arrangement of a tale.
 pub data Version { sentences: List<Sentence> } where bones.are_distinct(sentences)

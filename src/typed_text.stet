@@ -1,10 +1,42 @@
-// The names, titles and sentences that people type, as they'll be shown to others.
+// Makes what people type into the names, titles and sentences of share/writing.stet.
 import calls
+import json { Json }
 import unicode
-import ../share/directions { without_controls }
+import ../share/controls { without_controls }
+import ../share/writing { Sentence, Title, UserName }
+
+// Tidying can lengthen a text, so each of these three tests its limit again afterward.
+pub fn as_name(typed: Str, field: Str?) -> UserName {
+  UserName.of(as_line(typed, field)) else fail calls.invalid(name_refusal, field: field)
+}
+
+pub fn as_sentence(typed: Str, field: Str) -> Sentence {
+  Sentence.of(as_line(typed, field)) else fail calls.invalid(sentence_refusal, field: field)
+}
+
+// A title may be empty, so it comes as plain text, and hasn't yet been tested as it was typed.
+pub fn as_title(typed: Str, field: Str) -> Title? {
+  claim if succeeds { (result is none) == not can_be_seen(typed) }
+
+  if not can_be_seen(typed) { return none }
+  too_long = calls.invalid(title_refusal, field: field)
+  untidied = Title.of(typed) else fail too_long
+  Title.of(as_line(untidied, field)) else fail too_long
+}
+
+const name_refusal = refusal_of<UserName>()
+const sentence_refusal = refusal_of<Sentence>()
+const title_refusal = refusal_of<Title>()
+
+// The message after a type's `where`. Code can't name that, so the build gets it by having the type
+// refuse an empty text.
+fn refusal_of<T: Json + Owned>() -> Text {
+  _ = json.decode<T>(`""`) catch error { return "{error.reason}" }
+  panic("none of these types can be blank")
+}
 
 // Tidies what was typed in `field`, and refuses it if there'd be nothing to see.
-pub fn as_line(typed: Str, field: Str?) -> Text {
+fn as_line(typed: Str, field: Str?) -> Text {
   line = tidied(typed)
   if not can_be_seen(line) {
     fail calls.invalid("Write something that can be seen.", field: field)
@@ -34,15 +66,21 @@ fn is_invisible(c: Char) -> Bool {
   unicode.is_default_ignorable(c) or unicode.category(c) is :format or c == object_replacement
 }
 
-// Puts the text on one line with single spaces, as a page would show it.
+// Puts the text on one line with single spaces, as a page would show it. Control characters become
+// spaces in `without_controls`, and the other gaps do here.
 fn tidied(typed: Str) -> Text {
   var line = ""
   for c in without_controls(typed).chars {
     line.push_char(if is_gap(c) { ' ' } else { c })
   }
 
-  unicode.nfc(line).words().list().join(" ")
+  single_spaced(unicode.nfc(line))
 }
+
+// Closes up the line breaks and extra spaces that an early release saved, as a page would.
+pub fn on_one_line(saved: Str) -> Text { single_spaced(without_controls(saved)) }
+
+fn single_spaced(text: Str) -> Text { text.words().list().join(" ") }
 
 const blank_braille = '\u{2800}'
 

@@ -4,11 +4,13 @@ import test_tabs { BrowserTab, css }
 import server/backend { fake_user }
 import server/private_rows { Private }
 import server/saved_state
-import server/scenarios
+import server/scenarios { checkpoint, wait }
 import ../share/writing { Sentence }
 import ./account
 import ./helpers/characters { direction_characters, marks }
-import ./helpers/parties { invite, opening, retell, started }
+import ./helpers/early_release
+import ./helpers/mailbox { mailed }
+import ./helpers/parties { gathered, invite, opening, retell, started }
 import ./helpers/people { joined, post_join }
 import ./main { play }
 import ./openings { Opening }
@@ -75,6 +77,28 @@ test "a name or a sentence with nothing to see is refused, and such a title is e
         Server.turns.retell(party.id, ["Owl.", "Bell.", "Key."], 0, "{c}")
       ) fails e and e.message == unseen
     }
+  })
+}
+
+// Tidying makes two characters of U+0958.
+test "a text that only outgrows its limit by being tidied is refused in the form's words" {
+  expect as_name("x".repeat(39) + "\u{958}", "name") fails e
+    and e.message == "Enter a name of up to 40 characters."
+  expect as_title("x".repeat(79) + "\u{958}", "title") fails e
+    and e.message == "Give it a title of up to 80 characters."
+  expect as_sentence("x".repeat(199) + "\u{958}", "sentence") fails e
+    and e.message == "Write a sentence of up to 200 characters."
+}
+
+test "a title that an early release saved untidied is on one line in a mail's subject"
+    with scenarios {
+  play(() => {
+    party = gathered(opens_with: Opening { ..opening, title: "The§Well" })
+    early_release.fill_in(" \r\n \u{202e}")
+    since = checkpoint()
+    party.ann.send(Server.turns.start(party.id))
+    wait(3m)
+    expect mailed(since) == ["09:02 bo: It's your turn: The Well"]
   })
 }
 

@@ -2,7 +2,8 @@
 import avatar { Avatar }
 import browser
 import icons { Icon }
-import ../../share/directions { isolated, without_controls }
+import ../../share/controls { without_controls }
+import ../../share/directions { isolated }
 import ../../src/tales { Telling }
 import ./story { Story }
 

@@ -7,8 +7,8 @@ import server/private_rows { Private }
 import server/rules
 import server/saved_state
 import server/scenarios
-import ../../share/writing { Sentence, Title }
-import ../state { Heap, State, UserName, Version, database }
+import ../../share/writing { Sentence, Title, UserName }
+import ../state { Heap, State, Version, database }
 import ../tale { Tale }
 import ../turns
 
