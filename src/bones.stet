@@ -3,19 +3,8 @@
 import calls
 import random
 import ../share/writing { Sentence }
+import ./lists { are_distinct }
 import ./typed_text { appearance }
-
-pub fn are_distinct(items: [Text]) -> Bool {
-  claim result == every j in 0..items.size {
-    every i in 0..j { items[i] != items[j] }
-  }
-
-  for at, item in items {
-    if items[..at].has(item) { return false }
-  }
-
-  true
-}
 
 // Makes what was typed in `field` into a sentence that looks like none of the `others`.
 pub fn new_sentence(typed: Str, others: [Sentence], field: Str) -> Sentence {

@@ -51,7 +51,7 @@ fn ring(edit db: State, edit tx: Tx, id: Str) {
   if tale.is_overdue(tx.now) {
     next = tale.after_miss()
     notices.announce_miss(edit tx, id, tale.waiting[0], next)
-    turns.begin_turn(edit db, edit tx, id, next)
+    turns.save_new_turn_or_stage(edit db, edit tx, id, next)
   } else if tale.reminder_time() is some(due) and tx.now >= due {
     notices.remind(edit tx, id, tale)
     db.tales.put(id, Tale { ..tale, is_reminded: true })

@@ -18,7 +18,7 @@ export mutation end_early(
 ) {
   tale = access.hosted_tale(db, user, id)
   bone_count.check_unchanged(tale.bone_count(), message: has_grown)
-  turns.hand_on(edit db, edit tx, id, tale.ended_early())
+  turns.save_change(edit db, edit tx, id, tale.ended_early())
 }
 
 export mutation delete(user: User, edit db: State, id: Text, bone_count: Seen<Int>) {

@@ -25,7 +25,7 @@ export mutation remove(
 
   tale = access.hosted_tale(db, user, id).with_removed(friend_id)
   if not may_end_relay { check_goes_on(tale) }
-  turns.hand_on(edit db, edit tx, id, tale)
+  turns.save_change(edit db, edit tx, id, tale)
 }
 
 export mutation leave(
@@ -39,7 +39,7 @@ export mutation leave(
 
   tale = access.tale(db, user, id).left_by(user.id)
   if not may_end_relay { check_goes_on(tale) }
-  turns.hand_on(edit db, edit tx, id, tale)
+  turns.save_change(edit db, edit tx, id, tale)
 }
 
 fn check_goes_on(tale: Tale) {
@@ -53,7 +53,7 @@ fn check_goes_on(tale: Tale) {
 // This names the friend, so that a screen that's out of date can't put off the next one's turn.
 export mutation put_off(user: User, edit db: State, edit tx: Tx, id: Text, friend_id: Text) {
   tale = access.tale_to_put_off(db, user, id, friend_id).with_put_off(friend_id)
-  turns.hand_on(edit db, edit tx, id, tale)
+  turns.save_change(edit db, edit tx, id, tale)
 }
 
 // Puts a reader at the end of the line, with no misses.

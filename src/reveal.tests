@@ -145,7 +145,7 @@ test "the strongest joint and the farthest wanderer are picked out" with scenari
   })
 }
 
-test "bones that swapped places in the chest aren't said to have stayed put"
+test "bones that swapped places within the chest stayed at the chest, and didn't go far"
     with scenarios, test_tabs {
   play(() => {
     (party, eve) = (started(), joined("eve"))
@@ -196,7 +196,8 @@ test "a bone that never moved doesn't go farthest, or tie for it" with scenarios
   })
 }
 
-test "a friend who missed their turn sees a short skeleton too" with scenarios, test_tabs {
+test "a friend who was still in line at an early end sees the short skeleton too"
+    with scenarios, test_tabs {
   play(() => {
     party = started()
     retell(party.bo, party.id, "Key. Bell. Owl. *Crow.")

@@ -5,12 +5,12 @@ import server/private_rows { Private }
 import server/saved_state
 import server/store
 import ../share/writing { Sentence, UserName }
-import ./bones
+import ./lists
 import ./rules
 import ./tale { Tale }
 
 // One writer's arrangement of a tale.
-pub data Version { sentences: List<Sentence> } where bones.are_distinct(sentences)
+pub data Version { sentences: List<Sentence> } where lists.are_distinct(sentences)
 
 // The sentences of a tale's latest version, in the order that they fell.
 pub data Heap { bones: List<Sentence> }

@@ -3,7 +3,7 @@
 import calls
 import ../share/time_limits { TimeLimit }
 import ../share/writing { Title, max_friends }
-import ./bones
+import ./lists
 
 pub type Stage = gathering | running | ended
 
@@ -43,7 +43,7 @@ pub data Tale {
   readers: List<Text> = [],
 }
   // Nobody is in it twice, so nobody can have two turns.
-  where bones.are_distinct([host_id] + retellers + waiting + readers)
+  where lists.are_distinct([host_id] + retellers + waiting + readers)
     // The relay is never stuck with nobody to write.
     and (stage is not :running or not waiting.is_empty())
     // Nor can the opening be rewritten under a version that retells it.
@@ -55,6 +55,13 @@ pub data Tale {
 pub fn Tale.people(self) -> List<Text> { [@host_id] + @retellers + @waiting + @readers }
 
 pub fn Tale.misses_by(self, friend_id: Str) -> Int { @misses.count(id => id == friend_id) }
+
+// The `where` above and the claims below say this for themselves, so they'd notice a slip here.
+const misses_to_be_a_reader = 2
+
+fn is_out_of_chances(misses: [Text], friend_id: Str) -> Bool {
+  misses.count(id => id == friend_id) >= misses_to_be_a_reader
+}
 
 // Those who have written a version, in the order that they did.
 pub fn Tale.writers(self) -> List<Text> { [@host_id] + @retellers }
@@ -100,7 +107,10 @@ pub fn Tale.joined_by(self, person_id: Str) -> Tale {
 
   if @people().has(person_id) { return self }
   if @join_refusal(person_id) is some(reason) { fail calls.invalid(reason) }
-  if @misses_by(person_id) >= 2 { return Tale { ..self, readers: @readers + [person_id] } }
+  if is_out_of_chances(@misses, person_id) {
+    return Tale { ..self, readers: @readers + [person_id] }
+  }
+
   Tale { ..self, waiting: @waiting + [person_id] }
 }
 
@@ -320,7 +330,7 @@ pub fn Tale.after_miss(self) -> Tale {
   prove without(@waiting, friend_id) == @waiting[1..] and @waiting == [friend_id] + @waiting[1..]
   proof count_same(@waiting[1..], id => not @misses.has(id), id => not misses.has(id))
   proof count_join(@waiting[1..], [friend_id], id => not misses.has(id))
-  if @misses.has(friend_id) {
+  if is_out_of_chances(misses, friend_id) {
     Tale { ..@out_of_line(friend_id), misses, readers: @readers + [friend_id] }
   } else {
     Tale { ..self, misses, waiting: without(@waiting, friend_id) + [friend_id] }

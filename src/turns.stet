@@ -20,7 +20,7 @@ export mutation start(user: User, edit db: State, edit tx: Tx, id: Text) {
 
   tale = access.hosted_tale(db, user, id).started()
   db.heaps.put(id, heaps.next(db, id, tale, new_seed(edit tx)))
-  hand_on(edit db, edit tx, id, tale)
+  save_change(edit db, edit tx, id, tale)
 }
 
 // Hands in a version. `order` has the bones as the writer has arranged them, and `place` is how
@@ -83,12 +83,12 @@ export mutation retell(
   db.versions.insert((id, user.id), Private(user.id, version))
   next = tale.after_turn()
   db.heaps.put(id, heaps.next(db, id, next, new_seed(edit tx)))
-  begin_turn(edit db, edit tx, id, next)
+  save_new_turn_or_stage(edit db, edit tx, id, next)
   prove access.written_by(db, id, user.id) == handed_in
 }
 
-// Saves a change to a tale that may have given someone else the turn, or changed the stage.
-pub fn hand_on(edit db: State, edit tx: Tx, id: Str, tale: Tale) {
+// Saves a change to a tale, and begins a new turn or stage if the change has brought one.
+pub fn save_change(edit db: State, edit tx: Tx, id: Str, tale: Tale) {
   claim identical(db, State { ..old db, tales: db.tales })
   claim db.tales.differs_only_at((old db).tales, id)
   claim if (old db).tales.row(id) is some(was) and access.is_in_time(was, (old tx).now) { succeeds }
@@ -101,17 +101,18 @@ pub fn hand_on(edit db: State, edit tx: Tx, id: Str, tale: Tale) {
     })
   }
 
-  earlier = db.tales.get(id) else panic("only a saved tale is handed on")
+  earlier = db.tales.get(id) else panic("only a saved tale is changed")
   if earlier.stage == tale.stage and earlier.holder() == tale.holder() {
     db.tales.put(id, tale)
   } else {
     earlier.check_is_in_time(tx.now)
-    begin_turn(edit db, edit tx, id, tale)
+    save_new_turn_or_stage(edit db, edit tx, id, tale)
   }
 }
 
-// Saves a tale that has just reached a new turn or a new stage.
-pub fn begin_turn(edit db: State, edit tx: Tx, id: Str, tale: Tale) {
+// Saves a tale in which a turn has just begun, or whose relay has ended or gone back to its host.
+// Its times start from now, and its people are told.
+pub fn save_new_turn_or_stage(edit db: State, edit tx: Tx, id: Str, tale: Tale) {
   spec now = (old tx).now
   claim identical(db, State { ..old db, tales: db.tales })
   claim db.tales.differs_only_at((old db).tales, id)
