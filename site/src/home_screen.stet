@@ -5,6 +5,7 @@ import ../../share/directions { isolated }
 import ../../src/tales { ListedTale }
 import ./layout { Shell }
 import ./time_limit { ClockCheck, TimeLeft }
+import ./viewer
 
 table Shelf | heading: Str {
   your_turn | "Your turn"
@@ -13,7 +14,7 @@ table Shelf | heading: Str {
 }
 
 fn shelf_for(tale: ListedTale) -> Shelf {
-  if tale.holder?.is_me == true { return :your_turn }
+  if viewer.is_holder(tale.holder) { return :your_turn }
   if tale.stage is :ended { :finished } else { :under_way }
 }
 

@@ -1,16 +1,17 @@
 // Every joint of a tale, with its strength.
 import extra/data_table
 import ../../share/directions { isolated }
+import ../../src/tales { Telling }
 import ./joints
 
-pub view JointTable(versions: [List<Text>]) {
+pub view JointTable(tellings: [Telling]) {
   live columns = [
     data_table.column("first", "First sentence"),
     data_table.column("second", "Second sentence", cell_class: "whole-line"),
     data_table.column("strength", "Strength", numeric: true, searchable: false),
   ]
   live table =
-    data_table.table(joints.all_in(versions), joint => "{joint.first}\n{joint.second}", @columns)
+    data_table.table(joints.all_in(tellings), joint => "{joint.first}\n{joint.second}", @columns)
 
   <div class="stack">
     <div class="row">
@@ -24,7 +25,7 @@ pub view JointTable(versions: [List<Text>]) {
         match field {
           "first" => <span class="sentence">{isolated(joint.first)}</span>
           "second" => <span class="sentence">{isolated(joint.second)}</span>
-          else => <Strength strength={joint.strength} most={versions.size}/>
+          else => <Strength strength={joint.strength} most={tellings.size}/>
         }
       }
     </data_table.Table>

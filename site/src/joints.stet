@@ -1,5 +1,6 @@
 // Which sentences stayed joined through the retellings.
 import fields
+import ../../src/tales { Telling }
 
 pub data Joint {
   first: Text,
@@ -22,32 +23,33 @@ pub fn is_joined(version: [Text], first: Str, second: Str) -> Bool {
 }
 
 // The number of versions in which `first` comes directly before `second`.
-pub spec fn strength_of(versions: [List<Text>], first: Str, second: Str) -> Int {
-  versions.count(version => any at in 0..version.size - 1 {
-    version[at] == first and version[at + 1] == second
+pub spec fn strength_of(tellings: [Telling], first: Str, second: Str) -> Int {
+  tellings.count(telling => any at in 0..telling.sentences.size - 1 {
+    telling.sentences[at] == first and telling.sentences[at + 1] == second
   })
 }
 
-pub fn between(versions: [List<Text>], first: Str, second: Str) -> Joint {
+pub fn between(tellings: [Telling], first: Str, second: Str) -> Joint {
   claim result.first == first and result.second == second
-  claim result.strength == strength_of(versions, first, second)
+  claim result.strength == strength_of(tellings, first, second)
 
   // So a joint is never shown as holding in more versions than it could have.
-  claim result.strength <= result.chances <= versions.size
+  claim result.strength <= result.chances <= tellings.size
 
   Joint {
     first,
     second,
-    strength: versions.count(version => is_joined(version, first, second)),
-    chances: versions.count(version => version.has(first) and version.has(second)),
+    strength: tellings.count(telling => is_joined(telling.sentences, first, second)),
+    chances: tellings.count(it => it.sentences.has(first) and it.sentences.has(second)),
   }
 }
 
 // Every joint that any version has, strongest first. Of two that are as strong, the one that was
 // parted less often comes first.
-pub fn all_in(versions: [List<Text>]) -> List<Joint> {
+pub fn all_in(tellings: [Telling]) -> List<Joint> {
   // No joint is left out, and none is listed twice or made up.
-  claim every version in versions {
+  claim every telling in tellings {
+    version = telling.sentences
     every at in 1..version.size {
       any joint in result {
         joint.first == version[at - 1] and joint.second == version[at]
@@ -62,41 +64,44 @@ pub fn all_in(versions: [List<Text>]) -> List<Joint> {
   }
 
   claim every joint in result {
-    joint.strength == strength_of(versions, joint.first, joint.second) and joint.strength >= 1
+    joint.strength == strength_of(tellings, joint.first, joint.second) and joint.strength >= 1
   }
 
   claim every at in 1..result.size { result[at - 1].strength >= result[at].strength }
 
-  pairs = pairs_in(versions)
+  pairs = pairs_in(tellings)
   var found = List<Joint>()
   for (first, second) in pairs {
     invariant every pair in pairs {
       _rest.has(pair) or any joint in found { (joint.first, joint.second) == pair }
     }
 
-    found.push(between(versions, first, second))
+    found.push(between(tellings, first, second))
   }
 
   found.sorted_by(joint => (-joint.strength, joint.chances))
 }
 
 // Each two sentences that are next to each other in some version.
-fn pairs_in(versions: [List<Text>]) -> Set<(Text, Text)> {
-  claim every version in versions {
+fn pairs_in(tellings: [Telling]) -> Set<(Text, Text)> {
+  claim every telling in tellings {
+    version = telling.sentences
     every at in 1..version.size { result.has((version[at - 1], version[at])) }
   }
 
-  claim every (first, second) in result { strength_of(versions, first, second) >= 1 }
+  claim every (first, second) in result { strength_of(tellings, first, second) >= 1 }
 
   var pairs = Set<(Text, Text)>()
-  for done, version in versions {
+  for done, telling in tellings {
+    version = telling.sentences
     for at in 1..version.size {
-      invariant every earlier in versions[..done] {
+      invariant every past in tellings[..done] {
+        earlier = past.sentences
         every i in 1..earlier.size { pairs.has((earlier[i - 1], earlier[i])) }
       }
 
       invariant every i in 1..at { pairs.has((version[i - 1], version[i])) }
-      invariant every (first, second) in pairs { strength_of(versions, first, second) >= 1 }
+      invariant every (first, second) in pairs { strength_of(tellings, first, second) >= 1 }
 
       pairs.add((version[at - 1], version[at]))
     }

@@ -1,8 +1,10 @@
 import random
 
 // Each letter of a word stands for a sentence.
-fn versions_of(words: Str) -> List<List<Text>> {
-  words.words().list().map(word => word.chars.list().map(c => "{c}"))
+fn versions_of(words: Str) -> List<Telling> {
+  words.words()
+    .list()
+    .map(word => Telling { writer: "", sentences: word.chars.list().map(c => "{c}") })
 }
 
 test "a joint counts only where its first sentence is directly before its second" {
@@ -26,16 +28,18 @@ test "a joint that's in just one version hasn't shown that it's unbroken" {
 }
 
 test "the joints of any relay match a search of its text" (seed: u64, turns: u8) {
-  var rng = random.new(seed), letters = versions_of("abc")[0], versions = versions_of("abc")
+  var rng = random.new(seed)
+  var letters = versions_of("abc")[0].sentences
+  var versions = versions_of("abc")
   for turn in 0..turns % 21 {
     letters.push("{Char(u8('d') + u8(turn))}")
     rng.shuffle(edit letters)
-    versions.push(letters)
+    versions.push(Telling { writer: "", sentences: letters })
   }
 
-  (joints, texts) = (all_in(versions), versions.map(version => version.join("")))
+  (joints, texts) = (all_in(versions), versions.map(version => version.sentences.join("")))
   expect joints.is_sorted_by(joint => -joint.strength)
-  expect joints.sum(joint => joint.strength) == versions.sum(version => version.size - 1)
+  expect joints.sum(joint => joint.strength) == versions.sum(version => version.sentences.size - 1)
   for joint in joints {
     expect joint.strength == texts.count(text => text.contains(joint.first + joint.second))
   }

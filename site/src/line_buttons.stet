@@ -5,6 +5,7 @@ import widgets/dialog
 import ../../share/directions { isolated }
 import ../../src/line
 import ../../src/tales { Player, ShownTale }
+import ./viewer
 
 pub view PutOffButton(tale: ShownTale, holder: Player) {
   live label = if holder.is_me {
@@ -35,12 +36,10 @@ pub view RemoveButton(tale: ShownTale, player: Player) {
     aria-label="Remove {player.name}"
     on.click={
       is_reader = tale.readers.has(player)
-      is_last = not is_reader and is_last_turn(tale)
       loss = if is_reader { "They won't read the ending" } else { "They'll lose their turn" }
-      detail = "{loss}, and will need a new link to come back.{warning(is_last)}"
-      question = "Remove {isolated(player.name)}?"
-      if await dialog.confirm(question, detail: detail, accept: "Remove", is_destructive: true) {
-        await Server.line.remove(tale.id, player.id, may_end_relay: is_last)
+      detail = "{loss}, and will need a new link to come back."
+      if await confirm_exit(tale, is_reader, "Remove", player.name, detail) is :yes(was_warned) {
+        await Server.line.remove(tale.id, player.id, may_end_relay: was_warned)
       }
     }
   >
@@ -53,13 +52,11 @@ pub view LeaveButton(tale: ShownTale) {
     <button
       class="ghost small"
       on.click={
-        is_reader = tale.readers.any(player => player.is_me)
-        is_last = not is_reader and is_last_turn(tale)
+        is_reader = viewer.is_reader(tale)
         loss = if is_reader { "You" } else { "You'll give up your turn, and" }
-        detail = "{loss} won't see how it comes out.{warning(is_last)}"
-        question = "Leave {isolated(tale.title)}?"
-        if await dialog.confirm(question, detail: detail, accept: "Leave", is_destructive: true) {
-          await Server.line.leave(tale.id, may_end_relay: is_last)
+        detail = "{loss} won't see how it comes out."
+        if await confirm_exit(tale, is_reader, "Leave", tale.title, detail) is :yes(was_warned) {
+          await Server.line.leave(tale.id, may_end_relay: was_warned)
           router.replace("/")
         }
       }
@@ -69,10 +66,13 @@ pub view LeaveButton(tale: ShownTale) {
   </div>
 }
 
-fn is_last_turn(tale: ShownTale) -> Bool {
-  tale.waiting.is_empty() and not tale.retellers.is_empty()
-}
+type Answer = no | yes(was_warned: Bool)
 
-fn warning(is_last: Bool) -> Str {
-  if is_last { " That was the last turn, so the relay will end." } else { "" }
+// Asks before someone goes out of the tale, with a warning if that will end the relay.
+fn confirm_exit(tale: ShownTale, is_reader: Bool, verb: Str, name: Str, loss: Str) -> Answer {
+  is_last_turn = not is_reader and tale.waiting.is_empty() and not tale.retellers.is_empty()
+  warning = if is_last_turn { " That was the last turn, so the relay will end." } else { "" }
+  (question, detail) = ("{verb} {isolated(name)}?", "{loss}{warning}")
+  is_sure = await dialog.confirm(question, detail: detail, accept: verb, is_destructive: true)
+  if is_sure { :yes(was_warned: is_last_turn) } else { :no }
 }

@@ -5,6 +5,7 @@ import ../../share/directions { isolated }
 import ../../src/line
 import ../../src/tales { Player, ShownTale }
 import ./line_buttons { LeaveButton, PutOffButton, RemoveButton }
+import ./viewer
 import ./words
 
 pub view OrderOfPlay(tale: ShownTale) {
@@ -41,7 +42,7 @@ pub view OrderOfPlay(tale: ShownTale) {
       </ul>
     }
     if not tale.readers.is_empty() { <Readers tale={tale}/> }
-    if tale.holder?.is_me == true or (tale.waiting + tale.readers).any(player => player.is_me) {
+    if viewer.may_leave(tale) {
       <LeaveButton tale={tale}/>
     }
   </section>

@@ -14,8 +14,6 @@ pub table Exhibit | label: Str {
 }
 
 pub view Reveal(title: Text, tellings: [Telling], edit show: Exhibit) {
-  live versions = tellings.map(telling => copy telling.sentences)
-
   <tabs.Tabs
     id="exhibits"
     aria-label="Ways to look at the tale"
@@ -30,7 +28,7 @@ pub view Reveal(title: Text, tellings: [Telling], edit show: Exhibit) {
       :skeleton => <SkeletonExhibit tellings={tellings}/>
       :versions => <Versions title={title} tellings={tellings}/>
       :wanderings => <Wanderings tellings={tellings}/>
-      :joints => <JointTable versions={@versions}/>
+      :joints => <JointTable tellings={tellings}/>
     }
   </tabs.Panel>
 }

@@ -7,7 +7,6 @@ import ./joints { Joint }
 import ./journeys { Journey, Place }
 
 pub view Skeleton(tellings: [Telling], shown: Int) {
-  live versions = tellings.map(telling => copy telling.sentences)
   live by_sentence = Map.of(journeys.all_in(tellings), it => (copy it.sentence, copy it))
   live sentences = tellings[shown].sentences
 
@@ -17,7 +16,7 @@ pub view Skeleton(tellings: [Telling], shown: Int) {
       journey = @by_sentence.get(sentence) else continue
       <li>
         if index > 0 {
-          joint = joints.between(@versions, @sentences[index - 1], sentence)
+          joint = joints.between(tellings, @sentences[index - 1], sentence)
           <JointRow
             joint={joint}
             most={tellings.size}

@@ -30,7 +30,7 @@ pub view SkeletonExhibit(tellings: [Telling]) {
 }
 
 view StrongestJoint(tellings: [Telling]) {
-  live held = joints.all_in(tellings.map(it => copy it.sentences)).filter(it => it.strength > 1)
+  live held = joints.all_in(tellings).filter(it => it.strength > 1)
 
   <section class="card finding strongest">
     <h3 class="eyebrow">"Strongest joint"</h3>

@@ -10,6 +10,7 @@ import ./progress { Progress }
 import ./reveal { Exhibit, Reveal }
 import ./story { Story }
 import ./time_limit { ClockCheck, LimitCard, MissNotice }
+import ./viewer
 import ./workbench { Workbench }
 
 view TaleScreen(id: Text, edit show: Exhibit = :skeleton) at "/tales/{id}" in Shell {
@@ -39,7 +40,7 @@ view TaleScreen(id: Text, edit show: Exhibit = :skeleton) at "/tales/{id}" in Sh
 view Relay(tale: ShownTale) {
   <div class="with-sidebar">
     <div class="stack">
-      if tale.holder?.is_me == true { <Workbench tale={tale}/> } else { <Progress tale={tale}/> }
+      if viewer.is_holder(tale.holder) { <Workbench tale={tale}/> } else { <Progress tale={tale}/> }
       if tale.code is some(code) { <InvitationLink tale_id={tale.id} code={code}/> }
       if not tale.my_version.is_empty() { <OwnVersion tale={tale}/> }
     </div>

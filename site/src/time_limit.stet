@@ -4,6 +4,7 @@ import locale
 import ../../share/time_limits { TimeLimit }
 import ../../src/clocks
 import ../../src/tales { ShownTale }
+import ./viewer
 
 pub view LimitCard(tale: ShownTale) {
   <section class="card stack">
@@ -41,7 +42,7 @@ pub view MissNotice(tale: ShownTale) {
 }
 
 fn news_of_miss(tale: ShownTale) -> Text? {
-  if tale.readers.any(player => player.is_me) {
+  if viewer.is_reader(tale) {
     next = if tale.stage is :ended {
       ""
     } else {
@@ -52,7 +53,7 @@ fn news_of_miss(tale: ShownTale) -> Text? {
   }
 
   if tale.my_misses == 0 or tale.stage is :ended or not tale.my_version.is_empty() { return none }
-  place = if tale.holder?.is_me == true { "have the bones again" } else { "are back in line" }
+  place = if viewer.is_holder(tale.holder) { "have the bones again" } else { "are back in line" }
   "You ran out of time on a turn, and {place}. If you miss another, you'll become a reader."
 }
 

@@ -73,16 +73,15 @@ pub view Wanderings(tellings: [Telling]) {
 }
 
 view Spines(chart: Chart, tellings: [Telling]) {
-  live versions = tellings.map(telling => copy telling.sentences)
-
   <g>
     <text class="edge" x="8" y={margin}>"HEAD"</text>
     <text class="edge" x="8" y={margin + chart.body_height()}>"TOE"</text>
-    for at, version in @versions key at {
+    for at, telling in tellings key at {
+      version = telling.sentences
       (x, last) = (chart.x(at), version.size - 1)
-      <text class="column" x={x} y="20">{isolated(shortened(tellings[at].writer))}</text>
+      <text class="column" x={x} y="20">{isolated(shortened(telling.writer))}</text>
       for index in 1..=last {
-        strength = joints.between(@versions, version[index - 1], version[index]).strength
+        strength = joints.between(tellings, version[index - 1], version[index]).strength
         <path
           class="link"
           class.held={strength > 1}
