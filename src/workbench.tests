@@ -27,7 +27,7 @@ test "a friend arranges the bones, adds one in the middle and hands in" with sce
   })
 }
 
-test "a half-finished version is still there after a reload" with scenarios, test_tabs {
+test "a half-finished turn is still there after a reload" with scenarios, test_tabs {
   play(() => {
     party = started()
     tab = party.bo.open_tab(party.address())

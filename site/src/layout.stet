@@ -5,7 +5,7 @@ import widgets/dialog
 import widgets/toasts
 import ../../share/directions { isolated }
 import ../../src/account
-import ./attempt
+import ./half_finished_turn
 import ./sign_in { SignInAgain }
 
 // Goes around every screen.
@@ -29,7 +29,7 @@ pub view Shell(children: view()) in Layout {
   task live { await Server.follow_changes() }
 
   fn sign_out() {
-    attempt.erase_all()
+    half_finished_turn.erase_all()
     Server.sign_out("/")
   }
 

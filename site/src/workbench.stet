@@ -1,25 +1,24 @@
 // Where the friend whose turn it is puts the bones in order, and adds one.
 import icons { Icon }
-import storage
 import extra/sortable { Sortable }
 import widgets/dialog
 import ../../share/directions { isolated }
 import ../../share/writing { Sentence, max_sentence_length }
 import ../../src/tales { ShownTale }
 import ../../src/turns
-import ./attempt { Attempt, new_bone }
+import ./half_finished_turn { new_bone }
 import ./story { Story }
 import ./time_limit { TimeLeft }
 
 pub view Workbench(tale: ShownTale) {
-  live saved = storage.slot(attempt.key_for(tale.id), Attempt {}, area: attempt.area)
-  live order = @saved.value.arranged(tale.heap)
-  live typed = @saved.value.sentence
+  live kept = half_finished_turn.kept_in(tale.id)
+  live order = @kept.turn.arranged(tale.heap)
+  live typed = @kept.turn.sentence
 
   fn move_bone(move: sortable.Move<Text>) {
     var moved = copy @order
     move.apply(edit moved, bone => copy bone)
-    @saved.change(it => it.order = copy moved)
+    @kept.set_order(moved)
   }
 
   action hand_in(sentence: Sentence) {
@@ -30,7 +29,7 @@ pub view Workbench(tale: ShownTale) {
     detail = "You can't change it afterward. {what_follows(tale)}"
     if await dialog.confirm("Hand in this version?", detail: detail, accept: "Hand it in") {
       await Server.turns.retell(tale.id, bones, place, sentence)
-      _ = Storage.set(attempt.area, attempt.key_for(tale.id), none)
+      half_finished_turn.erase(tale.id)
       Window.scroll_to("top-of-tale")
     }
   }
@@ -67,7 +66,7 @@ pub view Workbench(tale: ShownTale) {
           dir="auto"
           required
           value={@typed}
-          on.input={@saved.change(it => it.sentence = copy value)}
+          on.input={@kept.set_sentence(value)}
         ></textarea>
       </label>
       <LengthLeft typed={@typed}/>

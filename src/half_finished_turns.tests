@@ -137,7 +137,7 @@ test "someone else who signs in there isn't shown it" with scenarios, test_tabs 
   })
 }
 
-test "a turn that an earlier release kept is still there, until a sign-out"
+test "one that an earlier release saved is still there, until a sign-out"
     with scenarios, test_tabs {
   resets = each(false, true)
   play(() => {
