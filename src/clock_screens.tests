@@ -1,7 +1,8 @@
 // The time limit, as it's seen on the page.
 import test_tabs { BrowserTab, css, role }
 import server/scenarios { wait }
-import ./helpers/parties { deadline_of, line_of, readers_of, retell, started, timed }
+import ./clocks
+import ./helpers/parties { deadline_of, line_of, readers_of, retell, start_relay, started, timed }
 import ./helpers/times { wait_until }
 import ./line
 import ./main { play }
@@ -37,6 +38,37 @@ test "the host chooses a limit, and everyone sees it and the time left" with sce
     wait(2s)
     for tab in [host, writer, friend, list] { expect time_left(tab) == [] }
     expect deadline_of(party) == "never"
+  })
+}
+
+// No other reply is just a moment.
+fn times_asked(tab: BrowserTab) -> Int {
+  tab.received_text().lines().count(line => line.starts_with(`"2027-`))
+}
+
+test "a screen checks its clocks against the server's once a minute, while it has any"
+    with scenarios, test_tabs {
+  play(() => {
+    party = timed()
+    other_id = start_relay(party.ann, [party.bo])
+    party.ann.send(Server.clocks.set_limit(other_id, :one_day))
+    tab = party.bo.open_tab("/")
+    wait(150s)
+    expect time_left(tab).size == 2 and times_asked(tab) == 3
+
+    tab.click("Your account")
+    wait(5m)
+    expect times_asked(tab) == 3
+    tab.back()
+    wait(1s)
+    expect times_asked(tab) == 4
+
+    // New deadlines are no reason to ask sooner.
+    party.ann.send(Server.clocks.set_limit(other_id, :unlimited))
+    wait(5s)
+    party.ann.send(Server.clocks.set_limit(party.id, :one_day))
+    wait(5s)
+    expect time_left(tab) == ["23h 59m left"] and times_asked(tab) == 4
   })
 }
 

@@ -4,7 +4,7 @@ import widgets/relative_time { RelativeTime }
 import ../../share/directions { isolated }
 import ../../src/tales { ListedTale }
 import ./layout { Shell }
-import ./time_limit { ClockCheck, TimeLeft }
+import ./time_limit { TimeLeft }
 import ./viewer
 
 table Shelf | heading: Str {
@@ -22,7 +22,6 @@ view Home() at "/" in Shell {
   live mine = await Server.tales.mine()
 
   if @mine.any(tale => shelf_for(tale) is :your_turn) { <title>"Your turn!"</title> }
-  if @mine.any(tale => tale.deadline is not none) { <ClockCheck/> }
   <header>
     <h1>"Your tales"</h1>
     <a class="button primary" href="/new"><Icon name={icons.feather}/>"Begin a tale"</a>

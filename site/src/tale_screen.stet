@@ -9,7 +9,7 @@ import ./order_of_play { NonWriters, OrderOfPlay }
 import ./progress { Progress }
 import ./reveal { Exhibit, Reveal }
 import ./story { Story }
-import ./time_limit { ClockCheck, LimitCard, MissNotice }
+import ./time_limit { LimitCard, MissNotice }
 import ./viewer
 import ./workbench { Workbench }
 
@@ -27,7 +27,6 @@ view TaleScreen(id: Text, edit show: Exhibit = :skeleton) at "/tales/{id}" in Sh
     </hgroup>
     if @tale.host.is_me { <HostMenu tale={@tale}/> }
   </header>
-  if @tale.deadline is not none { <ClockCheck/> }
   <MissNotice tale={@tale}/>
   if @tale.stage is :ended {
     <Reveal title={@tale.title} tellings={@tale.tellings} show={edit @show}/>

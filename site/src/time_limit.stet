@@ -60,14 +60,16 @@ fn news_of_miss(tale: ShownTale) -> Text? {
 // How far the server's clock is ahead of this device's. It's the server's that sets a deadline.
 var lead = 0s
 
-// A screen draws this once while it shows any TimeLeft.
-pub view ClockCheck() {
-  task compare {
-    loop {
-      // If the server is out of reach, the last answer stands.
-      _ = { @lead = (await Server.clocks.time()) - Clock.now() } catch _ {}
-      await sleep(1m)
-    }
+// However many clocks a screen shows, the server is asked just once for them all.
+var clocks_shown = 0
+
+task compare_clocks {
+  run while @clocks_shown > 0
+
+  loop {
+    // If the server is out of reach, the last answer stands.
+    _ = { @lead = (await Server.clocks.time()) - Clock.now() } catch _ {}
+    await sleep(1m)
   }
 }
 
@@ -78,6 +80,8 @@ pub view TimeLeft(deadline: Moment) {
   task tick {
     restart on deadline
 
+    @clocks_shown += 1
+    on_exit(() => @clocks_shown -= 1)
     loop {
       @now = Clock.now()
       await sleep(1s)
