@@ -44,8 +44,6 @@ pub fn is_retelling(version: [Sentence], earlier: [Sentence]) -> Bool {
 // The version that a writer has made, by putting the `earlier` sentences in `order`, and their own
 // at `place`.
 pub fn retold(earlier: [Sentence], order: [Sentence], place: Int, typed: Str) -> List<Sentence> {
-  claim if succeeds { is_retelling(result, earlier) }
-
   // Any order of the bones is accepted, with a new sentence in any place.
   claim if are_distinct(earlier) and is_permutation(order, earlier) and 0 <= place <= order.size {
     if new_sentence(typed, earlier, "sentence") returns sentence {
@@ -53,14 +51,13 @@ pub fn retold(earlier: [Sentence], order: [Sentence], place: Int, typed: Str) ->
     }
   }
 
-  // What's saved is what the writer arranged, and nobody's sentence is lost from it.
-  claim if succeeds { result[..place] + result[place + 1..] == order }
+  // What's saved has every bone once, as the writer arranged them, and at `place` a sentence that
+  // can be told from them all.
   claim if succeeds {
-    not earlier.has(result[place]) and every sentence in earlier { order.has(sentence) }
+    is_retelling(result, earlier)
+      and result[..place] + result[place + 1..] == order
+      and looks_new(result[place], earlier)
   }
-
-  // The writer's own sentence can be told from all the rest.
-  claim if succeeds { has_one_that_looks_new(result, earlier) }
 
   sentence = new_sentence(typed, earlier, "sentence")
   if not (0 <= place <= order.size) { fail calls.invalid("Your sentence has to go in the tale.") }
@@ -132,9 +129,6 @@ pub fn kept_or_scattered(
 pub fn scattered(sentences: [Sentence], earlier: [List<Sentence>], seed: u64) -> List<Sentence> {
   claim is_permutation(result, sentences)
   claim every version in earlier { not spells_out(result, version) }
-
-  // In particular, nobody is handed the last writer's arrangement as it stood.
-  claim not earlier.has(result)
 
   // The versions only ever rule a throw out. They have no other say in how the bones fall.
   claim any attempt: Size {

@@ -149,6 +149,7 @@ pub fn retell_hides_versions(
 
   // allow(lost-edit): only the stores are compared.
   other_outcome = retell(edit other, edit other_tx, user, id, turn)
+  prove identical(outcome, other_outcome)
   prove one.tales.row(id) == other.tales.row(id)
   prove outcome is not :saved
     or access.written_by(one, id, user.id) == access.written_by(other, id, user.id)

@@ -8,7 +8,7 @@ import ./bones
 import ./heaps
 import ./notices
 import ./state { State, Version }
-import ./tale { Stage, Tale }
+import ./tale { Tale }
 
 export mutation start(user: User, edit db: State, edit tx: Tx, id: Text) {
   claim succeeds
@@ -46,19 +46,22 @@ export mutation retell(
       == bones.retold(heaps.loose_bones(old db, id, tale), order, place, sentence)
   }
 
-  // The bones pass to the next in line. If there's nobody, the relay ends.
-  claim if succeeds and was is some(tale) {
-    db.tales.row(id) is some(now)
-      and now.retellers == tale.retellers + [user.id]
-      and now.waiting == tale.waiting[1..]
-      and now.stage == if tale.waiting.size == 1 { Stage.ended } else { Stage.running }
-  }
-
-  // The next clock starts now, and nothing else about the tale changes.
+  // The bones pass to the next in line, or the relay ends if there's nobody. The next clock starts
+  // now, and nothing else about the tale changes.
   spec time = (old tx).now
-  claim if succeeds and was is some(tale) and tale.stage is :running {
-    db.tales.row(id)
-      == Tale { ..tale.after_turn(), since: time, clock_started: time, is_reminded: false }
+  claim if succeeds and was is some(tale) {
+    db.tales.row(id) is some(later)
+      and later.retellers == tale.retellers + [user.id]
+      and later.waiting == tale.waiting[1..]
+      and identical(later, Tale {
+        ..tale,
+        retellers: later.retellers,
+        waiting: later.waiting,
+        stage: if tale.waiting.size == 1 { :ended } else { :running },
+        since: time,
+        clock_started: time,
+        is_reminded: false,
+      })
   }
 
   claim if fails { identical(db, old db) }
